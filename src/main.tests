@@ -1,0 +1,39 @@
+// These tests run the real server on a simulated network, disk and clock.
+import server/access_test { Customer }
+import server/request_search
+import server/scenarios { TestClient, anonymous, as_user, day, wait }
+
+fn with_server(scenario: fn()) { scenarios.run(main, scenario) }
+
+fn sign_up(name: Str) -> TestClient {
+  as_user(name).with_login(anonymous().post("/join", "name={name}&password={name}+password", :form))
+}
+
+test "a member creates a series, which needs a name" with scenarios {
+  with_server(() => {
+    olga = sign_up("olga")
+    expect olga.post("/series", `{"name":"Spring"}`).text_at("name") == "Spring"
+    expect olga.post("/series", `{"name":" "}`).status() == 400
+    expect anonymous().post("/series", `{"name":"Spring"}`).status() == 401
+  })
+}
+
+test "an old session needs the password to delete the account" with scenarios {
+  with_server(() => {
+    ann = sign_up("ann")
+    wait(day)
+    expect ann.delete("/me").status() == 403
+    expect ann.call("DELETE", "/me", `{"password":"ann password"}`).status() == 204
+  })
+}
+
+fn set_up_customer(name: Str) -> Customer { Customer { people: [sign_up(name)] } }
+
+test "each route keeps one program's series from another's" with scenarios {
+  set_time_limit(5m)
+  access_test.run(with_server, set_up_customer)
+}
+
+test "no sequence of requests breaks a rule" (seed: request_search.Seed) with scenarios {
+  request_search.run(with_server, seed, set_up_customer)
+}

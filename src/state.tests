@@ -1,0 +1,26 @@
+// These tests break each rule in `State.rules` on purpose. The routes never do, so nothing else
+// would notice if a rule were weakened or removed.
+
+fn add_series(edit state: State, id: Str) {
+  state.series.put(id, Private(id, Series { name: "Spring", creator: "olga" }))
+}
+
+// Returns whether the rules let `user_id` make this edit to a State that has Olga's spring series.
+fn is_allowed(user_id: Str, make_edit: fn(edit State)) -> Bool {
+  var before = State {}
+  add_series(edit before, "spring")
+  var after = copy before, tx = saved_state.fake_tx(user_id, Moment.epoch())
+  make_edit(edit after)
+  saved_state.run_rules(before, after, edit tx)
+  tx.broken_rule is none
+}
+
+test "a row is private to its own series" {
+  stray = Private("fall", Series { name: "Spring", creator: "olga" })
+  expect not is_allowed("olga", state => state.series.put("spring", stray))
+}
+
+test "a member creates at most 100 series" {
+  expect is_allowed("olga", state => for i in 1..100 { add_series(edit state, "{i}") })
+  expect not is_allowed("olga", state => for i in 1..101 { add_series(edit state, "{i}") })
+}
