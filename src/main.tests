@@ -1,13 +1,11 @@
 // These tests run the real server on a simulated network, disk and clock.
+import tasks
 import server/access_test { Customer }
 import server/request_search
-import server/scenarios { TestClient, anonymous, as_user, day, wait }
+import server/scenarios { anonymous, day, wait }
+import ./club { Club, refusal, sign_up }
 
 fn with_server(scenario: fn()) { scenarios.run(main, scenario) }
-
-fn sign_up(name: Str) -> TestClient {
-  as_user(name).with_login(anonymous().post("/join", "name={name}&password={name}+password", :form))
-}
 
 test "a member creates a series, which needs a name" with scenarios {
   with_server(() => {
@@ -27,11 +25,64 @@ test "an old session needs the password to delete the account" with scenarios {
   })
 }
 
-fn set_up_customer(name: Str) -> Customer { Customer { people: [sign_up(name)] } }
+test "a series is seen by its people, and changed by its organizers" with scenarios {
+  with_server(() => {
+    club = Club("olga")
+    (sam, sam_id) = club.add_person("sam", "sailor")
+    expect club.patch("", `{"name":"Fall"}`).status() == 200
+    expect sam.get("/series").text_at("series.0.name") == "Fall"
+    expect sam.get(club.path).text_at("your_role") == "sailor"
+    expect refusal(sam.delete(club.path)) == "403 not_allowed"
+    expect club.get("/people").int_at("people.size") == 2
+    expect club.set_role("nobody", "sailor").status() == 400
+
+    expect sam.delete("{club.path}/people/{sam_id}").status() == 204
+    expect sam.get(club.path).status() == 404
+    expect club.delete("").status() == 204
+    expect club.organizer.get("/series").int_at("series.size") == 0
+  })
+}
+
+test "the only organizer has to hand over before leaving" with scenarios {
+  with_server(() => {
+    club = Club("olga")
+    expect refusal(club.set_role("olga", "sailor")) == "409 last_organizer"
+    expect refusal(club.organizer.delete("/me")) == "409 last_organizer"
+
+    (pat, _) = club.add_person("pat", "organizer")
+    expect club.organizer.delete("/me").status() == 204
+    expect pat.get("{club.path}/people").int_at("people.size") == 1
+  })
+}
+
+test "when both organizers leave at once, one has to stay" with scenarios {
+  with_server(() => {
+    club = Club("olga")
+    organizers = [club.organizer, club.add_person("pat", "organizer").0]
+    statuses =
+      simulate(only: [], () => tasks.map_index(2, i => organizers[i].delete("/me").status()))
+    expect statuses.sorted() == [204, 409]
+  })
+}
+
+fn set_up_customer(name: Str) -> Customer {
+  club = Club(name)
+  (officer, _) = club.add_person("{name}-officer", "officer")
+  (sailor, _) = club.add_person("{name}-sailor", "sailor")
+  (spare, spare_id) = club.add_person("{name}-spare", "organizer")
+  Customer {
+    people: [club.organizer, officer, sailor],
+    leavers: [(spare, club.organizer.new_request("DELETE", "{club.path}/people/{spare_id}", ""))],
+  }
+}
 
 test "each route keeps one program's series from another's" with scenarios {
   set_time_limit(5m)
-  access_test.run(with_server, set_up_customer)
+
+  // Accounts belong to no program, so an organizer may add any of them by its name.
+  access_test.run(with_server, set_up_customer, [
+    :shared_input("POST /series/:series/people", "name"),
+  ])
 }
 
 test "no sequence of requests breaks a rule" (seed: request_search.Seed) with scenarios {

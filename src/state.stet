@@ -1,4 +1,5 @@
 // The stored data, and the rules that every change to it has to pass.
+import json { Json }
 import server/private_rows { Private }
 import server/saved_state { Tx }
 import server/store
@@ -17,33 +18,96 @@ pub SeriesIndexes is store.Indexes<SeriesId, Private<Series>> {
   }
 }
 
-// Every row is private to the series that it's in.
+pub type Role = organizer | officer | sailor
+pub Role is Json
+
+pub data SeatIndexes { member: store.Index<MemberId> }
+
+pub SeatIndexes is store.Indexes<(SeriesId, MemberId), Role> {
+  fn add_keys(edit self, key: (SeriesId, MemberId), _role: Role) { @member.add(key.1) }
+}
+
+// A seat is one account's role in one series. Every other row is private to its series.
 pub type State {
   pub series: store.Table<SeriesId, Private<Series>, store.InMemory, SeriesIndexes> = store.Table(),
+  pub seats: store.Table<(SeriesId, MemberId), Role, store.InMemory, SeatIndexes> = store.Table(),
 }
 
 pub State is store.Tables
 
 pub const database = saved_state.Database<State>.new()
 
+pub fn State.role(self, series: Str, member: Str) -> Role? { @seats.get((series, member)) }
+
+pub fn State.people_in(self, series: Str) -> List<(MemberId, Role)> {
+  @seats.all().under(series).to_list().map((((_, member), role)) => (member, role))
+}
+
+pub fn State.series_of(self, member: Str) -> List<SeriesId> {
+  @seats.all_with_key(it => it.member, member).keys().map(((series, _)) => series)
+}
+
+pub fn State.has_organizer(self, series: Str) -> Bool {
+  @seats.all().under(series).values().has(:organizer)
+}
+
+pub fn State.remove_series(edit self, id: Str) {
+  State { series: _, seats: _ } = self  // A new table won't compile until it's listed here.
+  @series.remove(id)
+  _ = @seats.remove_range(:under(id))
+}
+
 pub State is saved_state.Stored {
   keeps_members = true
 
   // This runs after every change, whichever route made it. If a rule is broken, nothing is saved.
   fn rules(before: State, after: State, edit tx: Tx) {
-    State { series } = after  // A new table won't compile until it's listed here.
-
+    State { series: _, seats: _ } = after  // A new table needs a line in each of these.
+    tx.guard_rule("a row is private to its own series", is_filed_rightly(before, after))
     tx.guard_rule(
-      "a row is private to its own series",
-      series.all_changes(before.series, (id, _, row) => {
-        row is not some(stored) or stored.owner == id
-      }),
+      "a change is made by someone whose role allows it",
+      is_permitted(before, after, tx.user_id),
     )
-
-    tx.guard_rule(
-      "a member creates at most 100 series",
-      series.count_by(it => it.creator, tx.user_id) <= 100,
-      message: "You can have created at most 100 series.",
-    )
+    tx.guard_rule("a series has an organizer", keeps_organizers(before, after))
+    guard_quotas(before, after, edit tx)
   }
+}
+
+fn is_filed_rightly(before: State, after: State) -> Bool {
+  after.series.all_changes(before.series, (id, _, row) => row is none or row?.owner == id)
+}
+
+// Whoever creates a series organizes it from the start.
+fn State.lets_organize(self, series: Str, member: Str) -> Bool {
+  not @series.has(series) or @role(series, member) == :organizer
+}
+
+fn is_permitted(before: State, after: State, user: Str) -> Bool {
+  after.series.all_changes(before.series, (id, _, _) => before.lets_organize(id, user))
+    and after.seats.all_changes(before.seats, ((series, member), _, role) => {
+      before.lets_organize(series, user) or (member == user and role is none)
+    })
+}
+
+fn keeps_organizers(before: State, after: State) -> Bool {
+  after.seats.all_changes(before.seats, ((series, _), _, _) => {
+    not after.series.has(series) or after.has_organizer(series)
+  })
+}
+
+// A request may run into these, and gets 409 with the message.
+fn guard_quotas(before: State, after: State, edit tx: Tx) {
+  tx.guard_rule(
+    "a member creates at most 100 series",
+    after.series.count_by(it => it.creator, tx.user_id) <= 100,
+    message: "You can have created at most 100 series.",
+  )
+  tx.guard_rule(
+    "a series has at most 1,000 people",
+    after.seats.all_changes(
+      before.seats,
+      ((series, _), _, _) => after.seats.count_under(series) <= 1_000,
+    ),
+    message: "A series can have at most 1,000 people.",
+  )
 }

@@ -3,12 +3,16 @@
 
 fn add_series(edit state: State, id: Str) {
   state.series.put(id, Private(id, Series { name: "Spring", creator: "olga" }))
+  state.seats.put((id, "olga"), :organizer)
 }
 
-// Returns whether the rules let `user_id` make this edit to a State that has Olga's spring series.
+// Returns whether the rules let `user_id` make this edit to a State that has Olga's spring series,
+// in which Rob is a race officer and Sam is a sailor.
 fn is_allowed(user_id: Str, make_edit: fn(edit State)) -> Bool {
   var before = State {}
   add_series(edit before, "spring")
+  before.seats.put(("spring", "rob"), :officer)
+  before.seats.put(("spring", "sam"), :sailor)
   var after = copy before, tx = saved_state.fake_tx(user_id, Moment.epoch())
   make_edit(edit after)
   saved_state.run_rules(before, after, edit tx)
@@ -23,4 +27,27 @@ test "a row is private to its own series" {
 test "a member creates at most 100 series" {
   expect is_allowed("olga", state => for i in 1..100 { add_series(edit state, "{i}") })
   expect not is_allowed("olga", state => for i in 1..101 { add_series(edit state, "{i}") })
+}
+
+test "only an organizer changes a series or its people, but anyone may leave" {
+  user = each("olga", "rob", "sam", "stranger")
+  expect is_allowed(user, state => state.remove_series("spring")) == (user == "olga")
+  expect is_allowed(user, state => state.seats.put(("spring", "sam"), :officer)) == (user == "olga")
+  expect is_allowed(user, state => state.seats.remove(("spring", "sam")))
+    == (user is "olga" | "sam")
+}
+
+test "a series has an organizer" {
+  expect not is_allowed("olga", state => state.seats.remove(("spring", "olga")))
+}
+
+test "a series has at most 1,000 people" {
+  expect is_allowed(
+    "olga",
+    state => for i in 3..1_000 { state.seats.put(("spring", "{i}"), :sailor) },
+  )
+  expect not is_allowed(
+    "olga",
+    state => for i in 3..1_001 { state.seats.put(("spring", "{i}"), :sailor) },
+  )
 }

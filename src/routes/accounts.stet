@@ -3,6 +3,7 @@ import server/account
 import server/http { Anyone, NoLimit, Request, Response, SignedIn }
 import server/members
 import server/verbs { Verbs }
+import ./people
 import ../state { database }
 
 pub fn add_routes(edit router: http.Router<Text>) {
@@ -29,8 +30,17 @@ fn log_out(caller: SignedIn<Text>, request: Request) -> Response {
   members.log_out(request, caller, database)
 }
 
-// Ten minutes after logging in, a member has to send their password to do this.
+// Ten minutes after logging in, a member has to send their password to do this. A series' only
+// organizer can't, since that would leave a season with nobody to run it.
 fn leave(caller: SignedIn<Text>, request: Request) -> Response {
-  password = account.password_if_sent(request)
-  members.delete_account(request, caller, password, database, password_grace: 600s)
+  members.confirm_caller(request, caller, account.password_if_sent(request), database, grace: 10m)
+  database.write(request, caller, (state, tx) => {
+    for series in state.series_of(tx.user_id) {
+      state.seats.remove((series, tx.user_id))
+      people.check_has_organizer(state, series)
+    }
+
+    members.remove_account(edit tx, caller.id, members.as_self(), database)
+    http.empty(204)
+  })
 }

@@ -3,18 +3,71 @@ import json { Json }
 import server/http { Created, Reply, Request, Response, SignedIn }
 import server/private_rows { Private }
 import server/verbs { Verbs }
+import ../access
 import ../names { Name }
-import ../state { database, Series, SeriesId }
+import ../state { database, Role, Series, SeriesId, State }
 
-pub fn add_routes(edit router: http.Router<Text>) { router.write("POST /series", create) }
+pub fn add_routes(edit router: http.Router<Text>) {
+  router.write("POST /series", create)
+  router.read("GET /series", list)
+  router.read("GET /series/:series", show)
+  router.write("PATCH /series/:series", change)
+  router.write("DELETE /series/:series", delete)
+}
 
-data NewSeries is Json { name: Name }
-data SeriesView is Json { id: SeriesId, name: Text }
+data SeriesFields is Json { name: Name }
+data SeriesView is Json { id: SeriesId, name: Text, your_role: Role }
 
-fn create(caller: SignedIn<Text>, request: Request, new: NewSeries) -> Response {
+fn view(id: Str, series: Series, your_role: Role) -> SeriesView {
+  SeriesView { id, name: series.name, your_role }
+}
+
+fn create(caller: SignedIn<Text>, request: Request, new: SeriesFields) -> Response {
   database.write(request, caller, (state, tx) => {
-    id = tx.new_id()
-    state.series.insert(id, Private(id, Series { name: new.name, creator: tx.user_id }))
-    Created(SeriesView { id, name: new.name }).respond()
+    (id, series) = (tx.new_id(), Series { name: new.name, creator: tx.user_id })
+    state.series.insert(id, Private(id, series))
+    state.seats.insert((id, tx.user_id), :organizer)
+    Created(view(id, series, :organizer)).respond()
+  })
+}
+
+fn view_for(state: State, caller: SignedIn<Text>, id: Str) -> SeriesView {
+  viewer = access.viewer_for(state, caller, id)
+  view(id, viewer.open(state.series.get(id)), viewer.role)
+}
+
+data SeriesList is Json { series: List<SeriesView> }
+
+fn list(caller: SignedIn<Text>, request: Request) -> SeriesList {
+  database.read(request, state => {
+    SeriesList { series: state.series_of(caller.id).map(id => view_for(state, caller, id)) }
+  })
+}
+
+fn show(caller: SignedIn<Text>, request: Request, series: Str) -> SeriesView {
+  database.read(request, state => view_for(state, caller, series))
+}
+
+fn change(
+  caller: SignedIn<Text>,
+  request: Request,
+  series: Str,
+  patch: http.Patch<SeriesFields>,
+) -> Response {
+  database.write(request, caller, (state, tx) => {
+    viewer = access.writer_for(state, tx, series, :organize)
+    current = viewer.open(state.series.get(series))
+    fields = patch.applied_to(SeriesFields { name: current.name })
+    changed = Series { ..current, name: fields.name }
+    state.series.put(series, viewer.seal(changed))
+    http.json_of(200, view(series, changed, viewer.role))
+  })
+}
+
+fn delete(caller: SignedIn<Text>, request: Request, series: Str) -> Response {
+  database.write(request, caller, (state, tx) => {
+    _ = access.writer_for(state, tx, series, :organize)
+    state.remove_series(series)
+    http.empty(204)
   })
 }

@@ -1,0 +1,52 @@
+// Who may do what. Handlers look inside a series' rows only through a Viewer.
+import error
+import server/http { SignedIn }
+import server/private_rows { Private, Reader }
+import server/saved_state { Tx }
+import ./state { MemberId, Role, SeriesId, State }
+
+pub type Action = see | officiate | organize
+
+table may(role: Role, action: Action) -> Bool {
+  :organizer | _                  => true
+  :officer   | :see or :officiate => true
+  :sailor    | :see               => true
+  _          | _                  => false
+}
+
+// One of a series' people.
+pub check Viewer { reader: Reader, pub readonly role: Role }
+
+// To anyone but its people, a series doesn't exist.
+pub fn viewer_for(state: State, caller: SignedIn<Text>, series: Str) -> Viewer {
+  claim succeeds == (state.role(series, caller.id) is not none)
+  claim if succeeds { result.reader.owner == series }
+
+  role = error.found(state.role(series, caller.id))
+  Viewer { reader: private_rows.read_as(series), role }
+}
+
+// The same inside a change, for someone whose role has to allow `action`.
+pub fn writer_for(state: State, tx: Tx, series: Str, action: Action) -> Viewer {
+  claim succeeds == (state.role(series, tx.user_id) is some(held) and may(held, action))
+  claim if succeeds { result.reader.owner == series }
+
+  role = error.found(state.role(series, tx.user_id))
+  if not may(role, action) {
+    fail error.forbidden("your role in this series doesn't allow that", code: "not_allowed")
+  }
+
+  Viewer { reader: private_rows.read_as(series), role }
+}
+
+// Anyone may leave a series, and only an organizer may remove someone else.
+pub fn action_to_remove(tx: Tx, member: MemberId) -> Action {
+  if member == tx.user_id { :see } else { :organize }
+}
+
+// Fails with 404 if the row is missing, or is in another series.
+pub fn Viewer.open<T: Copy + Owned>(self, stored: Private<T>?) -> T {
+  error.found(error.found(stored).read(@reader))
+}
+
+pub fn Viewer.seal<T>(self, take row: T) -> Private<T> { Private(@reader.owner, row) }

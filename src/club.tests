@@ -1,0 +1,35 @@
+// Helpers that drive the API as a sailing program would.
+import json
+import server/scenarios { Reply, TestClient, anonymous, as_user }
+
+pub fn sign_up(name: Str) -> TestClient {
+  as_user(name).with_login(anonymous().post("/join", "name={name}&password={name}+password", :form))
+}
+
+// A new series, with its organizer. `path` is the series' own.
+pub data Club { organizer: TestClient, path: Text }
+
+pub fn Club.new(organizer_name: Str) -> Club {
+  organizer = sign_up(organizer_name)
+  created = organizer.post("/series", json.object().put("name", "{organizer_name} cup").finish())
+  Club { organizer, path: "/series/{created.text_at("id")}" }
+}
+
+pub fn Club.get(self, path: Str) -> Reply { @organizer.get(@path + path) }
+pub fn Club.post(self, path: Str, body: Str) -> Reply { @organizer.post(@path + path, body) }
+pub fn Club.put(self, path: Str, body: Str) -> Reply { @organizer.put(@path + path, body) }
+pub fn Club.patch(self, path: Str, body: Str) -> Reply { @organizer.patch(@path + path, body) }
+pub fn Club.delete(self, path: Str) -> Reply { @organizer.delete(@path + path) }
+
+pub fn Club.set_role(self, name: Str, role: Str) -> Reply {
+  @post("/people", json.object().put("name", name).put("role", role).finish())
+}
+
+// Signs someone up and gives them a role. Returns their client and their id.
+pub fn Club.add_person(self, name: Str, role: Str) -> (TestClient, Text) {
+  client = sign_up(name)
+  (client, @set_role(name, role).text_at("id"))
+}
+
+// The status and the error's code, as in "409 name_taken".
+pub fn refusal(reply: Reply) -> Text { "{reply.status()} {reply.text_at("error")}" }
