@@ -3,7 +3,7 @@ import error
 import server/http { SignedIn }
 import server/private_rows { Private, Reader }
 import server/saved_state { Tx }
-import ./state { MemberId, Role, SeriesId, State }
+import ./state { MemberId, Role, SeriesId, SeriesRows, State }
 
 pub type Action = see | officiate | organize
 
@@ -50,3 +50,19 @@ pub fn Viewer.open<T: Copy + Owned>(self, stored: Private<T>?) -> T {
 }
 
 pub fn Viewer.seal<T>(self, take row: T) -> Private<T> { Private(@reader.owner, row) }
+
+pub fn Viewer.key(self, id: Str) -> (SeriesId, Text) { (@reader.owner, id) }
+
+pub fn Viewer.row<T: Copy + Owned>(self, rows: SeriesRows<T>, id: Str) -> T {
+  @open(rows.get(@key(id)))
+}
+
+// The series' rows by id, in the order that they were created.
+pub fn Viewer.rows<T: Copy + Owned>(self, rows: SeriesRows<T>) -> Map<Text, T> {
+  var found = Map<Text, T>()
+  for row in rows.all().under(@reader.owner) {
+    found[row.key().1] = row.value().read(@reader) else panic("a row is private to its own series")
+  }
+
+  found
+}

@@ -31,5 +31,10 @@ pub fn Club.add_person(self, name: Str, role: Str) -> (TestClient, Text) {
   (client, @set_role(name, role).text_at("id"))
 }
 
+// Returns the sailor's id.
+pub fn Club.add_sailor(self, name: Str) -> Text {
+  @post("/sailors", json.object().put("name", name).finish()).text_at("id")
+}
+
 // The status and the error's code, as in "409 name_taken".
 pub fn refusal(reply: Reply) -> Text { "{reply.status()} {reply.text_at("error")}" }

@@ -14,6 +14,7 @@ import ./access
 import ./routes/accounts
 import ./routes/people
 import ./routes/series
+import ./routes/sailors
 import ./state { database }
 
 // A series' rows can only be read for one of its people. That takes this claim and the ones in
@@ -24,6 +25,7 @@ fn add_routes(edit router: http.Router<Text>) {
   accounts.add_routes(edit router)
   series.add_routes(edit router)
   people.add_routes(edit router)
+  sailors.add_routes(edit router)
   router.health("/healthz", () => true)
 }
 

@@ -65,6 +65,18 @@ test "when both organizers leave at once, one has to stay" with scenarios {
   })
 }
 
+test "sailors are added, renamed and removed, and no two share a name" with scenarios {
+  with_server(() => {
+    club = Club("olga")
+    (ann, bo) = (club.add_sailor("Ann"), club.add_sailor("Bo"))
+    expect refusal(club.post("/sailors", `{"name":" ANN"}`)) == "409 name_taken"
+    expect refusal(club.patch("/sailors/{bo}", `{"name":"Ann"}`)) == "409 name_taken"
+    expect club.patch("/sailors/{bo}", `{"name":"BO"}`).status() == 200
+    expect club.delete("/sailors/{ann}").status() == 204
+    expect club.get("/sailors").json_at("sailors") == "[\{\"id\":\"{bo}\",\"name\":\"BO\"}]"
+  })
+}
+
 fn set_up_customer(name: Str) -> Customer {
   club = Club(name)
   (officer, _) = club.add_person("{name}-officer", "officer")

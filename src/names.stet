@@ -1,3 +1,13 @@
 // The names that people give to a series and to the things in it.
+import error
+import unicode
 
 pub type Name = Text where not it.is_blank() and it.size <= 200, "must have 1 to 200 bytes of text"
+
+// Standings and tiebreaks tell sailors and boats apart by name, so two may not share one.
+pub fn check_unused(name: Str, others: [Str]) {
+  key = unicode.name_key(name)
+  if others.any(other => unicode.name_key(other) == key) {
+    fail error.conflict("that name is already used in this series", code: "name_taken")
+  }
+}

@@ -27,10 +27,16 @@ pub SeatIndexes is store.Indexes<(SeriesId, MemberId), Role> {
   fn add_keys(edit self, key: (SeriesId, MemberId), _role: Role) { @member.add(key.1) }
 }
 
+pub data Sailor { name: Name }
+
+// Rows that are found by their series and their own id.
+pub type SeriesRows<T: Copy + Owned> = store.Table<(SeriesId, Text), Private<T>>
+
 // A seat is one account's role in one series. Every other row is private to its series.
 pub type State {
   pub series: store.Table<SeriesId, Private<Series>, store.InMemory, SeriesIndexes> = store.Table(),
   pub seats: store.Table<(SeriesId, MemberId), Role, store.InMemory, SeatIndexes> = store.Table(),
+  pub sailors: SeriesRows<Sailor> = store.Table(),
 }
 
 pub State is store.Tables
@@ -52,9 +58,11 @@ pub fn State.has_organizer(self, series: Str) -> Bool {
 }
 
 pub fn State.remove_series(edit self, id: Str) {
-  State { series: _, seats: _ } = self  // A new table won't compile until it's listed here.
+  // A new table won't compile until it's listed here.
+  State { series: _, seats: _, sailors: _ } = self
   @series.remove(id)
   _ = @seats.remove_range(:under(id))
+  _ = @sailors.remove_range(:under(id))
 }
 
 pub State is saved_state.Stored {
@@ -62,7 +70,7 @@ pub State is saved_state.Stored {
 
   // This runs after every change, whichever route made it. If a rule is broken, nothing is saved.
   fn rules(before: State, after: State, edit tx: Tx) {
-    State { series: _, seats: _ } = after  // A new table needs a line in each of these.
+    State { series: _, seats: _, sailors: _ } = after  // A new table needs a line in each of these.
     tx.guard_rule("a row is private to its own series", is_filed_rightly(before, after))
     tx.guard_rule(
       "a change is made by someone whose role allows it",
@@ -75,6 +83,11 @@ pub State is saved_state.Stored {
 
 fn is_filed_rightly(before: State, after: State) -> Bool {
   after.series.all_changes(before.series, (id, _, row) => row is none or row?.owner == id)
+    and are_filed_rightly(before.sailors, after.sailors)
+}
+
+fn are_filed_rightly<T: Copy + Owned + Equal>(before: SeriesRows<T>, after: SeriesRows<T>) -> Bool {
+  after.all_changes(before, ((series, _), _, row) => row is none or row?.owner == series)
 }
 
 // Whoever creates a series organizes it from the start.
@@ -87,6 +100,10 @@ fn is_permitted(before: State, after: State, user: Str) -> Bool {
     and after.seats.all_changes(before.seats, ((series, member), _, role) => {
       before.lets_organize(series, user) or (member == user and role is none)
     })
+    and after.sailors.all_changes(
+      before.sailors,
+      ((series, _), _, _) => before.lets_organize(series, user),
+    )
 }
 
 fn keeps_organizers(before: State, after: State) -> Bool {
@@ -110,4 +127,17 @@ fn guard_quotas(before: State, after: State, edit tx: Tx) {
     ),
     message: "A series can have at most 1,000 people.",
   )
+  tx.guard_rule(
+    "a series has at most 500 sailors",
+    are_at_most(500, before.sailors, after.sailors),
+    message: "A series can have at most 500 sailors.",
+  )
+}
+
+fn are_at_most<T: Copy + Owned + Equal>(
+  limit: Int,
+  before: SeriesRows<T>,
+  after: SeriesRows<T>,
+) -> Bool {
+  after.all_changes(before, ((series, _), _, _) => after.count_under(series) <= limit)
 }

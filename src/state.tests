@@ -51,3 +51,14 @@ test "a series has at most 1,000 people" {
     state => for i in 3..1_001 { state.seats.put(("spring", "{i}"), :sailor) },
   )
 }
+
+fn add_sailor(edit state: State, id: Str, owner: Str = "spring") {
+  state.sailors.put(("spring", id), Private(owner, Sailor { name: "Ann" }))
+}
+
+test "only an organizer adds sailors, up to 500, and they're private to the series" {
+  expect not is_allowed(each("rob", "sam"), state => add_sailor(edit state, "ann"))
+  expect not is_allowed("olga", state => add_sailor(edit state, "ann", owner: "fall"))
+  expect is_allowed("olga", state => for i in 0..500 { add_sailor(edit state, "{i}") })
+  expect not is_allowed("olga", state => for i in 0..501 { add_sailor(edit state, "{i}") })
+}

@@ -1,0 +1,63 @@
+// The routes for the sailors who are scored in a series. A sailor needs no account.
+import json { Json }
+import server/http { Created, Reply, Request, Response, SignedIn }
+import server/verbs { Verbs }
+import ../access { Viewer }
+import ../names { Name }
+import ../state { database, Sailor, State }
+
+pub fn add_routes(edit router: http.Router<Text>) {
+  router.read("GET /series/:series/sailors", list)
+  router.write("POST /series/:series/sailors", create)
+  router.write("PATCH /series/:series/sailors/:sailor", rename)
+  router.write("DELETE /series/:series/sailors/:sailor", delete)
+}
+
+data SailorFields is Json { name: Name }
+data SailorView is Json { id: Text, name: Text }
+data SailorList is Json { sailors: List<SailorView> }
+
+fn list(caller: SignedIn<Text>, request: Request, series: Str) -> SailorList {
+  database.read(request, state => {
+    sailors = access.viewer_for(state, caller, series).rows(state.sailors)
+    SailorList { sailors: sailors.map((id, sailor) => SailorView { id, name: sailor.name }) }
+  })
+}
+
+fn save(edit state: State, viewer: Viewer, id: Str, name: Name) -> SailorView {
+  others = viewer.rows(state.sailors)
+    .filter_map((other_id, other) => if other_id != id { other.name } else { none })
+  names.check_unused(name, others)
+  state.sailors.put(viewer.key(id), viewer.seal(Sailor { name }))
+  SailorView { id, name }
+}
+
+fn create(caller: SignedIn<Text>, request: Request, series: Str, new: SailorFields) -> Response {
+  database.write(request, caller, (state, tx) => {
+    viewer = access.writer_for(state, tx, series, :organize)
+    Created(save(edit state, viewer, tx.new_id(), new.name)).respond()
+  })
+}
+
+fn rename(
+  caller: SignedIn<Text>,
+  request: Request,
+  series: Str,
+  sailor: Str,
+  new: SailorFields,
+) -> Response {
+  database.write(request, caller, (state, tx) => {
+    viewer = access.writer_for(state, tx, series, :organize)
+    _ = viewer.row(state.sailors, sailor)
+    http.json_of(200, save(edit state, viewer, sailor, new.name))
+  })
+}
+
+fn delete(caller: SignedIn<Text>, request: Request, series: Str, sailor: Str) -> Response {
+  database.write(request, caller, (state, tx) => {
+    viewer = access.writer_for(state, tx, series, :organize)
+    _ = viewer.row(state.sailors, sailor)
+    state.sailors.remove(viewer.key(sailor))
+    http.empty(204)
+  })
+}
