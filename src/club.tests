@@ -36,5 +36,10 @@ pub fn Club.add_sailor(self, name: Str) -> Text {
   @post("/sailors", json.object().put("name", name).finish()).text_at("id")
 }
 
+// Returns the boat's id.
+pub fn Club.add_boat(self, name: Str, handicap: Str) -> Text {
+  @post("/boats", "\{\"name\":{json.quote(name)},\"handicap\":{handicap}}").text_at("id")
+}
+
 // The status and the error's code, as in "409 name_taken".
 pub fn refusal(reply: Reply) -> Text { "{reply.status()} {reply.text_at("error")}" }

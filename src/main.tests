@@ -77,6 +77,25 @@ test "sailors are added, renamed and removed, and no two share a name" with scen
   })
 }
 
+test "a handicap changes at once, or on the day that's announced" with scenarios {
+  with_server(() => {
+    club = Club("olga")
+    boat = club.add_boat("Hansa", "0.625")
+    expect refusal(club.post("/boats", `{"name":"hansa","handicap":1}`)) == "409 name_taken"
+    for bad in ["0", "-1", "0.6251", "100.001"] {
+      expect club.post("/boats/{boat}/handicaps", "\{\"handicap\":{bad}}").status() == 400
+    }
+
+    expect club.post("/boats/{boat}/handicaps", `{"handicap":0.65}`).json_at("handicap") == "0.650"
+    announced = `{"handicap":0.7,"from":"2027-03-02T00:00:00Z"}`
+    expect club.post("/boats/{boat}/handicaps", announced).json_at("handicap") == "0.650"
+    wait(day)
+    expect club.patch("/boats/{boat}", `{"name":"Liberty"}`).json_at("handicap") == "0.700"
+    expect club.delete("/boats/{boat}").status() == 204
+    expect club.get("/boats").int_at("boats.size") == 0
+  })
+}
+
 fn set_up_customer(name: Str) -> Customer {
   club = Club(name)
   (officer, _) = club.add_person("{name}-officer", "officer")

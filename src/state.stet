@@ -3,6 +3,7 @@ import json { Json }
 import server/private_rows { Private }
 import server/saved_state { Tx }
 import server/store
+import ./boats { Boat }
 import ./names { Name }
 
 pub type SeriesId = Text
@@ -37,6 +38,7 @@ pub type State {
   pub series: store.Table<SeriesId, Private<Series>, store.InMemory, SeriesIndexes> = store.Table(),
   pub seats: store.Table<(SeriesId, MemberId), Role, store.InMemory, SeatIndexes> = store.Table(),
   pub sailors: SeriesRows<Sailor> = store.Table(),
+  pub boats: SeriesRows<Boat> = store.Table(),
 }
 
 pub State is store.Tables
@@ -59,10 +61,11 @@ pub fn State.has_organizer(self, series: Str) -> Bool {
 
 pub fn State.remove_series(edit self, id: Str) {
   // A new table won't compile until it's listed here.
-  State { series: _, seats: _, sailors: _ } = self
+  State { series: _, seats: _, sailors: _, boats: _ } = self
   @series.remove(id)
   _ = @seats.remove_range(:under(id))
   _ = @sailors.remove_range(:under(id))
+  _ = @boats.remove_range(:under(id))
 }
 
 pub State is saved_state.Stored {
@@ -70,7 +73,8 @@ pub State is saved_state.Stored {
 
   // This runs after every change, whichever route made it. If a rule is broken, nothing is saved.
   fn rules(before: State, after: State, edit tx: Tx) {
-    State { series: _, seats: _, sailors: _ } = after  // A new table needs a line in each of these.
+    // A new table needs a line in each of these.
+    State { series: _, seats: _, sailors: _, boats: _ } = after
     tx.guard_rule("a row is private to its own series", is_filed_rightly(before, after))
     tx.guard_rule(
       "a change is made by someone whose role allows it",
@@ -84,6 +88,7 @@ pub State is saved_state.Stored {
 fn is_filed_rightly(before: State, after: State) -> Bool {
   after.series.all_changes(before.series, (id, _, row) => row is none or row?.owner == id)
     and are_filed_rightly(before.sailors, after.sailors)
+    and are_filed_rightly(before.boats, after.boats)
 }
 
 fn are_filed_rightly<T: Copy + Owned + Equal>(before: SeriesRows<T>, after: SeriesRows<T>) -> Bool {
@@ -102,6 +107,10 @@ fn is_permitted(before: State, after: State, user: Str) -> Bool {
     })
     and after.sailors.all_changes(
       before.sailors,
+      ((series, _), _, _) => before.lets_organize(series, user),
+    )
+    and after.boats.all_changes(
+      before.boats,
       ((series, _), _, _) => before.lets_organize(series, user),
     )
 }
@@ -131,6 +140,11 @@ fn guard_quotas(before: State, after: State, edit tx: Tx) {
     "a series has at most 500 sailors",
     are_at_most(500, before.sailors, after.sailors),
     message: "A series can have at most 500 sailors.",
+  )
+  tx.guard_rule(
+    "a series has at most 100 boats",
+    are_at_most(100, before.boats, after.boats),
+    message: "A series can have at most 100 boats.",
   )
 }
 

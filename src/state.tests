@@ -62,3 +62,14 @@ test "only an organizer adds sailors, up to 500, and they're private to the seri
   expect is_allowed("olga", state => for i in 0..500 { add_sailor(edit state, "{i}") })
   expect not is_allowed("olga", state => for i in 0..501 { add_sailor(edit state, "{i}") })
 }
+
+fn add_boat(edit state: State, id: Str, owner: Str = "spring") {
+  state.boats.put(("spring", id), Private(owner, Boat { name: "Hansa", first_handicap: 1 }))
+}
+
+test "only an organizer adds boats, up to 100, and they're private to the series" {
+  expect not is_allowed(each("rob", "sam"), state => add_boat(edit state, "hansa"))
+  expect not is_allowed("olga", state => add_boat(edit state, "hansa", owner: "fall"))
+  expect is_allowed("olga", state => for i in 0..100 { add_boat(edit state, "{i}") })
+  expect not is_allowed("olga", state => for i in 0..101 { add_boat(edit state, "{i}") })
+}

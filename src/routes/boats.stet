@@ -1,0 +1,110 @@
+// The routes for a series' boats and their handicaps.
+import error
+import json { Json }
+import server/http { Created, Reply, Request, Response, SignedIn }
+import server/verbs { Verbs }
+import ../access { Viewer }
+import ../boats { Boat, Handicap, HandicapChange }
+import ../names { Name }
+import ../state { database, State }
+
+const max_changes = 500
+
+pub fn add_routes(edit router: http.Router<Text>) {
+  router.read("GET /series/:series/boats", list)
+  router.write("POST /series/:series/boats", create)
+  router.write("PATCH /series/:series/boats/:boat", rename)
+  router.write("DELETE /series/:series/boats/:boat", delete)
+  router.write("POST /series/:series/boats/:boat/handicaps", change_handicap)
+}
+
+// `handicap` is the one for a race that starts now.
+data BoatView is Json {
+  id: Text,
+  name: Text,
+  handicap: Handicap,
+  first_handicap: Handicap,
+  changes: List<HandicapChange>,
+}
+
+fn view(id: Str, boat: Boat, now: Moment) -> BoatView {
+  Boat { name, first_handicap, changes } = boat
+  BoatView { id, name, handicap: boat.handicap_at(now), first_handicap, changes }
+}
+
+data BoatList is Json { boats: List<BoatView> }
+
+fn list(caller: SignedIn<Text>, request: Request, series: Str) -> BoatList {
+  now = Clock.now()
+  database.read(request, state => {
+    fleet = access.viewer_for(state, caller, series).rows(state.boats)
+    BoatList { boats: fleet.map((id, boat) => view(id, boat, now)) }
+  })
+}
+
+fn save(edit state: State, viewer: Viewer, id: Str, boat: Boat) {
+  others = viewer.rows(state.boats)
+    .filter_map((other_id, other) => if other_id != id { other.name } else { none })
+  names.check_unused(boat.name, others)
+  state.boats.put(viewer.key(id), viewer.seal(boat))
+}
+
+data NewBoat is Json { name: Name, handicap: Handicap }
+
+fn create(caller: SignedIn<Text>, request: Request, series: Str, new: NewBoat) -> Response {
+  database.write(request, caller, (state, tx) => {
+    viewer = access.writer_for(state, tx, series, :organize)
+    (id, boat) = (tx.new_id(), Boat { name: new.name, first_handicap: new.handicap })
+    save(edit state, viewer, id, boat)
+    Created(view(id, boat, tx.now)).respond()
+  })
+}
+
+data NewName is Json { name: Name }
+
+fn rename(
+  caller: SignedIn<Text>,
+  request: Request,
+  series: Str,
+  boat: Str,
+  new: NewName,
+) -> Response {
+  database.write(request, caller, (state, tx) => {
+    viewer = access.writer_for(state, tx, series, :organize)
+    renamed = Boat { ..viewer.row(state.boats, boat), name: new.name }
+    save(edit state, viewer, boat, renamed)
+    http.json_of(200, view(boat, renamed, tx.now))
+  })
+}
+
+fn delete(caller: SignedIn<Text>, request: Request, series: Str, boat: Str) -> Response {
+  database.write(request, caller, (state, tx) => {
+    viewer = access.writer_for(state, tx, series, :organize)
+    _ = viewer.row(state.boats, boat)
+    state.boats.remove(viewer.key(boat))
+    http.empty(204)
+  })
+}
+
+data NewHandicap is Json { handicap: Handicap, from: Moment? }
+
+fn change_handicap(
+  caller: SignedIn<Text>,
+  request: Request,
+  series: Str,
+  boat: Str,
+  new: NewHandicap,
+) -> Response {
+  database.write(request, caller, (state, tx) => {
+    viewer = access.writer_for(state, tx, series, :organize)
+    var changed = viewer.row(state.boats, boat)
+    if changed.changes.size >= max_changes {
+      fail error.conflict("a handicap can change at most {max_changes} times", code: "too_many")
+    }
+
+    from: Moment = new.from else tx.now
+    changed.change_handicap(from, new.handicap)
+    save(edit state, viewer, boat, changed)
+    Created(view(boat, changed, tx.now)).respond()
+  })
+}
