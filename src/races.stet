@@ -1,0 +1,92 @@
+// What the race officers record about one race.
+import error
+import server/store
+import ./names { Name }
+
+pub type BoatId = Text
+pub type SailorId = Text
+
+// Races are timed to the second, so that a corrected time can be shown in full.
+pub type RaceTime = Moment where it.micros() % 1_000_000 == 0, "must be a whole second"
+
+// A boat is `racing` until an officer says how its race ended.
+pub type Outcome = racing | finished(RaceTime) | did_not_start | did_not_finish | retired
+
+fn Outcome.fits(self, start: Moment) -> Bool { self is not :finished(at) or start < at }
+
+pub data Entry { outcome: Outcome = :racing }
+
+// `crews` is keyed by sailor, so nobody can be in two boats.
+pub type Race {
+  pub name: Name,
+  pub is_abandoned: Bool = false,
+  pub readonly start: RaceTime,
+  pub readonly entries: Map<BoatId, Entry> = Map(),
+  pub readonly crews: Map<SailorId, BoatId> = Map(),
+}
+  claim every _, entry in @entries { entry.outcome.fits(@start) }
+  claim every _, boat in @crews { @entries.has(boat) }
+
+pub Race is store.Row
+pub Race is Equal
+
+pub fn Race.new(name: Name, start: RaceTime) -> Race { Race { name, start } }
+
+fn Race.has_outcomes(self) -> Bool { @entries.any((_, entry) => entry.outcome is not :racing) }
+
+// An outcome settles it even if the server's clock has since been set back.
+pub fn Race.is_sailed(self, now: Moment) -> Bool { @start <= now or @has_outcomes() }
+
+pub fn Race.crew_of(self, boat: Str) -> List<SailorId> {
+  @crews.keys().filter(sailor => @crews.get(sailor) == boat).sorted()
+}
+
+pub fn Race.move_start(edit self, start: RaceTime, now: Moment) {
+  if start == @start { return }
+  if not @entries.all((_, entry) => entry.outcome.fits(start)) {
+    fail error.conflict("the start has to be before every finish", code: "finish_before_start")
+  }
+
+  if start > now and @has_outcomes() {
+    fail error.conflict("a race that has results can't start in the future", code: "in_the_future")
+  }
+
+  @start = start
+}
+
+// Enters the boat if it's new to the race, and replaces its crew.
+pub fn Race.set_crew(edit self, boat: Str, crew: [SailorId]) {
+  if crew.any(sailor => @crews.get(sailor) is some(other) and other != boat) {
+    fail error.conflict("one of that crew is in another boat in this race", code: "already_aboard")
+  }
+
+  if not @entries.has(boat) { @entries[boat] = Entry {} }
+  @crews.retain((_, aboard) => aboard != boat)
+  for sailor in crew { @crews[sailor] = boat }
+}
+
+pub fn Race.withdraw(edit self, boat: Str) {
+  _ = error.found(@entries.get(boat))
+  @crews.retain((_, aboard) => aboard != boat)
+  @entries.retain((entered, _) => entered != boat)
+}
+
+// How far an officer's watch may be ahead of the server's clock.
+const clock_tolerance = 5m
+
+pub fn Race.set_outcome(edit self, boat: Str, outcome: Outcome, now: Moment) {
+  entry = error.found(@entries.get(boat))
+  if outcome is not :racing and @start > now {
+    fail error.conflict("the race hasn't started", code: "in_the_future")
+  }
+
+  if outcome is :finished(at) and at > now + clock_tolerance {
+    fail error.conflict("that finish is in the future", code: "in_the_future")
+  }
+
+  if not outcome.fits(@start) {
+    fail error.conflict("a finish has to be after the start", code: "finish_before_start")
+  }
+
+  @entries[boat] = Entry { ..entry, outcome }
+}

@@ -1,0 +1,59 @@
+fn at(second: Int) -> RaceTime { Moment.from_seconds(second) }
+
+fn race_with_two_boats() -> Race {
+  var race = Race("Race 1", at(1_000))
+  race.set_crew("hansa", ["bo", "ann"])
+  race.set_crew("sonar", ["cy"])
+  race
+}
+
+fn refusal(change: fn(edit Race) fails error.Error) -> Text {
+  var race = race_with_two_boats()
+  change(edit race) catch e { return e.client_code() }
+  "none"
+}
+
+test "a sailor is in one boat at a time, and a change of crew keeps the boat's finish" {
+  expect refusal(race => race.set_crew("sonar", ["cy", "ann"])) == "already_aboard"
+
+  var race = race_with_two_boats()
+  race.set_outcome("hansa", :finished(at(2_000)), at(2_000))
+  race.set_crew("hansa", ["bo"])
+  race.set_crew("sonar", ["cy", "ann"])
+  expect race.crew_of("hansa") == ["bo"] and race.crew_of("sonar") == ["ann", "cy"]
+  expect race.entries.get("hansa")?.outcome == :finished(at(2_000))
+
+  race.withdraw("sonar")
+  expect race.crews.keys() == ["bo"] and race.entries.keys() == ["hansa"]
+}
+
+test "a finish is after the start, and not in the future" {
+  now = at(2_000)
+  expect refusal(race => race.set_outcome("hansa", :finished(at(1_000)), now))
+    == "finish_before_start"
+  expect refusal(race => race.set_outcome("hansa", :finished(at(1_001)), now)) == "none"
+  expect refusal(race => race.set_outcome("hansa", :finished(at(2_300)), now)) == "none"
+  expect refusal(race => race.set_outcome("hansa", :finished(at(2_301)), now)) == "in_the_future"
+  expect refusal(race => race.set_outcome("hansa", :retired, at(999))) == "in_the_future"
+}
+
+test "a start can be postponed or corrected, but not to after a result" {
+  now = at(2_000)
+  expect refusal(race => race.move_start(at(9_000), now)) == "none"
+  expect refusal(race => {
+    race.set_outcome("hansa", :finished(at(1_500)), now)
+    race.move_start(at(1_500), now)
+  }) == "finish_before_start"
+
+  expect refusal(race => {
+    race.set_outcome("hansa", :retired, now)
+    race.move_start(at(9_000), now)
+  }) == "in_the_future"
+}
+
+test "a race with a result stays sailed if the clock is set back" {
+  var race = race_with_two_boats()
+  expect race.is_sailed(at(1_000)) and not race.is_sailed(at(999))
+  race.set_outcome("hansa", :retired, at(2_000))
+  expect race.is_sailed(at(999))
+}
