@@ -1,5 +1,6 @@
 // Helpers that drive the API as a sailing program would.
 import json
+import time
 import server/scenarios { Reply, TestClient, anonymous, as_user }
 
 pub fn sign_up(name: Str) -> TestClient {
@@ -39,6 +40,28 @@ pub fn Club.add_sailor(self, name: Str) -> Text {
 // Returns the boat's id.
 pub fn Club.add_boat(self, name: Str, handicap: Str) -> Text {
   @post("/boats", "\{\"name\":{json.quote(name)},\"handicap\":{handicap}}").text_at("id")
+}
+
+// A race's path within the series, and its start.
+pub data PostedRace { path: Text, start: Moment }
+
+// The race starts at noon on this day of February 2027. A scene begins on March 1.
+pub fn Club.add_race(self, name: Str, day: Int) -> PostedRace {
+  start = time.parse("2027-02-01T12:00:00Z") else panic("that's a time")
+  at = start + 24h * (day - 1)
+  id = @post("/races", json.object().put("name", name).put("start", "{at}").finish()).text_at("id")
+  PostedRace { path: "/races/{id}", start: at }
+}
+
+pub fn Club.set_crew(self, race: PostedRace, boat: Str, crew: List<Text>) -> Reply {
+  @put("{race.path}/boats/{boat}", json.object().put("crew", crew).finish())
+}
+
+// Posts a boat's crew, and then its finish.
+pub fn Club.sail(self, race: PostedRace, boat: Str, crew: List<Text>, elapsed: Duration) {
+  expect @set_crew(race, boat, crew).status() == 200
+  finish = json.object().put("status", "finished").put("at", "{race.start + elapsed}").finish()
+  expect @put("{race.path}/boats/{boat}/finish", finish).status() == 200
 }
 
 // The status and the error's code, as in "409 name_taken".

@@ -14,6 +14,7 @@ import ./access
 import ./routes/accounts
 import ./routes/people
 import ./routes/series
+import ./routes/races
 import ./routes/boats
 import ./routes/sailors
 import ./state { database }
@@ -28,6 +29,7 @@ fn add_routes(edit router: http.Router<Text>) {
   people.add_routes(edit router)
   sailors.add_routes(edit router)
   boats.add_routes(edit router)
+  races.add_routes(edit router)
   router.health("/healthz", () => true)
 }
 

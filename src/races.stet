@@ -37,6 +37,8 @@ fn Race.has_outcomes(self) -> Bool { @entries.any((_, entry) => entry.outcome is
 // An outcome settles it even if the server's clock has since been set back.
 pub fn Race.is_sailed(self, now: Moment) -> Bool { @start <= now or @has_outcomes() }
 
+pub fn Race.has_sailor(self, sailor: Str) -> Bool { @crews.has(sailor) }
+
 pub fn Race.crew_of(self, boat: Str) -> List<SailorId> {
   @crews.keys().filter(sailor => @crews.get(sailor) == boat).sorted()
 }

@@ -5,6 +5,7 @@ import server/saved_state { Tx }
 import server/store
 import ./boats { Boat }
 import ./names { Name }
+import ./races { Race }
 
 pub type SeriesId = Text
 pub type MemberId = Text
@@ -39,6 +40,7 @@ pub type State {
   pub seats: store.Table<(SeriesId, MemberId), Role, store.InMemory, SeatIndexes> = store.Table(),
   pub sailors: SeriesRows<Sailor> = store.Table(),
   pub boats: SeriesRows<Boat> = store.Table(),
+  pub races: SeriesRows<Race> = store.Table(),
 }
 
 pub State is store.Tables
@@ -61,11 +63,12 @@ pub fn State.has_organizer(self, series: Str) -> Bool {
 
 pub fn State.remove_series(edit self, id: Str) {
   // A new table won't compile until it's listed here.
-  State { series: _, seats: _, sailors: _, boats: _ } = self
+  State { series: _, seats: _, sailors: _, boats: _, races: _ } = self
   @series.remove(id)
   _ = @seats.remove_range(:under(id))
   _ = @sailors.remove_range(:under(id))
   _ = @boats.remove_range(:under(id))
+  _ = @races.remove_range(:under(id))
 }
 
 pub State is saved_state.Stored {
@@ -74,7 +77,7 @@ pub State is saved_state.Stored {
   // This runs after every change, whichever route made it. If a rule is broken, nothing is saved.
   fn rules(before: State, after: State, edit tx: Tx) {
     // A new table needs a line in each of these.
-    State { series: _, seats: _, sailors: _, boats: _ } = after
+    State { series: _, seats: _, sailors: _, boats: _, races: _ } = after
     tx.guard_rule("a row is private to its own series", is_filed_rightly(before, after))
     tx.guard_rule(
       "a change is made by someone whose role allows it",
@@ -89,6 +92,7 @@ fn is_filed_rightly(before: State, after: State) -> Bool {
   after.series.all_changes(before.series, (id, _, row) => row is none or row?.owner == id)
     and are_filed_rightly(before.sailors, after.sailors)
     and are_filed_rightly(before.boats, after.boats)
+    and are_filed_rightly(before.races, after.races)
 }
 
 fn are_filed_rightly<T: Copy + Owned + Equal>(before: SeriesRows<T>, after: SeriesRows<T>) -> Bool {
@@ -112,6 +116,10 @@ fn is_permitted(before: State, after: State, user: Str) -> Bool {
     and after.boats.all_changes(
       before.boats,
       ((series, _), _, _) => before.lets_organize(series, user),
+    )
+    and after.races.all_changes(
+      before.races,
+      ((series, _), _, _) => before.role(series, user) is some(:organizer | :officer),
     )
 }
 
@@ -145,6 +153,11 @@ fn guard_quotas(before: State, after: State, edit tx: Tx) {
     "a series has at most 100 boats",
     are_at_most(100, before.boats, after.boats),
     message: "A series can have at most 100 boats.",
+  )
+  tx.guard_rule(
+    "a series has at most 200 races",
+    are_at_most(200, before.races, after.races),
+    message: "A series can have at most 200 races.",
   )
 }
 

@@ -73,3 +73,14 @@ test "only an organizer adds boats, up to 100, and they're private to the series
   expect is_allowed("olga", state => for i in 0..100 { add_boat(edit state, "{i}") })
   expect not is_allowed("olga", state => for i in 0..101 { add_boat(edit state, "{i}") })
 }
+
+fn add_race(edit state: State, id: Str, owner: Str = "spring") {
+  state.races.put(("spring", id), Private(owner, Race("Race 1", Moment.epoch())))
+}
+
+test "only officers and organizers post races, up to 200, and they're private to the series" {
+  expect not is_allowed(each("sam", "stranger"), state => add_race(edit state, "1"))
+  expect not is_allowed("rob", state => add_race(edit state, "1", owner: "fall"))
+  expect is_allowed(each("rob", "olga"), state => for i in 0..200 { add_race(edit state, "{i}") })
+  expect not is_allowed("rob", state => for i in 0..201 { add_race(edit state, "{i}") })
+}

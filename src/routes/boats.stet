@@ -81,6 +81,10 @@ fn delete(caller: SignedIn<Text>, request: Request, series: Str, boat: Str) -> R
   database.write(request, caller, (state, tx) => {
     viewer = access.writer_for(state, tx, series, :organize)
     _ = viewer.row(state.boats, boat)
+    if viewer.rows(state.races).any((_, race) => race.entries.has(boat)) {
+      fail error.conflict("that boat is entered in a race", code: "in_use")
+    }
+
     state.boats.remove(viewer.key(boat))
     http.empty(204)
   })

@@ -1,4 +1,5 @@
 // The routes for the sailors who are scored in a series. A sailor needs no account.
+import error
 import json { Json }
 import server/http { Created, Reply, Request, Response, SignedIn }
 import server/verbs { Verbs }
@@ -57,6 +58,10 @@ fn delete(caller: SignedIn<Text>, request: Request, series: Str, sailor: Str) ->
   database.write(request, caller, (state, tx) => {
     viewer = access.writer_for(state, tx, series, :organize)
     _ = viewer.row(state.sailors, sailor)
+    if viewer.rows(state.races).any((_, race) => race.has_sailor(sailor)) {
+      fail error.conflict("that sailor is named in a race", code: "in_use")
+    }
+
     state.sailors.remove(viewer.key(sailor))
     http.empty(204)
   })

@@ -1,0 +1,148 @@
+// The routes by which race officers post starts, crews and finishes. Each replies with the race as
+// it now stands.
+import error
+import json { Json }
+import server/http { Request, Response, SignedIn }
+import server/verbs { Verbs }
+import ../access { Viewer }
+import ../names { Name }
+import ../races { Outcome, Race, RaceTime, SailorId }
+import ../state { database, State }
+import ./race_views { RaceSummary, RaceView }
+
+pub fn add_routes(edit router: http.Router<Text>) {
+  router.read("GET /series/:series/races", list)
+  router.write("POST /series/:series/races", create)
+  router.read("GET /series/:series/races/:race", show)
+  router.write("PATCH /series/:series/races/:race", change)
+  router.write("PUT /series/:series/races/:race/boats/:boat", set_crew)
+  router.write("DELETE /series/:series/races/:race/boats/:boat", withdraw)
+  router.write("PUT /series/:series/races/:race/boats/:boat/finish", set_finish)
+}
+
+data RaceList is Json { races: List<RaceSummary> }
+
+fn list(caller: SignedIn<Text>, request: Request, series: Str) -> RaceList {
+  database.read(request, state => {
+    all = access.viewer_for(state, caller, series).rows(state.races)
+    RaceList {
+      races: all.map((id, race) => race_views.summary(id, race)).sorted_by(race => race.start),
+    }
+  })
+}
+
+fn show(caller: SignedIn<Text>, request: Request, series: Str, race: Str) -> RaceView {
+  database.read(
+    request,
+    state => race_views.view(state, access.viewer_for(state, caller, series), race),
+  )
+}
+
+data NewRace is Json { name: Name, start: RaceTime }
+
+fn create(caller: SignedIn<Text>, request: Request, series: Str, new: NewRace) -> Response {
+  database.write(request, caller, (state, tx) => {
+    viewer = access.writer_for(state, tx, series, :officiate)
+    id = tx.new_id()
+    state.races.insert(viewer.key(id), viewer.seal(Race(new.name, new.start)))
+    http.json_of(201, race_views.view(state, viewer, id))
+  })
+}
+
+// Saves a race that has been edited, and returns the reply.
+fn save(edit state: State, viewer: Viewer, id: Str, take race: Race) -> Response {
+  state.races.put(viewer.key(id), viewer.seal(race))
+  http.json_of(200, race_views.view(state, viewer, id))
+}
+
+data RaceFields is Json { name: Name, start: RaceTime, is_abandoned: Bool }
+
+fn change(
+  caller: SignedIn<Text>,
+  request: Request,
+  series: Str,
+  race: Str,
+  patch: http.Patch<RaceFields>,
+) -> Response {
+  database.write(request, caller, (state, tx) => {
+    viewer = access.writer_for(state, tx, series, :officiate)
+    var edited = viewer.row(state.races, race)
+    Race { name, start, is_abandoned, .. } = edited
+    fields = patch.applied_to(RaceFields { name, start, is_abandoned })
+    edited.move_start(fields.start, tx.now)
+    edited.name = fields.name
+    edited.is_abandoned = fields.is_abandoned
+    save(edit state, viewer, race, edited)
+  })
+}
+
+data NewCrew is Json { crew: List<SailorId> }
+
+fn set_crew(
+  caller: SignedIn<Text>,
+  request: Request,
+  series: Str,
+  race: Str,
+  boat: Str,
+  new: NewCrew,
+) -> Response {
+  database.write(request, caller, (state, tx) => {
+    viewer = access.writer_for(state, tx, series, :officiate)
+    var edited = viewer.row(state.races, race)
+    _ = viewer.row(state.boats, boat)
+    if not new.crew.all(sailor => state.sailors.has(viewer.key(sailor))) {
+      fail error.with_field(error.bad_request("has an id that isn't a sailor's"), "crew")
+    }
+
+    edited.set_crew(boat, new.crew)
+    save(edit state, viewer, race, edited)
+  })
+}
+
+fn withdraw(
+  caller: SignedIn<Text>,
+  request: Request,
+  series: Str,
+  race: Str,
+  boat: Str,
+) -> Response {
+  database.write(request, caller, (state, tx) => {
+    viewer = access.writer_for(state, tx, series, :officiate)
+    var edited = viewer.row(state.races, race)
+    edited.withdraw(boat)
+    save(edit state, viewer, race, edited)
+  })
+}
+
+type Status = racing | finished | did_not_start | did_not_finish | retired
+data NewFinish is Json { status: Status = :finished, at: RaceTime? }
+
+fn NewFinish.outcome(self) -> Outcome {
+  if @status is not :finished and @at is not none {
+    fail error.with_field(error.bad_request("is only for a boat that finished"), "at")
+  }
+
+  match @status {
+    :finished => :finished(error.check_field("at", @at, "is needed"))
+    :racing => :racing
+    :did_not_start => :did_not_start
+    :did_not_finish => :did_not_finish
+    :retired => :retired
+  }
+}
+
+fn set_finish(
+  caller: SignedIn<Text>,
+  request: Request,
+  series: Str,
+  race: Str,
+  boat: Str,
+  new: NewFinish,
+) -> Response {
+  database.write(request, caller, (state, tx) => {
+    viewer = access.writer_for(state, tx, series, :officiate)
+    var edited = viewer.row(state.races, race)
+    edited.set_outcome(boat, new.outcome(), tx.now)
+    save(edit state, viewer, race, edited)
+  })
+}
