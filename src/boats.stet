@@ -1,6 +1,8 @@
 // A boat, and the history of its handicap.
+import error
 import json { Json }
 import ./names { Name }
+import ./races { Race }
 
 // The factor that a boat's elapsed time is multiplied by, so a faster boat has a larger one.
 pub type Handicap = Decimal(3) where 0.001 <= it <= 100
@@ -15,21 +17,35 @@ pub fn Boat.handicap_at(self, start: Moment) -> Handicap {
   @changes.last_where(change => change.from <= start)?.handicap else @first_handicap
 }
 
-// This also overrides any change that was announced for after `from`.
-pub fn Boat.change_handicap(edit self, from: Moment, handicap: Handicap) {
-  claim every start: Moment {
-    @handicap_at(start) == if start < from { (old self).handicap_at(start) } else { handicap }
+// Sets the handicap for races that start at `from` or later, overriding any change that was
+// announced for then. `races` is all of the series' races, since a boat may be entered late.
+pub fn Boat.change_handicap(
+  edit self,
+  handicap: Handicap,
+  from: Moment,
+  races: [Race],
+  now: Moment,
+) {
+  claim fails == races.any(race => race.is_sailed(now) and race.start >= from)
+  claim if succeeds {
+    every start: Moment {
+      @handicap_at(start) == if start < from { (old self).handicap_at(start) } else { handicap }
+    }
+  }
+
+  // No race that has started, or that a boat has finished, is altered.
+  claim every race in races {
+    if race.start <= now or race.entries.any((_, entry) => entry.outcome is :finished(_)) {
+      @handicap_at(race.start) == (old self).handicap_at(race.start)
+    }
+  }
+
+  if races.any(race => race.is_sailed(now) and race.start >= from) {
+    fail error.conflict(
+      "a handicap can only change from after the start of the last race that's been sailed",
+      code: "already_sailed",
+    )
   }
 
   @changes.push(HandicapChange { from, handicap })
-}
-
-test "a handicap applies from its own moment on, and overrides one that was announced for later" {
-  var boat = Boat { name: "Hansa", first_handicap: 0.6 }
-  boat.change_handicap(Moment.from_seconds(100), 0.7)
-  boat.change_handicap(Moment.from_seconds(900), 7)
-  boat.change_handicap(Moment.from_seconds(200), 0.8)
-  handicaps =
-    [-5, 99, 100, 199, 200, 900].map(second => boat.handicap_at(Moment.from_seconds(second)))
-  expect "{handicaps}" == "[0.600, 0.600, 0.700, 0.700, 0.800, 0.800]"
 }

@@ -19,9 +19,13 @@ import ./routes/boats
 import ./routes/sailors
 import ./state { database }
 
-// A series' rows can only be read for one of its people. That takes this claim and the ones in
-// access.stet.
-claim never uses private_rows.read_as except [access.viewer_for, access.writer_for]
+// A series' rows can only be read for one of its people, or by the store's rules. That takes this
+// claim and the ones in access.stet.
+claim never uses private_rows.read_as except [
+  access.viewer_for,
+  access.writer_for,
+  state.State.rules,
+]
 
 fn add_routes(edit router: http.Router<Text>) {
   accounts.add_routes(edit router)

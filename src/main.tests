@@ -143,6 +143,32 @@ test "when two officers put one sailor in two boats at once, only one succeeds" 
   })
 }
 
+test "a handicap change reaches planned races and no sailed one, even if it's posted late"
+    with scenarios {
+  with_server(() => {
+    club = Club("olga")
+    (ann, boat) = (club.add_sailor("Ann"), club.add_boat("Hansa", "0.8"))
+    (sailed, planned) = (club.add_race("Race 1", day: 1), club.add_race("Race 3", day: 40))
+    club.sail(sailed, boat, [ann], 50m)
+    _ = club.set_crew(planned, boat, [ann])
+    as_sailed = club.get(sailed.path).body
+
+    backdated = `{"handicap":0.9,"from":"2027-01-01T00:00:00Z"}`
+    expect refusal(club.post("/boats/{boat}/handicaps", backdated)) == "409 already_sailed"
+    expect club.post("/boats/{boat}/handicaps", `{"handicap":0.9}`).status() == 201
+    expect club.get(sailed.path).body == as_sailed
+    expect club.get(planned.path).json_at("results.0.handicap") == "0.900"
+
+    // Entering the boat afresh doesn't pick up the new handicap either.
+    _ = club.delete("{sailed.path}/boats/{boat}")
+    club.sail(sailed, boat, [ann], 50m)
+    expect club.get(sailed.path).body == as_sailed
+
+    posted_late = club.add_race("Race 2", day: 20)
+    expect club.set_crew(posted_late, boat, [ann]).json_at("results.0.handicap") == "0.800"
+  })
+}
+
 fn set_up_customer(name: Str) -> Customer {
   club = Club(name)
   (officer, _) = club.add_person("{name}-officer", "officer")

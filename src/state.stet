@@ -84,6 +84,8 @@ pub State is saved_state.Stored {
       is_permitted(before, after, tx.user_id),
     )
     tx.guard_rule("a series has an organizer", keeps_organizers(before, after))
+    tx.guard_rule("a race's boats and sailors exist", keeps_references(before, after))
+    tx.guard_rule("a sailed race keeps its handicaps", keeps_handicaps(before, after, tx.now))
     guard_quotas(before, after, edit tx)
   }
 }
@@ -126,6 +128,40 @@ fn is_permitted(before: State, after: State, user: Str) -> Bool {
 fn keeps_organizers(before: State, after: State) -> Bool {
   after.seats.all_changes(before.seats, ((series, _), _, _) => {
     not after.series.has(series) or after.has_organizer(series)
+  })
+}
+
+// A claim in main.stet keeps everything but the rules from using this.
+fn unsealed<T>(row: Private<T>) -> read T {
+  row.read(private_rows.read_as(row.owner)) else panic("a row's owner can read it")
+}
+
+fn State.all_races(self, series: Str, holds: fn(Race) -> Bool) -> Bool {
+  @races.all().under(series).values().all(row => holds(unsealed(row)))
+}
+
+fn keeps_references(before: State, after: State) -> Bool {
+  after.races.all_changes(before.races, ((series, _), _, row) => {
+    stored = row else return true
+    race = unsealed(stored)
+    race.entries.all((boat, _) => after.boats.has((series, boat)))
+      and race.crews.all((sailor, _) => after.sailors.has((series, sailor)))
+  })
+    and after.boats.all_changes(before.boats, ((series, boat), _, row) => {
+      row is not none or after.all_races(series, race => not race.entries.has(boat))
+    })
+    and after.sailors.all_changes(before.sailors, ((series, sailor), _, row) => {
+      row is not none or after.all_races(series, race => not race.has_sailor(sailor))
+    })
+}
+
+fn keeps_handicaps(before: State, after: State, now: Moment) -> Bool {
+  after.boats.all_changes(before.boats, ((series, _), old_row, new_row) => {
+    (some(old_boat), some(new_boat)) = (old_row, new_row) else return true
+    before.all_races(series, race => {
+      not race.is_sailed(now)
+        or unsealed(old_boat).handicap_at(race.start) == unsealed(new_boat).handicap_at(race.start)
+    })
   })
 }
 

@@ -9,10 +9,15 @@ fn add_series(edit state: State, id: Str) {
 // Returns whether the rules let `user_id` make this edit to a State that has Olga's spring series,
 // in which Rob is a race officer and Sam is a sailor.
 fn is_allowed(user_id: Str, make_edit: fn(edit State)) -> Bool {
+  is_allowed_after(_ => {}, user_id, make_edit)
+}
+
+fn is_allowed_after(set_up: fn(edit State), user_id: Str, make_edit: fn(edit State)) -> Bool {
   var before = State {}
   add_series(edit before, "spring")
   before.seats.put(("spring", "rob"), :officer)
   before.seats.put(("spring", "sam"), :sailor)
+  set_up(edit before)
   var after = copy before, tx = saved_state.fake_tx(user_id, Moment.epoch())
   make_edit(edit after)
   saved_state.run_rules(before, after, edit tx)
@@ -83,4 +88,42 @@ test "only officers and organizers post races, up to 200, and they're private to
   expect not is_allowed("rob", state => add_race(edit state, "1", owner: "fall"))
   expect is_allowed(each("rob", "olga"), state => for i in 0..200 { add_race(edit state, "{i}") })
   expect not is_allowed("rob", state => for i in 0..201 { add_race(edit state, "{i}") })
+}
+
+fn enter_ann_in_hansa(edit state: State) {
+  var race = Race("Race 1", Moment.epoch())
+  race.set_crew("hansa", ["ann"]) catch _ { panic("Ann is in no other boat") }
+  state.races.put(("spring", "1"), Private("spring", race))
+}
+
+fn sail_a_race(edit state: State) {
+  add_sailor(edit state, "ann")
+  add_boat(edit state, "hansa")
+  enter_ann_in_hansa(edit state)
+}
+
+test "a race's boats and sailors exist" {
+  expect is_allowed("olga", sail_a_race)
+  expect not is_allowed_after(state => add_sailor(edit state, "ann"), "olga", enter_ann_in_hansa)
+  expect not is_allowed_after(state => add_boat(edit state, "hansa"), "olga", enter_ann_in_hansa)
+  expect not is_allowed_after(sail_a_race, "olga", state => state.boats.remove(("spring", "hansa")))
+  expect not is_allowed_after(sail_a_race, "olga", state => state.sailors.remove(("spring", "ann")))
+}
+
+test "a sailed race keeps its handicaps" {
+  delay = each(0s, 1s)
+  change = boats.HandicapChange { from: Moment.epoch() + delay, handicap: 2 }
+  row = Private("spring", Boat { name: "Hansa", first_handicap: 1, changes: [change] })
+  expect is_allowed_after(sail_a_race, "olga", state => state.boats.put(("spring", "hansa"), row))
+    == (delay > 0s)
+}
+
+test "a deleted series leaves nothing behind" {
+  var state = State {}
+  add_series(edit state, "spring")
+  sail_a_race(edit state)
+  add_series(edit state, "spring2")
+  state.remove_series("spring")
+  expect state.series.all().keys() == ["spring2"] and state.seats.size() == 1
+  expect state.sailors.size() + state.boats.size() + state.races.size() == 0
 }

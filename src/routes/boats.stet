@@ -107,7 +107,7 @@ fn change_handicap(
     }
 
     from: Moment = new.from else tx.now
-    changed.change_handicap(from, new.handicap)
+    changed.change_handicap(new.handicap, from, viewer.rows(state.races).values(), tx.now)
     save(edit state, viewer, boat, changed)
     Created(view(boat, changed, tx.now)).respond()
   })
