@@ -169,6 +169,26 @@ test "a handicap change reaches planned races and no sailed one, even if it's po
   })
 }
 
+test "a race shows corrected times, places and points" with scenarios {
+  with_server(() => {
+    club = Club("olga")
+    race = club.add_race("Race 1", day: 1)
+    _ = club.set_crew(race, club.add_boat("Martin", "0.9"), [club.add_sailor("Cy")])
+    club.sail(race, club.add_boat("Sonar", "1"), [club.add_sailor("Bo")], 40m)
+    club.sail(race, club.add_boat("Hansa", "0.8"), [club.add_sailor("Ann")], 50m)
+
+    shown = club.get(race.path)
+    for i in 0..2 {
+      expect shown.json_at("results.{i}.corrected_seconds") == "2400.000"
+      expect shown.int_at("results.{i}.place") == 1
+        and shown.json_at("results.{i}.points") == "1.50"
+    }
+
+    expect shown.text_at("results.2.status") == "racing"
+      and shown.json_at("results.2.points") == "4.00"
+  })
+}
+
 fn set_up_customer(name: Str) -> Customer {
   club = Club(name)
   (officer, _) = club.add_person("{name}-officer", "officer")

@@ -3,34 +3,62 @@ import format
 import json { Json }
 import ../access { Viewer }
 import ../boats { Handicap }
+import ../places { Points, Seconds }
 import ../races { Race }
+import ../results { ScoredRace, Status }
 import ../state { State }
 
 pub data Named is Json { id: Text, name: Text }
 
-pub data RaceSummary is Json { id: Text, name: Text, start: Moment, is_abandoned: Bool }
-
-pub fn summary(id: Str, race: Race) -> RaceSummary {
-  RaceSummary { id, name: race.name, start: race.start, is_abandoned: race.is_abandoned }
+pub data RaceSummary is Json {
+  id: Text,
+  name: Text,
+  start: Moment,
+  is_abandoned: Bool,
+  counts: Bool,
 }
 
-pub data EntryView is Json { boat: Named, crew: List<Named>, handicap: Handicap, finish: Moment? }
+pub fn summary(id: Str, race: Race) -> RaceSummary {
+  Race { name, start, is_abandoned, .. } = race
+  RaceSummary { id, name, start, is_abandoned, counts: results.counts(race) }
+}
+
+pub data EntryView is Json {
+  boat: Named,
+  crew: List<Named>,
+  handicap: Handicap,
+  status: Status,
+  finish: Moment?,
+  corrected_seconds: Seconds?,
+  place: Int?,
+  points: Points,
+}
 
 pub data RaceView is Json { race: format.Flat<RaceSummary>, results: List<EntryView> }
 
+fn named_sailors(state: State, viewer: Viewer, ids: [Text]) -> List<Named> {
+  ids.map(id => Named { id, name: viewer.row(state.sailors, id).name })
+}
+
+// The results are in order of place, and boats that have none come last.
 pub fn view(state: State, viewer: Viewer, id: Str) -> RaceView {
-  race = viewer.row(state.races, id)
-  var results = List<EntryView>()
-  for boat_id, entry in race.entries {
-    boat = viewer.row(state.boats, boat_id)
-    results.push(EntryView {
+  (race, fleet) = (viewer.row(state.races, id), viewer.rows(state.boats))
+  var lines = List<EntryView>()
+  for boat_id, result in ScoredRace(race, fleet).results {
+    boat = fleet.get(boat_id) else panic("a race's boats exist")
+    entry = race.entries.get(boat_id) else panic("each result is an entry's")
+    lines.push(EntryView {
       boat: Named { id: boat_id, name: boat.name },
-      crew: race.crew_of(boat_id)
-        .map(sailor => Named { id: sailor, name: viewer.row(state.sailors, sailor).name }),
+      crew: named_sailors(state, viewer, race.crew_of(boat_id)),
       handicap: boat.handicap_at(race.start),
+      status: result.status,
       finish: if entry.outcome is :finished(at) { at } else { none },
+      corrected_seconds: result.corrected,
+      place: result.placing?.place,
+      points: result.points,
     })
   }
 
-  RaceView { race: format.Flat(summary(id, race)), results }
+  lines.sort_by(line => (line.place else race.entries.size + 1, line.boat.id[..]))
+  RaceView { race: format.Flat(summary(id, race)), results: lines }
 }

@@ -114,8 +114,8 @@ fn withdraw(
   })
 }
 
-type Status = racing | finished | did_not_start | did_not_finish | retired
-data NewFinish is Json { status: Status = :finished, at: RaceTime? }
+type Ending = racing | finished | did_not_start | did_not_finish | retired
+data NewFinish is Json { status: Ending = :finished, at: RaceTime? }
 
 fn NewFinish.outcome(self) -> Outcome {
   if @status is not :finished and @at is not none {

@@ -1,0 +1,40 @@
+import ./boats { Handicap }
+import ./races { Outcome }
+
+fn after(seconds: Int) -> Outcome { :finished(Moment.from_seconds(seconds)) }
+
+// The boats are named "0", "1" and so on.
+fn sail(entries: [(Handicap, Outcome)]) -> (Race, Map<BoatId, Boat>) {
+  var race = Race("Race 1", Moment.epoch()), fleet = Map<BoatId, Boat>()
+  for i, (handicap, outcome) in entries {
+    fleet["{i}"] = Boat { name: "Boat", first_handicap: handicap }
+    race.set_crew("{i}", [])
+    race.set_outcome("{i}", outcome, now: Moment.from_seconds(100_000))
+  }
+
+  (race, fleet)
+}
+
+fn points(race: Race, fleet: Map<BoatId, Boat>) -> Text {
+  "{ScoredRace(race, fleet).results.values().map(result => result.points)}"
+}
+
+test "boats are placed by corrected time, whatever order they finished in" {
+  (race, fleet) =
+    sail([(1, after(2_400)), (0.8, after(3_000)), (0.5, after(4_000)), (1.2, after(2_100))])
+  expect points(race, fleet) == "[2.50, 2.50, 1.00, 4.00]"
+}
+
+test "a boat with no finish scores one more than the boats in the race" {
+  outcome = each(Outcome.racing, :did_not_start, :did_not_finish, :retired)
+  (race, fleet) = sail([(1, outcome), (1, after(60)), (1, after(61))])
+  expect points(race, fleet) == "[4.00, 1.00, 2.00]"
+}
+
+test "a race counts once a boat finishes, unless it's abandoned" {
+  expect not counts(sail([]).0) and not counts(sail([(1, :racing), (1, :retired)]).0)
+  var race = sail([(1, :racing), (1, after(60))]).0
+  expect counts(race)
+  race.is_abandoned = true
+  expect not counts(race)
+}
