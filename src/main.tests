@@ -189,6 +189,33 @@ test "a race shows corrected times, places and points" with scenarios {
   })
 }
 
+test "an officer posts a penalty, and lifts it" with scenarios {
+  with_server(() => {
+    club = Club("olga")
+    (race, boat) = (club.add_race("Race 1", day: 1), club.add_boat("Hansa", "0.8"))
+    club.sail(race, boat, [club.add_sailor("Ann")], 50m)
+    penalties = "{race.path}/boats/{boat}/penalties"
+    for bad in [
+      `{"kind":"disqualification"}`,
+      `{"kind":"disqualification","points":1,"is_discardable":true}`,
+      `{"kind":"points","is_discardable":true}`,
+      `{"kind":"points","points":-1,"is_discardable":true}`,
+    ] {
+      expect club.post(penalties, bad).status() == 400
+    }
+
+    posted = club.post(
+      penalties,
+      `{"kind":"points","points":0.5,"is_discardable":false,"reason":"Rule 10"}`,
+    )
+    expect posted.json_at("results.0.points") == "1.50"
+    expect posted.text_at("results.0.penalties.0.reason") == "Rule 10"
+    penalty = "{penalties}/{posted.text_at("results.0.penalties.0.id")}"
+    expect club.delete(penalty).json_at("results.0.points") == "1.00"
+    expect club.delete(penalty).status() == 404
+  })
+}
+
 fn set_up_customer(name: Str) -> Customer {
   club = Club(name)
   (officer, _) = club.add_person("{name}-officer", "officer")
@@ -199,6 +226,10 @@ fn set_up_customer(name: Str) -> Customer {
   _ = club.set_crew(race, boat, [helm])
   _ = club.put("{race.path}/boats/{boat}/finish", `{"status":"retired"}`)
   club.sail(race, boat, [helm], 50m)
+  _ = club.post(
+    "{race.path}/boats/{boat}/penalties",
+    `{"kind":"points","points":1,"is_discardable":false,"reason":"Rule 10"}`,
+  )
   Customer {
     people: [club.organizer, officer, sailor],
     refused: [

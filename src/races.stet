@@ -2,6 +2,7 @@
 import error
 import server/store
 import ./names { Name }
+import ./places { Points }
 
 pub type BoatId = Text
 pub type SailorId = Text
@@ -14,7 +15,16 @@ pub type Outcome = racing | finished(RaceTime) | did_not_start | did_not_finish 
 
 fn Outcome.fits(self, start: Moment) -> Bool { self is not :finished(at) or start < at }
 
-pub data Entry { outcome: Outcome = :racing }
+pub type PenaltyId = Text
+pub type PenaltyPoints = Points where 0.01 <= it <= 1_000
+pub type Sanction = disqualification | points(PenaltyPoints)
+pub type Reason = Text where it.size <= 200, "must have at most 200 bytes"
+pub data Penalty { id: PenaltyId, sanction: Sanction, is_discardable: Bool, reason: Reason }
+
+const max_penalties = 10
+
+// A penalty is the boat's, and so falls on all of its crew.
+pub data Entry { outcome: Outcome = :racing, penalties: List<Penalty> = [] }
 
 // `crews` is keyed by sailor, so nobody can be in two boats.
 pub type Race {
@@ -68,7 +78,13 @@ pub fn Race.set_crew(edit self, boat: Str, crew: [SailorId]) {
 }
 
 pub fn Race.withdraw(edit self, boat: Str) {
-  _ = error.found(@entries.get(boat))
+  if not error.found(@entries.get(boat)).penalties.is_empty() {
+    fail error.conflict(
+      "that boat has a penalty, which has to be lifted first",
+      code: "has_penalty",
+    )
+  }
+
   @crews.retain((_, aboard) => aboard != boat)
   @entries.retain((entered, _) => entered != boat)
 }
@@ -91,4 +107,22 @@ pub fn Race.set_outcome(edit self, boat: Str, outcome: Outcome, now: Moment) {
   }
 
   @entries[boat] = Entry { ..entry, outcome }
+}
+
+pub fn Race.add_penalty(edit self, boat: Str, take penalty: Penalty) {
+  entry = error.found(@entries.get(boat))
+  if entry.penalties.size >= max_penalties {
+    fail error.conflict(
+      "a boat can have at most {max_penalties} penalties in a race",
+      code: "too_many",
+    )
+  }
+
+  @entries[boat] = Entry { ..entry, penalties: entry.penalties + [penalty] }
+}
+
+pub fn Race.lift_penalty(edit self, boat: Str, id: Str) {
+  entry = error.found(@entries.get(boat))
+  if not entry.penalties.any(penalty => penalty.id == id) { fail error.not_found() }
+  @entries[boat] = Entry { ..entry, penalties: entry.penalties.filter(penalty => penalty.id != id) }
 }

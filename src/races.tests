@@ -57,3 +57,15 @@ test "a race with a result stays sailed if the clock is set back" {
   race.set_outcome("hansa", :retired, at(2_000))
   expect race.is_sailed(at(999))
 }
+
+test "a penalty outlasts a change of crew or finish, and isn't lost by withdrawing the boat" {
+  penalty = Penalty { id: "p", sanction: :disqualification, is_discardable: false, reason: "" }
+  var race = race_with_two_boats()
+  race.add_penalty("hansa", penalty)
+  race.set_crew("hansa", ["ann"])
+  race.set_outcome("hansa", :retired, at(2_000))
+  expect race.withdraw("hansa") fails error.Error { status: 409, .. }
+  expect race.entries.get("hansa")?.penalties == [penalty]
+  expect refusal(other => for _ in 0..10 { other.add_penalty("hansa", penalty) }) == "none"
+  expect refusal(other => for _ in 0..11 { other.add_penalty("hansa", penalty) }) == "too_many"
+}

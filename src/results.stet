@@ -5,18 +5,37 @@ import ./places { Placing, Points, Seconds }
 import ./races { BoatId, Entry, Race }
 
 // Why a boat, or a sailor, has the points that they have.
-pub type Status = finished | racing | did_not_start | did_not_finish | retired
+pub type Status = finished | racing | did_not_start | did_not_finish | retired | disqualified
 pub Status is Json
 
-pub data BoatResult { status: Status, corrected: Seconds?, placing: Placing?, points: Points }
+pub data BoatResult {
+  status: Status,
+  corrected: Seconds?,
+  placing: Placing?,
+  points: Points,
+  is_discardable: Bool,
+}
 
-// Returns none if the boat takes no place in the race.
+fn is_disqualified(entry: Entry) -> Bool {
+  entry.penalties.any(penalty => penalty.sanction is :disqualification)
+}
+
+fn penalty_points(entry: Entry) -> Points {
+  entry.penalties.sum(penalty => match penalty.sanction {
+    :points(points) => Points(points)
+    :disqualification => Points(0)
+  })
+}
+
+// Returns none if the boat takes no place in the race, so that those behind it move up.
 fn corrected_time(entry: Entry, boat: Boat, start: Moment) -> Seconds? {
   :finished(at) = entry.outcome else return none
+  if is_disqualified(entry) { return none }
   places.corrected_time((at - start).seconds(), boat.handicap_at(start))
 }
 
 fn status_of(entry: Entry) -> Status {
+  if is_disqualified(entry) { return :disqualified }
   match entry.outcome {
     :finished(_) => :finished
     :racing => :racing
@@ -27,22 +46,39 @@ fn status_of(entry: Entry) -> Status {
 }
 
 // `times` has the corrected times of the boats that take a place. Any other scores one point more
-// than the number of boats in the race.
+// than the number of boats in the race, and penalty points can't make a score worse than that.
 fn boat_result(
   entry: Entry,
   corrected: Seconds?,
   times: [Seconds],
   boats_entered: Size,
 ) -> BoatResult {
-  status = status_of(entry)
-  own = corrected
-    else return BoatResult { status, corrected, placing: none, points: Points(boats_entered + 1) }
+  claim result.is_discardable == entry.penalties.all(penalty => penalty.is_discardable)
+  claim 100 <= result.points.units <= 100 * (boats_entered + 1)
+  claim if corrected is some(own) and entry.penalties.is_empty() and times.size <= boats_entered {
+    result.points.units == places.share(times, own)
+  }
 
-  placing = places.placing(times, own)
-  BoatResult { status, corrected, placing, points: placing.points }
+  worst = Points(boats_entered + 1)
+  placing = corrected.map(own => places.placing(times, own))
+  BoatResult {
+    status: status_of(entry),
+    corrected,
+    placing,
+    points: if placing is some(placed) {
+      min(placed.points + penalty_points(entry), worst)
+    } else {
+      worst
+    },
+    is_discardable: entry.penalties.all(penalty => penalty.is_discardable),
+  }
 }
 
 pub type ScoredRace { pub readonly race: Race, pub readonly results: Map<BoatId, BoatResult> }
+  claim every boat, entry in @race.entries {
+    @results.get(boat) is some(scored)
+      and scored.is_discardable == entry.penalties.all(penalty => penalty.is_discardable)
+  }
 
 // `fleet` has all of the series' boats.
 pub fn ScoredRace.new(take race: Race, fleet: Map<BoatId, Boat>) -> ScoredRace {

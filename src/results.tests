@@ -38,3 +38,25 @@ test "a race counts once a boat finishes, unless it's abandoned" {
   race.is_abandoned = true
   expect not counts(race)
 }
+
+fn penalty(sanction: races.Sanction, is_discardable: Bool = true) -> races.Penalty {
+  races.Penalty { id: "p", sanction, is_discardable, reason: "" }
+}
+
+test "a disqualification moves the others up, and can break a tie" {
+  var (race, fleet) = sail([(1, after(60)), (1, after(60)), (1, after(70))])
+  race.add_penalty("0", penalty(:disqualification))
+  expect points(race, fleet) == "[4.00, 1.00, 2.00]"
+  race.lift_penalty("0", "p")
+  expect points(race, fleet) == "[1.50, 1.50, 3.00]"
+}
+
+test "penalty points add up, move nobody else, and stop at the score for not finishing" {
+  var (race, fleet) = sail([(1, after(60)), (1, after(65)), (1, after(70)), (1, :retired)])
+  race.add_penalty("0", penalty(:points(0.5), is_discardable: false))
+  race.add_penalty("0", penalty(:points(1)))
+  for boat in ["2", "3"] { race.add_penalty(boat, penalty(:points(30))) }
+  expect points(race, fleet) == "[2.50, 2.00, 5.00, 5.00]"
+  expect ScoredRace(race, fleet).results.values().map(result => result.is_discardable)
+    == [false, true, true, true]
+}

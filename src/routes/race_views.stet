@@ -4,7 +4,7 @@ import json { Json }
 import ../access { Viewer }
 import ../boats { Handicap }
 import ../places { Points, Seconds }
-import ../races { Race }
+import ../races { Penalty, Race }
 import ../results { ScoredRace, Status }
 import ../state { State }
 
@@ -23,6 +23,30 @@ pub fn summary(id: Str, race: Race) -> RaceSummary {
   RaceSummary { id, name, start, is_abandoned, counts: results.counts(race) }
 }
 
+pub type PenaltyKind = disqualification | points
+
+pub data PenaltyView is Json {
+  id: Text,
+  kind: PenaltyKind,
+  points: Points?,
+  is_discardable: Bool,
+  reason: Text,
+}
+
+fn penalty_view(penalty: Penalty) -> PenaltyView {
+  Penalty { id, sanction, is_discardable, reason } = penalty
+  match sanction {
+    :disqualification => PenaltyView {
+      id,
+      kind: :disqualification,
+      points: none,
+      is_discardable,
+      reason,
+    }
+    :points(points) => PenaltyView { id, kind: :points, points, is_discardable, reason }
+  }
+}
+
 pub data EntryView is Json {
   boat: Named,
   crew: List<Named>,
@@ -31,6 +55,7 @@ pub data EntryView is Json {
   finish: Moment?,
   corrected_seconds: Seconds?,
   place: Int?,
+  penalties: List<PenaltyView>,
   points: Points,
 }
 
@@ -55,6 +80,7 @@ pub fn view(state: State, viewer: Viewer, id: Str) -> RaceView {
       finish: if entry.outcome is :finished(at) { at } else { none },
       corrected_seconds: result.corrected,
       place: result.placing?.place,
+      penalties: entry.penalties.map(penalty_view),
       points: result.points,
     })
   }

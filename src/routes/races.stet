@@ -1,14 +1,14 @@
-// The routes by which race officers post starts, crews and finishes. Each replies with the race as
-// it now stands.
+// The routes by which race officers post starts, crews, finishes and penalties. Each replies with
+// the race as it now stands.
 import error
 import json { Json }
 import server/http { Request, Response, SignedIn }
 import server/verbs { Verbs }
 import ../access { Viewer }
 import ../names { Name }
-import ../races { Outcome, Race, RaceTime, SailorId }
+import ../races { Outcome, Penalty, PenaltyPoints, Race, RaceTime, Reason, SailorId, Sanction }
 import ../state { database, State }
-import ./race_views { RaceSummary, RaceView }
+import ./race_views { PenaltyKind, RaceSummary, RaceView }
 
 pub fn add_routes(edit router: http.Router<Text>) {
   router.read("GET /series/:series/races", list)
@@ -18,6 +18,8 @@ pub fn add_routes(edit router: http.Router<Text>) {
   router.write("PUT /series/:series/races/:race/boats/:boat", set_crew)
   router.write("DELETE /series/:series/races/:race/boats/:boat", withdraw)
   router.write("PUT /series/:series/races/:race/boats/:boat/finish", set_finish)
+  router.write("POST /series/:series/races/:race/boats/:boat/penalties", add_penalty)
+  router.write("DELETE /series/:series/races/:race/boats/:boat/penalties/:penalty", lift_penalty)
 }
 
 data RaceList is Json { races: List<RaceSummary> }
@@ -143,6 +145,61 @@ fn set_finish(
     viewer = access.writer_for(state, tx, series, :officiate)
     var edited = viewer.row(state.races, race)
     edited.set_outcome(boat, new.outcome(), tx.now)
+    save(edit state, viewer, race, edited)
+  })
+}
+
+// `is_discardable` has no default, so that an officer has to decide.
+data NewPenalty is Json {
+  kind: PenaltyKind,
+  points: PenaltyPoints?,
+  is_discardable: Bool,
+  reason: Reason = "",
+}
+
+fn NewPenalty.sanction(self) -> Sanction {
+  match @kind {
+    :points => :points(error.check_field("points", @points, "is needed"))
+    :disqualification if @points is none => :disqualification
+    :disqualification =>
+      fail error.with_field(error.bad_request("isn't for a disqualification"), "points")
+  }
+}
+
+fn add_penalty(
+  caller: SignedIn<Text>,
+  request: Request,
+  series: Str,
+  race: Str,
+  boat: Str,
+  new: NewPenalty,
+) -> Response {
+  database.write(request, caller, (state, tx) => {
+    viewer = access.writer_for(state, tx, series, :officiate)
+    var edited = viewer.row(state.races, race)
+    edited.add_penalty(boat, Penalty {
+      id: tx.new_id(),
+      sanction: new.sanction(),
+      is_discardable: new.is_discardable,
+      reason: new.reason,
+    })
+
+    save(edit state, viewer, race, edited)
+  })
+}
+
+fn lift_penalty(
+  caller: SignedIn<Text>,
+  request: Request,
+  series: Str,
+  race: Str,
+  boat: Str,
+  penalty: Str,
+) -> Response {
+  database.write(request, caller, (state, tx) => {
+    viewer = access.writer_for(state, tx, series, :officiate)
+    var edited = viewer.row(state.races, race)
+    edited.lift_penalty(boat, penalty)
     save(edit state, viewer, race, edited)
   })
 }
