@@ -14,6 +14,7 @@ import ./access
 import ./routes/accounts
 import ./routes/people
 import ./routes/series
+import ./routes/standings
 import ./routes/races
 import ./routes/boats
 import ./routes/sailors
@@ -34,6 +35,7 @@ fn add_routes(edit router: http.Router<Text>) {
   sailors.add_routes(edit router)
   boats.add_routes(edit router)
   races.add_routes(edit router)
+  standings.add_routes(edit router)
   router.health("/healthz", () => true)
 }
 

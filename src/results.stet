@@ -5,7 +5,15 @@ import ./places { Placing, Points, Seconds }
 import ./races { BoatId, Entry, Race }
 
 // Why a boat, or a sailor, has the points that they have.
-pub type Status = finished | racing | did_not_start | did_not_finish | retired | disqualified
+pub type Status =
+  | finished
+  | racing
+  | did_not_start
+  | did_not_finish
+  | retired
+  | disqualified
+  | absent
+
 pub Status is Json
 
 pub data BoatResult {
@@ -79,6 +87,7 @@ pub type ScoredRace { pub readonly race: Race, pub readonly results: Map<BoatId,
     @results.get(boat) is some(scored)
       and scored.is_discardable == entry.penalties.all(penalty => penalty.is_discardable)
   }
+  claim every _, scored in @results { 100 <= scored.points.units <= 100 * (@race.entries.size + 1) }
 
 // `fleet` has all of the series' boats.
 pub fn ScoredRace.new(take race: Race, fleet: Map<BoatId, Boat>) -> ScoredRace {

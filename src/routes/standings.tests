@@ -1,0 +1,38 @@
+// Whole seasons, posted to the real server and read back.
+import server/scenarios { Reply }
+import ../club { Club }
+import ../main
+
+with scenarios
+
+fn with_server(scenario: fn()) { scenarios.run(main.main, scenario) }
+
+// One line for each sailor, as on a notice board.
+fn board(club: Club) -> List<Text> {
+  json.decode<StandingsView>(club.get("/standings").body).standings.map(line => {
+    scores = line.scores.map(score => score.points.text().without_trailing_zeros())
+    "{line.sailor.name}: {scores.join(" ")} = {line.total.text().without_trailing_zeros()}"
+  })
+}
+
+test "points follow sailors who change boats and crews" {
+  with_server(() => {
+    club = Club("olga")
+    (ann, bo, cy) = (club.add_sailor("Ann"), club.add_sailor("Bo"), club.add_sailor("Cy"))
+    (hansa, sonar) = (club.add_boat("Hansa", "0.8"), club.add_boat("Sonar", "1"))
+    expect board(club) == ["Ann:  = 0", "Bo:  = 0", "Cy:  = 0"]
+
+    // These are posted out of order, and the last has no finish yet.
+    (second, first) = (club.add_race("Race 2", day: 2), club.add_race("Race 1", day: 1))
+    club.sail(first, hansa, [ann], 49m)
+    club.sail(first, sonar, [bo, cy], 40m)
+    club.sail(second, hansa, [bo], 51m)
+    club.sail(second, sonar, [ann], 40m)
+    _ = club.set_crew(club.add_race("Race 3", day: 3), hansa, [cy])
+    expect board(club) == ["Ann: 1 1 = 2", "Bo: 2 2 = 4", "Cy: 2 3 = 5"]
+    expect club.get("/standings").text_at("standings.0.scores.1.boat") == sonar
+
+    expect club.patch(first.path, `{"is_abandoned":true}`).status() == 200
+    expect board(club) == ["Ann: 1 = 1", "Bo: 2 = 2", "Cy: 3 = 3"]
+  })
+}
