@@ -1,7 +1,9 @@
 // One sailor's season: their score in each race that counts, whichever boat they were in.
+import ./discards
 import ./places { Points }
 import ./races { BoatId }
 import ./results { ScoredRace, Status }
+import ./scoring { Scoring }
 
 pub data Score { status: Status, boat: BoatId?, points: Points, is_discardable: Bool }
 
@@ -26,13 +28,28 @@ fn race_score(scored: ScoredRace, sailor: Str, absence: Points) -> Score {
   }
 }
 
-// `scores` has one for each race of the season, in order.
-pub data Scorecard { scores: List<Score>, total: Points }
+// `scores` and `dropped` have an item for each race of the season, in order. `net` is what's left
+// of `total` after discards, and is what sailors are ranked by.
+pub data Scorecard { scores: List<Score>, dropped: List<Bool>, total: Points, net: Points }
 
 // `season` has the races that count, in the order that they were sailed.
-pub fn Scorecard.new(sailor: Str, season: [ScoredRace]) -> Scorecard {
-  claim result.scores.size == season.size
+pub fn Scorecard.new(sailor: Str, season: [ScoredRace], scoring: Scoring) -> Scorecard {
+  claim result.scores.size == season.size and result.dropped.size == season.size
   claim result.total == result.scores.sum(score => score.points)
+  claim result.net.units == range_list(0, season.size)
+    .sum(i => if result.dropped[i] { 0 } else { result.scores[i].points.units })
+  claim discards.drops_the_worst(result.scores, result.dropped)
+  claim result.dropped.count(is_dropped => is_dropped)
+    <= scoring.discards_after.count(races => races <= season.size)
+
+  // A race in which the sailor's boat has a penalty that isn't discardable is never dropped.
+  claim every i, scored in season {
+    if scored.race.crews.get(sailor) is some(boat)
+        and scored.race.entries.get(boat) is some(entry)
+        and entry.penalties.any(penalty => not penalty.is_discardable) {
+      not result.dropped[i]
+    }
+  }
 
   // Points follow the sailor.
   claim every i, scored in season {
@@ -43,5 +60,11 @@ pub fn Scorecard.new(sailor: Str, season: [ScoredRace]) -> Scorecard {
 
   absence = absence_points(season)
   scores = season.map(scored => race_score(scored, sailor, absence))
-  Scorecard { scores, total: scores.sum(score => score.points) }
+  dropped = discards.choose(scores, discards.allowed(scoring.discards_after, season.size))
+  var net = Points(0)
+  for i, score in scores {
+    if not dropped[i] { net += score.points }
+  }
+
+  Scorecard { scores, dropped, total: scores.sum(score => score.points), net }
 }

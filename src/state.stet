@@ -6,11 +6,12 @@ import server/store
 import ./boats { Boat }
 import ./names { Name }
 import ./races { Race }
+import ./scoring { Scoring }
 
 pub type SeriesId = Text
 pub type MemberId = Text
 
-pub data Series { name: Name, creator: MemberId }
+pub data Series { name: Name, creator: MemberId, scoring: Scoring = Scoring {} }
 
 pub data SeriesIndexes { creator: store.Index<MemberId> }
 

@@ -5,6 +5,7 @@ import server/private_rows { Private }
 import server/verbs { Verbs }
 import ../access
 import ../names { Name }
+import ../scoring { Scoring }
 import ../state { database, Role, Series, SeriesId, State }
 
 pub fn add_routes(edit router: http.Router<Text>) {
@@ -15,16 +16,17 @@ pub fn add_routes(edit router: http.Router<Text>) {
   router.write("DELETE /series/:series", delete)
 }
 
-data SeriesFields is Json { name: Name }
-data SeriesView is Json { id: SeriesId, name: Text, your_role: Role }
+data SeriesFields is Json { name: Name, scoring: Scoring = Scoring {} }
+data SeriesView is Json { id: SeriesId, name: Text, scoring: Scoring, your_role: Role }
 
 fn view(id: Str, series: Series, your_role: Role) -> SeriesView {
-  SeriesView { id, name: series.name, your_role }
+  SeriesView { id, name: series.name, scoring: series.scoring, your_role }
 }
 
 fn create(caller: SignedIn<Text>, request: Request, new: SeriesFields) -> Response {
   database.write(request, caller, (state, tx) => {
-    (id, series) = (tx.new_id(), Series { name: new.name, creator: tx.user_id })
+    (id, series) =
+      (tx.new_id(), Series { name: new.name, creator: tx.user_id, scoring: new.scoring })
     state.series.insert(id, Private(id, series))
     state.seats.insert((id, tx.user_id), :organizer)
     Created(view(id, series, :organizer)).respond()
@@ -57,8 +59,8 @@ fn change(
   database.write(request, caller, (state, tx) => {
     viewer = access.writer_for(state, tx, series, :organize)
     current = viewer.open(state.series.get(series))
-    fields = patch.applied_to(SeriesFields { name: current.name })
-    changed = Series { ..current, name: fields.name }
+    fields = patch.applied_to(SeriesFields { name: current.name, scoring: current.scoring })
+    changed = Series { ..current, name: fields.name, scoring: fields.scoring }
     state.series.put(series, viewer.seal(changed))
     http.json_of(200, view(series, changed, viewer.role))
   })

@@ -7,11 +7,15 @@ with scenarios
 
 fn with_server(scenario: fn()) { scenarios.run(main.main, scenario) }
 
-// One line for each sailor, as on a notice board.
+// One line for each sailor, as on a notice board, with dropped scores in parentheses.
 fn board(club: Club) -> List<Text> {
   json.decode<StandingsView>(club.get("/standings").body).standings.map(line => {
-    scores = line.scores.map(score => score.points.text().without_trailing_zeros())
-    "{line.sailor.name}: {scores.join(" ")} = {line.total.text().without_trailing_zeros()}"
+    scores = line.scores.map(score => {
+      points = score.points.text().without_trailing_zeros()
+      if score.is_dropped { "({points})" } else { points }
+    })
+
+    "{line.sailor.name}: {scores.join(" ")} = {line.net.text().without_trailing_zeros()}"
   })
 }
 
@@ -34,5 +38,32 @@ test "points follow sailors who change boats and crews" {
 
     expect club.patch(first.path, `{"is_abandoned":true}`).status() == 200
     expect board(club) == ["Ann: 1 = 1", "Bo: 2 = 2", "Cy: 3 = 3"]
+  })
+}
+
+test "the worst result is dropped, but not one with a penalty that isn't discardable" {
+  with_server(() => {
+    club = Club("olga")
+    (ann, bo) = (club.add_sailor("Ann"), club.add_sailor("Bo"))
+    (hansa, sonar) = (club.add_boat("Hansa", "1"), club.add_boat("Sonar", "1"))
+    calendar = [1, 2, 3].map(day => club.add_race("Race {day}", day))
+    for race in calendar {
+      club.sail(race, hansa, [ann], 40m)
+      club.sail(race, sonar, [bo], 41m)
+    }
+
+    penalties = "{calendar[1].path}/boats/{hansa}/penalties"
+    _ = club.post(penalties, `{"kind":"disqualification","is_discardable":true}`)
+    expect board(club) == ["Ann: 1 3 1 = 5", "Bo: 2 1 2 = 5"]
+
+    for bad in ["[1]", "[3,3]", "[4,2]"] {
+      expect club.patch("", "\{\"scoring\":\{\"discards_after\":{bad}}}").status() == 400
+    }
+
+    expect club.patch("", `{"scoring":{"discards_after":[3]}}`).status() == 200
+    expect board(club) == ["Ann: 1 (3) 1 = 2", "Bo: (2) 1 2 = 3"]
+
+    _ = club.post(penalties, `{"kind":"points","points":1,"is_discardable":false}`)
+    expect board(club) == ["Bo: (2) 1 2 = 3", "Ann: (1) 3 1 = 4"]
   })
 }
