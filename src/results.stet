@@ -13,6 +13,9 @@ pub type Status =
   | retired
   | disqualified
   | absent
+  | excused
+  | excused_too_few_races
+  | excused_over_limit
 
 pub Status is Json
 

@@ -1,0 +1,42 @@
+const absence = Points(9)
+
+fn sailed(points: Points) -> Score {
+  Score { status: :finished, boat: "hansa", points, is_discardable: true }
+}
+
+const excused = Score { status: :excused, boat: none, points: absence, is_discardable: true }
+const absent = Score { status: :absent, boat: none, points: absence, is_discardable: true }
+
+fn points(scores: [Score], settings: AverageSettings) -> Text {
+  award_averages(scores, settings)
+    .map(score => score.points.text().without_trailing_zeros())
+    .join(" ")
+}
+
+test "the settings choose which races are averaged" {
+  season = [excused, sailed(1), excused, absent, sailed(4)]
+  expect points(season, AverageSettings {}) == "2.5 1 2.5 9 4"
+  expect points(season, AverageSettings { average_of: :earlier_races }) == "9 1 1 9 4"
+  expect points(season, AverageSettings { includes_unexcused: true }) == "4.7 1 4.7 9 4"
+  expect points(season, AverageSettings { min_races_sailed: 2 }) == "2.5 1 2.5 9 4"
+  expect points(season, AverageSettings { min_races_sailed: 3, includes_unexcused: true })
+    == "9 1 9 9 4"
+  expect award_averages([excused], AverageSettings {})[0].status is :excused_too_few_races
+}
+
+test "an average is rounded to the nearest step, and a half goes up" {
+  season = [sailed(1), sailed(1.5), excused]
+  expect points(season, AverageSettings { round_to: :hundredth }) == "1 1.5 1.25"
+  expect points(season, AverageSettings { round_to: :tenth }) == "1 1.5 1.3"
+  expect points(season, AverageSettings { round_to: :whole }) == "1 1.5 1"
+}
+
+test "under a limit, the absences with the best averages earn them, and then the earliest" {
+  season = [sailed(7), excused, sailed(1), excused]
+  expect points(season, AverageSettings { max_averaged: 0 }) == "7 9 1 9"
+  expect points(season, AverageSettings { max_averaged: 1 }) == "7 4 1 9"
+  expect points(season, AverageSettings { max_averaged: 1, average_of: :earlier_races })
+    == "7 9 1 4"
+  expect award_averages(season, AverageSettings { max_averaged: 1 })[3].status
+    is :excused_over_limit
+}
