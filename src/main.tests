@@ -230,6 +230,7 @@ fn set_up_customer(name: Str) -> Customer {
     "{race.path}/boats/{boat}/penalties",
     `{"kind":"points","points":1,"is_discardable":false,"reason":"Rule 10"}`,
   )
+  _ = club.put("{race.path}/excused/{club.add_sailor("{name} absentee")}", "")
   Customer {
     people: [club.organizer, officer, sailor],
     refused: [

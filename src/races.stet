@@ -33,9 +33,13 @@ pub type Race {
   pub readonly start: RaceTime,
   pub readonly entries: Map<BoatId, Entry> = Map(),
   pub readonly crews: Map<SailorId, BoatId> = Map(),
+  pub readonly excused: Set<SailorId> = Set(),
 }
   claim every _, entry in @entries { entry.outcome.fits(@start) }
   claim every _, boat in @crews { @entries.has(boat) }
+
+  // An excuse can't stand in for a bad result or a penalty.
+  claim every sailor in @excused { not @crews.has(sailor) }
 
 pub Race is store.Row
 pub Race is Equal
@@ -47,7 +51,7 @@ fn Race.has_outcomes(self) -> Bool { @entries.any((_, entry) => entry.outcome is
 // An outcome settles it even if the server's clock has since been set back.
 pub fn Race.is_sailed(self, now: Moment) -> Bool { @start <= now or @has_outcomes() }
 
-pub fn Race.has_sailor(self, sailor: Str) -> Bool { @crews.has(sailor) }
+pub fn Race.has_sailor(self, sailor: Str) -> Bool { @crews.has(sailor) or @excused.has(sailor) }
 
 pub fn Race.crew_of(self, boat: Str) -> List<SailorId> {
   @crews.keys().filter(sailor => @crews.get(sailor) == boat).sorted()
@@ -70,6 +74,10 @@ pub fn Race.move_start(edit self, start: RaceTime, now: Moment) {
 pub fn Race.set_crew(edit self, boat: Str, crew: [SailorId]) {
   if crew.any(sailor => @crews.get(sailor) is some(other) and other != boat) {
     fail error.conflict("one of that crew is in another boat in this race", code: "already_aboard")
+  }
+
+  if crew.any(sailor => @excused.has(sailor)) {
+    fail error.conflict("one of that crew is excused from this race", code: "already_excused")
   }
 
   if not @entries.has(boat) { @entries[boat] = Entry {} }
@@ -125,4 +133,17 @@ pub fn Race.lift_penalty(edit self, boat: Str, id: Str) {
   entry = error.found(@entries.get(boat))
   if not entry.penalties.any(penalty => penalty.id == id) { fail error.not_found() }
   @entries[boat] = Entry { ..entry, penalties: entry.penalties.filter(penalty => penalty.id != id) }
+}
+
+pub fn Race.excuse(edit self, sailor: Str) {
+  if @crews.has(sailor) {
+    fail error.conflict("that sailor is in a crew in this race", code: "already_aboard")
+  }
+
+  @excused.add(sailor)
+}
+
+pub fn Race.withdraw_excuse(edit self, sailor: Str) {
+  if not @excused.has(sailor) { fail error.not_found() }
+  @excused.retain(other => other != sailor)
 }

@@ -69,3 +69,11 @@ test "a penalty outlasts a change of crew or finish, and isn't lost by withdrawi
   expect refusal(other => for _ in 0..10 { other.add_penalty("hansa", penalty) }) == "none"
   expect refusal(other => for _ in 0..11 { other.add_penalty("hansa", penalty) }) == "too_many"
 }
+
+test "a sailor is aboard or excused, and never both" {
+  expect refusal(race => race.excuse("ann")) == "already_aboard"
+  expect refusal(race => {
+    race.excuse("di")
+    race.set_crew("sonar", ["di"])
+  }) == "already_excused"
+}

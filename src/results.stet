@@ -91,6 +91,7 @@ pub type ScoredRace { pub readonly race: Race, pub readonly results: Map<BoatId,
       and scored.is_discardable == entry.penalties.all(penalty => penalty.is_discardable)
   }
   claim every _, scored in @results { 100 <= scored.points.units <= 100 * (@race.entries.size + 1) }
+  claim every _, scored in @results { scored.status is not :excused }
 
 // `fleet` has all of the series' boats.
 pub fn ScoredRace.new(take race: Race, fleet: Map<BoatId, Boat>) -> ScoredRace {

@@ -1,4 +1,5 @@
 // One sailor's season: their score in each race that counts, whichever boat they were in.
+import ./absences
 import ./discards
 import ./places { Points }
 import ./races { BoatId }
@@ -11,13 +12,16 @@ pub data Score { status: Status, boat: BoatId?, points: Points, is_discardable: 
 // race, so that staying ashore never beats sailing.
 pub fn absence_points(season: [ScoredRace]) -> Points {
   claim season.all(scored => scored.results.all((_, sailed) => sailed.points <= result))
+  claim result.units % 100 == 0
 
   Points((season.map(scored => scored.race.entries.size).max() else 0) + 1)
 }
 
 fn race_score(scored: ScoredRace, sailor: Str, absence: Points) -> Score {
-  boat = scored.race.crews.get(sailor)
-    else return Score { status: :absent, boat: none, points: absence, is_discardable: true }
+  boat = scored.race.crews.get(sailor) else {
+    status: Status = if scored.race.excused.has(sailor) { :excused } else { :absent }
+    return Score { status, boat: none, points: absence, is_discardable: true }
+  }
 
   sailed = scored.results.get(boat) else panic("every boat with a crew has a result")
   Score {
@@ -58,8 +62,16 @@ pub fn Scorecard.new(sailor: Str, season: [ScoredRace], scoring: Scoring) -> Sco
     }
   }
 
+  // No race costs more than an unexcused absence does.
+  claim every i, scored in season {
+    result.scores[i].points <= absence_points(season)
+      and (scored.race.has_sailor(sailor) or result.scores[i].points == absence_points(season))
+  }
+
   absence = absence_points(season)
-  scores = season.map(scored => race_score(scored, sailor, absence))
+  before_averages = season.map(scored => race_score(scored, sailor, absence))
+  prove absences.are_within(before_averages, absence.units / 100)
+  scores = absences.award_averages(before_averages, scoring.excused_absences)
   dropped = discards.choose(scores, discards.allowed(scoring.discards_after, season.size))
   var net = Points(0)
   for i, score in scores {

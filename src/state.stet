@@ -147,6 +147,7 @@ fn keeps_references(before: State, after: State) -> Bool {
     race = unsealed(stored)
     race.entries.all((boat, _) => after.boats.has((series, boat)))
       and race.crews.all((sailor, _) => after.sailors.has((series, sailor)))
+      and race.excused.all(sailor => after.sailors.has((series, sailor)))
   })
     and after.boats.all_changes(before.boats, ((series, boat), _, row) => {
       row is not none or after.all_races(series, race => not race.entries.has(boat))

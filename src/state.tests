@@ -110,6 +110,12 @@ test "a race's boats and sailors exist" {
   expect not is_allowed_after(sail_a_race, "olga", state => state.sailors.remove(("spring", "ann")))
 }
 
+test "an excused sailor exists" {
+  var race = Race("Race 1", Moment.epoch())
+  race.excuse("ann")
+  expect not is_allowed("olga", state => state.races.put(("spring", "1"), Private("spring", race)))
+}
+
 test "a sailed race keeps its handicaps" {
   delay = each(0s, 1s)
   change = boats.HandicapChange { from: Moment.epoch() + delay, handicap: 2 }

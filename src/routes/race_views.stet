@@ -59,7 +59,11 @@ pub data EntryView is Json {
   points: Points,
 }
 
-pub data RaceView is Json { race: format.Flat<RaceSummary>, results: List<EntryView> }
+pub data RaceView is Json {
+  race: format.Flat<RaceSummary>,
+  results: List<EntryView>,
+  excused: List<Named>,
+}
 
 fn named_sailors(state: State, viewer: Viewer, ids: [Text]) -> List<Named> {
   ids.map(id => Named { id, name: viewer.row(state.sailors, id).name })
@@ -86,5 +90,6 @@ pub fn view(state: State, viewer: Viewer, id: Str) -> RaceView {
   }
 
   lines.sort_by(line => (line.place else race.entries.size + 1, line.boat.id[..]))
-  RaceView { race: format.Flat(summary(id, race)), results: lines }
+  excused = named_sailors(state, viewer, race.excused.keys())
+  RaceView { race: format.Flat(summary(id, race)), results: lines, excused }
 }

@@ -1,5 +1,5 @@
-// The routes by which race officers post starts, crews, finishes and penalties. Each replies with
-// the race as it now stands.
+// The routes by which race officers post starts, crews, finishes, penalties and excuses. Each
+// replies with the race as it now stands.
 import error
 import json { Json }
 import server/http { Request, Response, SignedIn }
@@ -20,6 +20,8 @@ pub fn add_routes(edit router: http.Router<Text>) {
   router.write("PUT /series/:series/races/:race/boats/:boat/finish", set_finish)
   router.write("POST /series/:series/races/:race/boats/:boat/penalties", add_penalty)
   router.write("DELETE /series/:series/races/:race/boats/:boat/penalties/:penalty", lift_penalty)
+  router.write("PUT /series/:series/races/:race/excused/:sailor", excuse)
+  router.write("DELETE /series/:series/races/:race/excused/:sailor", withdraw_excuse)
 }
 
 data RaceList is Json { races: List<RaceSummary> }
@@ -200,6 +202,37 @@ fn lift_penalty(
     viewer = access.writer_for(state, tx, series, :officiate)
     var edited = viewer.row(state.races, race)
     edited.lift_penalty(boat, penalty)
+    save(edit state, viewer, race, edited)
+  })
+}
+
+fn excuse(
+  caller: SignedIn<Text>,
+  request: Request,
+  series: Str,
+  race: Str,
+  sailor: Str,
+) -> Response {
+  database.write(request, caller, (state, tx) => {
+    viewer = access.writer_for(state, tx, series, :officiate)
+    var edited = viewer.row(state.races, race)
+    _ = viewer.row(state.sailors, sailor)
+    edited.excuse(sailor)
+    save(edit state, viewer, race, edited)
+  })
+}
+
+fn withdraw_excuse(
+  caller: SignedIn<Text>,
+  request: Request,
+  series: Str,
+  race: Str,
+  sailor: Str,
+) -> Response {
+  database.write(request, caller, (state, tx) => {
+    viewer = access.writer_for(state, tx, series, :officiate)
+    var edited = viewer.row(state.races, race)
+    edited.withdraw_excuse(sailor)
     save(edit state, viewer, race, edited)
   })
 }

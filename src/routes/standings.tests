@@ -67,3 +67,30 @@ test "the worst result is dropped, but not one with a penalty that isn't discard
     expect board(club) == ["Bo: (2) 1 2 = 3", "Ann: (1) 3 1 = 4"]
   })
 }
+
+test "an excused absence earns the sailor's average, under the organizer's settings" {
+  with_server(() => {
+    club = Club("olga")
+    (ann, bo) = (club.add_sailor("Ann"), club.add_sailor("Bo"))
+    (hansa, sonar) = (club.add_boat("Hansa", "1"), club.add_boat("Sonar", "1"))
+    calendar = [1, 2, 3].map(day => club.add_race("Race {day}", day))
+    for race in calendar { club.sail(race, sonar, [bo], 40m) }
+    club.sail(calendar[0], hansa, [ann], 39m)
+    club.sail(calendar[2], hansa, [ann], 40m)
+    expect board(club) == ["Bo: 2 1 1.5 = 4.5", "Ann: 1 3 1.5 = 5.5"]
+
+    excuse = "{calendar[1].path}/excused/{ann}"
+    expect club.put(excuse, "").text_at("excused.0.name") == "Ann"
+    expect board(club)[0] == "Ann: 1 1.3 1.5 = 3.8"
+
+    _ = club.patch("", `{"scoring":{"excused_absences":{"average_of":"earlier_races"}}}`)
+    expect board(club)[0] == "Ann: 1 1 1.5 = 3.5"
+    _ = club.patch("", `{"scoring":{"excused_absences":{"max_averaged":0}}}`)
+    expect club.get("/standings").text_at("standings.1.scores.1.status") == "excused_over_limit"
+    _ = club.patch("", `{"scoring":{"excused_absences":{"max_averaged":null}}}`)
+    expect board(club)[0] == "Ann: 1 1 1.5 = 3.5"
+
+    expect club.delete(excuse).status() == 200
+    expect board(club)[1] == "Ann: 1 3 1.5 = 5.5"
+  })
+}
