@@ -224,6 +224,8 @@ fn set_up_customer(name: Str) -> Customer {
   race = club.add_race("{name} race", day: 1)
   (boat, helm) = (club.add_boat("{name} boat", "0.8"), club.add_sailor("{name} helm"))
   _ = club.set_crew(race, boat, [helm])
+  _ = club.delete("{race.path}/boats/{boat}")
+  _ = club.set_crew(race, boat, [helm])
   _ = club.put("{race.path}/boats/{boat}/finish", `{"status":"retired"}`)
   club.sail(race, boat, [helm], 50m)
   _ = club.post(

@@ -94,3 +94,34 @@ test "an excused absence earns the sailor's average, under the organizer's setti
     expect board(club)[1] == "Ann: 1 3 1.5 = 5.5"
   })
 }
+
+test "every tie is explained" {
+  with_server(() => {
+    club = Club("olga")
+    (ann, bo) = (club.add_sailor("Ann"), club.add_sailor("Bo"))
+    (cy, di) = (club.add_sailor("Cy"), club.add_sailor("Di"))
+    fleet = ["Hansa", "Sonar", "Martin"].map(name => club.add_boat(name, "1"))
+    (first, second) = (club.add_race("Race 1", day: 1), club.add_race("Race 2", day: 2))
+    club.sail(first, fleet[0], [ann], 40m)
+    club.sail(first, fleet[1], [cy, di], 41m)
+    club.sail(first, fleet[2], [bo], 42m)
+    club.sail(second, fleet[0], [bo], 40m)
+    club.sail(second, fleet[1], [cy, di], 41m)
+    _ = club.set_crew(second, fleet[2], [ann])
+    expect club.get("/standings").json_at("is_provisional") == "true"
+    club.sail(second, fleet[2], [ann], 42m)
+
+    shown = json.decode<StandingsView>(club.get("/standings").body)
+    expect not shown.is_provisional
+    expect board(club) == ["Bo: 3 1 = 4", "Ann: 1 3 = 4", "Cy: 2 2 = 4", "Di: 2 2 = 4"]
+    expect shown.standings.map(line => line.rank) == [1, 2, 3, 3]
+    expect shown.tiebreaks[0].sailors == [bo, ann]
+    expect shown.tiebreaks.map(tiebreak => tiebreak.explanation) == [
+      "Bo and Ann are tied on 4 points. Their best results are the same too. Bo is ahead on the "
+        + "latest race in which their scores differ, Race 2: 1 against 3.",
+      "Ann and Cy are tied on 4 points. Ann is ahead on best results. Leaving out dropped races, "
+        + "the first difference is in their best scores: 1 against 2.",
+      "Cy and Di are tied on 4 points. No race separates them, so they share the rank.",
+    ]
+  })
+}

@@ -1,0 +1,59 @@
+// A tiebreak as the API shows it, with sentences that a sailor can read or have read aloud.
+import json { Json }
+import ../places { Points }
+import ../ranking { Difference, Tiebreak }
+import ./race_views { Named }
+
+pub type Rule = best_results | latest_race | unbroken
+
+// `sailors` has the ids of two neighbors in the standings, in the order that they're listed.
+pub data TiebreakView is Json { sailors: List<Text>, rule: Rule, explanation: Text }
+
+// `races` has the races that count, in order.
+pub fn view(
+  tiebreak: Tiebreak,
+  ahead: Named,
+  behind: Named,
+  net: Points,
+  races: [Named],
+) -> TiebreakView {
+  (rule, reason) = match tiebreak {
+    :best_results(found) => (Rule.best_results, best_results_reason(ahead.name, found))
+    :latest_race(found) => (Rule.latest_race, latest_race_reason(ahead.name, found, races))
+    :unbroken => (Rule.unbroken, "No race separates them, so they share the rank.")
+  }
+
+  unit = if net == 1 { "point" } else { "points" }
+  tie = "{ahead.name} and {behind.name} are tied on {plain(net)} {unit}."
+  TiebreakView { sailors: [ahead.id, behind.id], rule, explanation: "{tie} {reason}" }
+}
+
+fn best_results_reason(winner: Str, found: Difference) -> Text {
+  "{winner} is ahead on best results. Leaving out dropped races, the first difference is in "
+    + "their {nth_best(found.at + 1)} scores: {against(found)}."
+}
+
+fn latest_race_reason(winner: Str, found: Difference, races: [Named]) -> Text {
+  race = races[races.size - 1 - found.at]
+  "Their best results are the same too. {winner} is ahead on the latest race in which their "
+    + "scores differ, {race.name}: {against(found)}."
+}
+
+fn against(found: Difference) -> Text { "{plain(found.ahead)} against {plain(found.behind)}" }
+
+fn plain(points: Points) -> Text { points.text().without_trailing_zeros() }
+
+fn nth_best(n: Int) -> Text {
+  if n == 1 { "best" } else { "{n}{ordinal_suffix(n % 100, n % 10)} best" }
+}
+
+table ordinal_suffix(last_two_digits: Int, last_digit: Int) -> Str {
+  11..=13 | _ => "th"
+  _       | 1 => "st"
+  _       | 2 => "nd"
+  _       | 3 => "rd"
+  _       | _ => "th"
+}
+
+expect [1, 2, 3, 4, 11, 21, 112].map(nth_best).join(", ")
+  == "best, 2nd best, 3rd best, 4th best, 11th best, 21st best, 112th best"
