@@ -1,3 +1,5 @@
+import ./discards
+
 const absence = Points(9)
 
 fn sailed(points: Points) -> Score {
@@ -39,4 +41,38 @@ test "under a limit, the absences with the best averages earn them, and then the
     == "7 9 1 4"
   expect award_averages(season, AverageSettings { max_averaged: 1 })[3].status
     is :excused_over_limit
+}
+
+type Place = Int where 1 <= it <= 9
+type Day = sailed(Place) | penalized(Place) | excused | absent
+type Days = List<Day> where it.size <= 8
+type Few = Int where 0 <= it <= 2
+
+fn net(days: [Day], settings: AverageSettings, discard_count: Few) -> Points {
+  before_averages = days.map(day => match day {
+    :sailed(place) => sailed(Points(place))
+    :penalized(place) => Score { ..sailed(Points(place)), is_discardable: false }
+    :excused => excused
+    :absent => absent
+  })
+
+  scores = award_averages(before_averages, settings)
+  dropped = discards.choose(scores, discard_count)
+  List.filled_by(scores.size, i => if dropped[i] { Points(0) } else { scores[i].points }).sum()
+}
+
+test "being excused never makes a whole season worse" (
+  days: Days,
+  drawn: AverageSettings,
+  limit: Few?,
+  extra_races: Few,
+  discard_count: Few,
+) {
+  settings = AverageSettings { ..drawn, max_averaged: limit, min_races_sailed: 1 + extra_races }
+  for i, day in days {
+    if day is not :absent { continue }
+    var with_excuse = copy days
+    with_excuse[i] = :excused
+    expect net(with_excuse, settings, discard_count) <= net(days, settings, discard_count)
+  }
 }

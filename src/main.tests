@@ -2,7 +2,7 @@
 import tasks
 import server/access_test { Customer }
 import server/request_search
-import server/scenarios { anonymous, day, wait }
+import server/scenarios { Reply, anonymous, day, wait }
 import ./club { Club, refusal, sign_up }
 
 fn with_server(scenario: fn()) { scenarios.run(main, scenario) }
@@ -216,6 +216,29 @@ test "an officer posts a penalty, and lifts it" with scenarios {
   })
 }
 
+fn penalize(club: Club, entry: Str, i: Int) -> Reply {
+  penalty = `{"kind":"points","points":0.25,"is_discardable":false}`
+  club.organizer.with_header("idempotency-key", "key-{i}")
+    .post("{club.path}{entry}/penalties", penalty)
+}
+
+// This runs many times, each with a different crash, power loss or disk fault.
+test "whatever fails, an acknowledged penalty is kept and a retry doesn't add it twice"
+    with scenarios {
+  with_server(() => {
+    club = Club("olga")
+    (race, boat) = (club.add_race("Race 1", day: 1), club.add_boat("Hansa", "0.8"))
+    club.sail(race, boat, [club.add_sailor("Ann")], 50m)
+    entry = "{race.path}/boats/{boat}"
+    replies = simulate(() => tasks.map_index(3, i => penalize(club, entry, i)))
+    acknowledged = replies.count(reply => reply.end is :status(200))
+    expect club.get(race.path).int_at("results.0.penalties.size") >= acknowledged
+
+    expect tasks.map_index(3, i => penalize(club, entry, i).status()) == [200, 200, 200]
+    expect club.get("/standings").json_at("standings.0.net") == "1.75"
+  })
+}
+
 fn set_up_customer(name: Str) -> Customer {
   club = Club(name)
   (officer, _) = club.add_person("{name}-officer", "officer")
@@ -253,5 +276,6 @@ test "each route keeps one program's series from another's" with scenarios {
 }
 
 test "no sequence of requests breaks a rule" (seed: request_search.Seed) with scenarios {
+  set_time_limit(5m)
   request_search.run(with_server, seed, set_up_customer)
 }

@@ -45,3 +45,13 @@ test "sailors with the same score in every race share a rank, and the next is sk
   lines = rank([contender("cy", [1, 2]), contender("ann", [2, 1]), contender("bo", [2, 1])])
   expect order(lines) == "1 ann, 1 bo, 3 cy" and lines[1].tiebreak == :unbroken
 }
+
+type Place = Int where -3 <= it <= 3 and it != 0
+
+test "a tiebreak always favors the sailor who is listed first" (seasons: List<[Place; 3]>) {
+  for line in rank(seasons.map(season => contender("", season.map(place => Int(place))))) {
+    if line.tiebreak is some(:best_results(found) | :latest_race(found)) {
+      expect found.ahead < found.behind
+    }
+  }
+}
