@@ -14,7 +14,8 @@ import ./race_views { Named }
 import ./tiebreak_views { TiebreakView }
 
 pub fn add_routes(edit router: http.Router<Text>) {
-  router.read("GET /series/:series/standings", show)
+  // The largest series takes about 200 ms, which is too close to the default limit.
+  router.with(http.Options { cpu: 2s }, group => group.read("GET /series/:series/standings", show))
 }
 
 data ScoreView is Json {

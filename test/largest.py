@@ -1,0 +1,96 @@
+#!/usr/bin/env python3
+"""Fills a series to its limits through the built server, and reads it back after a kill.
+
+It has 500 sailors, 100 boats and 200 races. The argument says how many races have the whole fleet,
+with five sailors to a boat. The rest have one boat. PROGRAM is the server, and PORT is a free port.
+"""
+import http.client
+import json
+import os
+import subprocess
+import sys
+import tempfile
+import time
+from datetime import datetime, timedelta, timezone
+
+FULL_RACES = int(sys.argv[1]) if len(sys.argv) > 1 else 3
+FIRST_START = datetime(2020, 1, 1, 12, tzinfo=timezone.utc)
+headers = {"content-type": "application/json"}
+slowest = {}
+
+
+def start(data):
+    global connection
+    server = subprocess.Popen([os.environ["PROGRAM"]], env={**os.environ, "DATA": data},
+                              stdout=subprocess.PIPE, stderr=subprocess.DEVNULL)
+    assert server.stdout.readline(), "the server didn't start"
+    connection = http.client.HTTPConnection("127.0.0.1", int(os.environ["PORT"]), timeout=60)
+    return server
+
+
+def call(method, path, body=None, status=200):
+    began = time.monotonic()
+    connection.request(method, path, None if body is None else json.dumps(body), headers)
+    reply = connection.getresponse()
+    text = reply.read()
+    route = method + " " + "/".join(":id" if len(part) == 32 else part for part in path.split("/"))
+    slowest[route] = max(slowest.get(route, 0), time.monotonic() - began)
+    assert reply.status == status, (route, reply.status, text[:300])
+    return json.loads(text) if text else None
+
+
+def fill(path, count, body):
+    """Creates as many as are allowed, with the longest names, and checks that one more is refused."""
+    made = [call("POST", path, {"name": f"{i:0200}", **body(i)}, 201)["id"] for i in range(count)]
+    call("POST", path, {"name": "one more", **body(count)}, 409)
+    return made
+
+
+def post_season():
+    joined = call("POST", "/join", {"name": "olga", "password": "a long password"})
+    headers["authorization"] = "Bearer " + joined["token"]
+    scoring = {"discards_after": list(range(2, 201)), "excused_absences": {"max_averaged": 50}}
+    series = "/series/" + call("POST", "/series", {"name": "Big", "scoring": scoring}, 201)["id"]
+    sailors = fill(series + "/sailors", 500, lambda i: {})
+    boats = fill(series + "/boats", 100, lambda i: {"handicap": (500 + 5 * i) / 1000})
+    races = fill(series + "/races", 200, lambda i: {"start": (FIRST_START + timedelta(i)).isoformat()})
+    for i in range(501):
+        call("POST", f"{series}/boats/{boats[0]}/handicaps", {"handicap": 1}, 201 if i < 500 else 409)
+
+    for i, race in enumerate(races):
+        for j in range(100 if i < FULL_RACES else 1):
+            entry = f"{series}/races/{race}/boats/{boats[(i + j) % 100]}"
+            finish = FIRST_START + timedelta(i, 3000 + (i + 1) * j * 37 % 900)
+            call("PUT", entry, {"crew": sailors[5 * j:5 * j + 5]})
+            call("PUT", entry + "/finish", {"at": finish.isoformat()})
+            for _ in range(10 if i == 0 else 0):
+                penalty = {"kind": "points", "points": 0.01, "is_discardable": True, "reason": "x" * 200}
+                call("POST", entry + "/penalties", penalty)
+        if i >= FULL_RACES:
+            call("PUT", f"{series}/races/{race}/excused/{sailors[-1]}")
+
+    for path in ["sailors", "boats", "races", "races/" + races[0]]:
+        call("GET", f"{series}/{path}")
+    call("DELETE", f"{series}/sailors/{sailors[0]}", status=409)
+    return series
+
+
+with tempfile.TemporaryDirectory() as data:
+    server = start(data)
+    try:
+        series = post_season()
+        standings = call("GET", series + "/standings")
+        assert len(standings["standings"]) == 500 and len(standings["races"]) == 200
+        assert len(standings["tiebreaks"]) >= 399
+
+        server.kill()
+        server.wait()
+        server = start(data)
+        assert call("GET", series + "/standings") == standings, "the standings changed in a crash"
+        call("DELETE", series, status=204)
+    finally:
+        server.kill()
+        server.wait()
+
+for route, seconds in slowest.items():
+    print(f"{seconds * 1000:6.0f} ms  {route}")
