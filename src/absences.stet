@@ -131,6 +131,7 @@ fn absences_ahead(averages: [Points?], own: Points, race: Size) -> Int {
 pub fn award_averages(scores: [Score], settings: AverageSettings) -> List<Score> {
   claim result.size == scores.size
   claim every i, score in scores { score.status is :excused or result[i] == score }
+  claim every i, score in scores { result[i].is_discardable == score.is_discardable }
   claim every i, score in scores {
     if score.status is :excused {
       match result[i].status {

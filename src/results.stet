@@ -40,6 +40,10 @@ fn penalty_points(entry: Entry) -> Points {
 
 // Returns none if the boat takes no place in the race, so that those behind it move up.
 fn corrected_time(entry: Entry, boat: Boat, start: Moment) -> Seconds? {
+  claim if entry.outcome is :finished(at) and entry.penalties.is_empty() {
+    result is some(time) and time.units == (at - start).seconds() * boat.handicap_at(start).units
+  }
+
   :finished(at) = entry.outcome else return none
   if is_disqualified(entry) { return none }
   places.corrected_time((at - start).seconds(), boat.handicap_at(start))
@@ -93,18 +97,37 @@ pub type ScoredRace { pub readonly race: Race, pub readonly results: Map<BoatId,
   claim every _, scored in @results { 100 <= scored.points.units <= 100 * (@race.entries.size + 1) }
   claim every _, scored in @results { scored.status is not :excused }
 
-// `fleet` has all of the series' boats.
-pub fn ScoredRace.new(take race: Race, fleet: Map<BoatId, Boat>) -> ScoredRace {
-  entries = race.entries.entry_list()
-  corrected = entries.map(entry => {
-    boat = fleet.get(entry.key) else panic("a race's boats exist")
-    corrected_time(entry.value, boat, race.start)
-  })
+// The corrected times of the boats that take a place. `fleet` has all of the series' boats.
+fn corrected_times(race: Race, fleet: Map<BoatId, Boat>) -> Map<BoatId, Seconds> {
+  claim result.size <= race.entries.size
+  claim every id, entry in race.entries {
+    fleet.get(id) is some(boat) and result.get(id) == corrected_time(entry, boat, race.start)
+  }
 
-  times = corrected.filter_map(time => time)
+  var times = Map<BoatId, Seconds>()
+  for id, entry in race.entries {
+    boat = fleet.get(id) else panic("a race's boats exist")
+    if corrected_time(entry, boat, race.start) is some(time) { times[id] = time }
+  }
+
+  times
+}
+
+pub fn ScoredRace.new(race: Race, fleet: Map<BoatId, Boat>) -> ScoredRace {
+  // A finisher with no penalty gets the share of the points that its corrected time earns.
+  spec all_times = corrected_times(race, fleet)
+  claim every id, entry in race.entries {
+    if all_times.get(id) is some(own) and entry.penalties.is_empty() {
+      result.results.get(id) is some(scored)
+        and scored.points.units == places.share(all_times.values(), own)
+    }
+  }
+
+  corrected = corrected_times(race, fleet)
+  times = corrected.values()
   var results = Map<BoatId, BoatResult>()
-  for i, entry in entries {
-    results[entry.key] = boat_result(entry.value, corrected[i], times, entries.size)
+  for id, entry in race.entries {
+    results[id] = boat_result(entry, corrected.get(id), times, race.entries.size)
   }
 
   ScoredRace { race, results }

@@ -2,7 +2,7 @@
 import ./absences
 import ./discards
 import ./places { Points }
-import ./races { BoatId }
+import ./races { BoatId, Race }
 import ./results { ScoredRace, Status }
 import ./scoring { Scoring }
 
@@ -36,22 +36,33 @@ fn race_score(scored: ScoredRace, sailor: Str, absence: Points) -> Score {
 // of `total` after discards, and is what sailors are ranked by.
 pub data Scorecard { scores: List<Score>, dropped: List<Bool>, total: Points, net: Points }
 
+// Whether the sailor's boat has a penalty in this race that's marked as not discardable.
+spec fn has_lasting_penalty(race: Race, sailor: Str) -> Bool {
+  race.crews.get(sailor) is some(boat)
+    and race.entries.get(boat) is some(entry)
+    and entry.penalties.any(penalty => not penalty.is_discardable)
+}
+
 // `season` has the races that count, in the order that they were sailed.
 pub fn Scorecard.new(sailor: Str, season: [ScoredRace], scoring: Scoring) -> Scorecard {
   claim result.scores.size == season.size and result.dropped.size == season.size
   claim result.total == result.scores.sum(score => score.points)
   claim result.net.units == range_list(0, season.size)
     .sum(i => if result.dropped[i] { 0 } else { result.scores[i].points.units })
-  claim discards.drops_the_worst(result.scores, result.dropped)
-  claim result.dropped.count(is_dropped => is_dropped)
-    <= scoring.discards_after.count(races => races <= season.size)
 
-  // A race in which the sailor's boat has a penalty that isn't discardable is never dropped.
+  // The sailor gets each discard that's due, unless nothing is left that may be dropped.
+  spec due = scoring.discards_after.count(races => races <= season.size)
+  claim discards.drops_the_worst(result.scores, result.dropped)
+  claim result.dropped.count(is_dropped => is_dropped) <= due
+  claim result.dropped.count(is_dropped => is_dropped) == due or every i, scored in season {
+    result.dropped[i] or has_lasting_penalty(scored.race, sailor)
+  }
+
   claim every i, scored in season {
-    if scored.race.crews.get(sailor) is some(boat)
-        and scored.race.entries.get(boat) is some(entry)
-        and entry.penalties.any(penalty => not penalty.is_discardable) {
+    if has_lasting_penalty(scored.race, sailor) {
       not result.dropped[i]
+    } else {
+      result.scores[i].is_discardable
     }
   }
 
