@@ -17,3 +17,31 @@ SPEC.md is a brief. Where it's silent, the program follows Appendix A of the Rac
 5. An excused absence earns my average, and never costs me more than staying away unexcused.
 6. Fewer points always rank higher, and every tie is explained.
 7. Only the series' own people can read it, and only its organizers and officers can change it.
+
+## Other rules that a user would notice
+- A race is sailed once its start has passed. A handicap change whose `from` isn't after every
+  sailed race's start gets 409, so to enter a past season, post races and changes in order.
+- A handicap change overrides any that was announced for later. A boat's first handicap covers all
+  earlier races.
+- Correcting a race's start gives its boats the handicaps that they had at the new start.
+- A finish has to be after the start, and at most five minutes ahead of the server's clock. No result
+  can be posted before the start, and a race that has results can't be moved into the future.
+- A race is abandoned and never deleted. One that doesn't count scores nothing, and nor do its
+  penalties, even those that aren't discardable.
+- Races are in order of start, and then of posting.
+- A penalty falls on the boat's whole crew. A boat that has one can't be withdrawn until it's lifted.
+- A boat may have no listed crew, as when guests sail it or crews are being swapped. It still takes
+  a place.
+- A sailor who was in a crew has sailed that race, even if the boat didn't start or finish.
+- Officers and organizers excuse sailors. An excuse has to be withdrawn before its sailor joins a crew.
+- A sailor who joins late is absent from the earlier races, unless they're excused from them.
+- Under `max_averaged`, the absences with the best averages earn them, and then the earliest.
+- Of equally bad results, the earliest is dropped. An absence or an average can be dropped too.
+  `discards_after` has to rise, from 2 up, so that a race is always kept.
+- Two sailors, or two boats, can't share a name in any mix of cases. Neither can be deleted while a
+  race names them.
+- Anyone may sign up and create a series. An organizer adds an account without asking it, and it may
+  leave. A series' only organizer can't leave, step down or delete their account.
+- Quotas: 100 series created by an account; 1,000 people, 500 sailors, 100 boats and 200 races in a
+  series; 500 changes to a handicap; 10 penalties for a boat in a race; 200 bytes in a name or reason.
+  A handicap is 0.001 to 100, and a penalty is 0.01 to 1,000 points.

@@ -1,3 +1,117 @@
 # Adaptive Sailing Series Standings
 
-An HTTP service that turns finish times into season standings for sailors who change boats and crews.
+An HTTP service that turns finish times into season standings for sailors who change boats and
+crews. Race officers post starts, crews, finishes and penalties. The service corrects each time by
+the boat's handicap, awards points by place, drops each sailor's worst results, gives an excused
+absence the sailor's average, and explains every tiebreak.
+
+## Running it
+
+    stet build
+    tmp/main
+
+It listens on `HOST` and `PORT` (127.0.0.1:8080), and keeps its data in the folder `DATA` (data).
+This scores a race, using curl and jq:
+
+```sh
+api=127.0.0.1:8080
+token=$(curl -s $api/join --json '{"name": "olga", "password": "a long password"}' | jq -r .token)
+call() { curl -s -X "$1" "$api$2" -H "Authorization: Bearer $token" ${3:+--json "$3"}; }
+add() { call POST "$1" "$2" | jq -r .id; }
+
+series=/series/$(add /series '{"name": "Summer Series"}')
+ann=$(add $series/sailors '{"name": "Ann"}')
+bo=$(add $series/sailors '{"name": "Bo"}')
+hansa=$(add $series/boats '{"name": "Hansa", "handicap": 0.8}')
+sonar=$(add $series/boats '{"name": "Sonar", "handicap": 1}')
+
+race=$series/races/$(add $series/races '{"name": "Race 1", "start": "2026-06-06T14:00:00Z"}')
+call PUT $race/boats/$hansa "{\"crew\": [\"$ann\"]}" > /dev/null
+call PUT $race/boats/$sonar "{\"crew\": [\"$bo\"]}" > /dev/null
+call PUT $race/boats/$sonar/finish '{"at": "2026-06-06T14:40:00Z"}' > /dev/null
+call PUT $race/boats/$hansa/finish '{"at": "2026-06-06T14:50:00Z"}' > /dev/null
+
+call GET $series/standings | jq -r '.tiebreaks[].explanation'
+# Ann and Bo are tied on 1.5 points. No race separates them, so they share the rank.
+```
+
+## Routes
+
+Whoever creates a series is its first **organizer**, and adds other accounts as organizers, race
+**officers** or **sailors**. All of them can read the whole series. Officers also change its races,
+and organizers change anything. The sailors who are scored are a separate list, and need no account.
+
+| Route | Body, with `?` on optional fields |
+|-|-|
+| `POST /join`, `POST /login` | `name`, `password`. The reply has the bearer `token` |
+| `POST /logout`, `DELETE /me`, `GET /healthz` | `password?`, to delete an account |
+| `GET`, `POST /series` | `name`, `scoring?` |
+| `GET`, `PATCH`, `DELETE /series/ID` | `name?`, `scoring?` |
+| **Under /series/ID** | |
+| `GET /standings` | |
+| `GET`, `POST /people`; `DELETE /people/ID` | An account's `name`, and `role`: `organizer`, `officer` or `sailor` |
+| `GET`, `POST /sailors`; `PATCH`, `DELETE /sailors/ID` | `name` |
+| `GET`, `POST /boats`; `PATCH`, `DELETE /boats/ID` | `name`, and `handicap` for a new boat |
+| `POST /boats/ID/handicaps` | `handicap`, `from?` (now, if left out) |
+| `GET`, `POST /races` | `name`, `start` |
+| `GET`, `PATCH /races/ID` | `name?`, `start?`, `is_abandoned?` |
+| **Under /series/ID/races/ID** | Each replies with the race's results |
+| `PUT`, `DELETE /boats/BOAT` | `crew`, a list of sailors' ids |
+| `PUT /boats/BOAT/finish` | `at`, or else `status`: `did_not_start`, `did_not_finish`, `retired`, or `racing` to undo |
+| `POST /boats/BOAT/penalties`; `DELETE …/penalties/ID` | `kind`: `disqualification`, or `points` with `points`; `is_discardable`; `reason?` |
+| `PUT`, `DELETE /excused/SAILOR` | |
+
+Times are RFC 3339, and starts and finishes are whole seconds. An error is `{"error", "message"}`.
+A write that repeats an `idempotency-key` header is done only once.
+
+## Scoring
+
+- **Corrected time** is elapsed time times the handicap that the boat had at the race's start. A
+  handicap has up to three decimal places, and a faster boat has a larger one.
+- **Points** are the boat's place, and go to each of its crew. The fewest win. Boats with equal
+  corrected times split their places, so two that tie for first get 1.5 each.
+- **A boat that doesn't finish, or is disqualified,** scores one more than the boats in that race,
+  and those behind it move up. Penalty points are added to a boat's own score, up to that figure.
+- **An absence** scores one more than the boats in the series' largest race that counts.
+- **A race counts** from its first finish, unless it's abandoned. Until each boat has a result, the
+  standings say `is_provisional`, and a boat that's still `racing` scores as if it didn't finish.
+- **Ties** go to the better scores, compared from best to worst without the dropped ones, and then to
+  the latest race in which the scores differ, dropped or not. Otherwise the rank is shared.
+  `tiebreaks` has an explanation for each two tied neighbors.
+
+A series' `scoring` has these settings. A change applies to the whole season.
+
+| Setting | Default | Meaning |
+|-|-|-|
+| `discards_after` | `[4, 8]` | Each sailor drops one more result at each of these numbers of races |
+| **In `excused_absences`** | | |
+| `average_of` | `all_races` | Or `earlier_races`. The average includes penalties and dropped results |
+| `includes_unexcused` | `false` | Whether unexcused absences go into the average |
+| `min_races_sailed` | `1` | With fewer of those races sailed, it scores as an absence (`excused_too_few_races`) |
+| `max_averaged` | `null` | How many absences may earn the average. The rest score as absences (`excused_over_limit`) |
+| `round_to` | `tenth` | Or `hundredth` or `whole`. A half rounds up |
+
+## What's proved
+
+- A finisher with no penalty is scored on its exact corrected time. A better time earns better
+  points, tied boats split their places exactly, and ties make and lose no points.
+- Nobody is in two boats, or both aboard and excused, in one race. A sailor gets their boat's points.
+- A result with a penalty that isn't discardable is never dropped. Of the others the worst are
+  dropped, as many as are due, and a sailor's net is the sum of what's left.
+- Changing a boat's handicap leaves it as it was for every race that has started or has a finish.
+  That no other route changes it for those races is checked at run time.
+- Given a sailor's scores, an excused absence earns their correctly rounded average, if they've sailed
+  enough races. Handing over those scores, and applying `max_averaged`, are only tested.
+- No race, excused or sailed, costs more than an unexcused absence.
+- The ranking has each sailor once, fewer points rank higher, and tied neighbors always have a
+  tiebreak. Who wins it, and its wording, are only tested.
+- A series' name, settings, sailors, boats and races can be read only by its own people.
+
+**Checked at run time,** on every change: that the caller's role allows it, that each row is filed
+under its own series, that a series keeps an organizer, that a race's boats and sailors exist, and
+that a sailed race keeps its handicaps.
+
+**Only tested:** what a penalty or a missed finish costs, which races count and in what order, the
+routes and their JSON, who can list a series' people, that being excused never makes a whole season
+worse, and that acknowledged writes survive crashes and disk faults. Generated seasons are posted to
+the server and compared with a plain model. slow/largest.sh fills a series to its limits.
