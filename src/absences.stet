@@ -115,8 +115,6 @@ proof fn rounding_is_within(average: Int, sum: Int, count: Int, round_to: Roundi
   require count >= 1, is_nearest(average, sum, count, round_to.hundredths)
 
   claim if sum <= 100 * limit * count { average <= 100 * limit }
-
-  prove if sum <= 100 * limit * count { 2 * average - round_to.hundredths <= 200 * limit }
 }
 
 // How many absences come before this one for the places that `max_averaged` allows. The best

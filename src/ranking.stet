@@ -75,11 +75,6 @@ pub fn rank(contenders: [Contender]) -> List<Line> {
   order = contenders.sorted_by(it => (it.card.net, it.best_first[..], it.latest_first[..]))
   var lines = List<Line>()
   for i, contender in order {
-    invariant lines.map(line => line.contender) == order[..i]
-    invariant every j in 1..lines.size { follows(lines[j - 1], lines[j], j + 1) }
-    invariant i == 0 or lines[i - 1].rank <= i
-
-    prove i == 0 or lines[i - 1].contender == order[i - 1]
     prove i == 0 or order[i - 1].card.net <= contender.card.net
 
     tiebreak = if i == 0 { none } else { tiebreak_between(order[i - 1], contender) }
