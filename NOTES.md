@@ -6,6 +6,11 @@ SPEC.md is a brief. Where it's silent, the program follows Appendix A of the Rac
   and is never rounded. A Portsmouth number N is the factor 1000 / N.
 - **May a mistyped handicap be mended for a race that's been sailed?** No, since the spec says
   "never". The way round is to register the boat again and enter that one in the race.
+- **Which handicaps does a race have if its start is moved after it has passed?** The ones that it
+  had, since a correction could otherwise bring in a later change. That holds even with no results
+  posted, as they may still be on paper. Only a move to the future, which is a postponement, gives it
+  those of its new start. So a race that was posted under the wrong date, or whose postponement is
+  posted after the new start, has to be abandoned and posted again if a handicap changed in between.
 - **Are standings public?** No. They show who was excused, which may hint at someone's health, so
   only the people whom an organizer adds can read them. No reason for an absence is stored.
 
@@ -20,10 +25,10 @@ SPEC.md is a brief. Where it's silent, the program follows Appendix A of the Rac
 
 ## Other rules that a user would notice
 - A race is sailed once its start has passed. A handicap change whose `from` isn't after every
-  sailed race's start gets 409, so to enter a past season, post races and changes in order.
+  sailed race's start, both as it was sailed and as it's been corrected, gets 409. So to enter a past
+  season, post races and changes in order.
 - A handicap change overrides any that was announced for later. A boat's first handicap covers all
   earlier races.
-- Correcting a race's start gives its boats the handicaps that they had at the new start.
 - A finish has to be after the start, and at most five minutes ahead of the server's clock. No result
   can be posted before the start, and a race that has results can't be moved into the future.
 - A race is abandoned and never deleted. One that doesn't count scores nothing, and nor do its

@@ -67,7 +67,8 @@ A write that repeats an `idempotency-key` header is done only once.
 ## Scoring
 
 - **Corrected time** is elapsed time times the handicap that the boat had at the race's start. A
-  handicap has up to three decimal places, and a faster boat has a larger one.
+  handicap has up to three decimal places, and a faster boat has a larger one. Correcting a sailed
+  race's start changes its elapsed times, and never its handicaps.
 - **Points** are the boat's place, and go to each of its crew. The fewest win. Boats with equal
   corrected times split their places, so two that tie for first get 1.5 each.
 - **A boat that doesn't finish, or is disqualified,** scores one more than the boats in that race,

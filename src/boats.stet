@@ -17,6 +17,8 @@ pub fn Boat.handicap_at(self, start: Moment) -> Handicap {
   @changes.last_where(change => change.from <= start)?.handicap else @first_handicap
 }
 
+pub fn Boat.handicap_in(self, race: Race) -> Handicap { @handicap_at(race.rated_at()) }
+
 // Sets the handicap for races that start at `from` or later, overriding any change that was
 // announced for then. `races` is all of the series' races, since a boat may be entered late.
 pub fn Boat.change_handicap(
@@ -26,7 +28,10 @@ pub fn Boat.change_handicap(
   races: [Race],
   now: Moment,
 ) {
-  claim fails == races.any(race => race.is_sailed(now) and race.start >= from)
+  claim fails == races.any(race => {
+    race.is_sailed(now) and (race.start >= from or race.rated_at() >= from)
+  })
+
   claim if succeeds {
     every start: Moment {
       @handicap_at(start) == if start < from { (old self).handicap_at(start) } else { handicap }
@@ -36,13 +41,13 @@ pub fn Boat.change_handicap(
   // No race that has started, or that a boat has finished, is altered.
   claim every race in races {
     if race.start <= now or race.entries.any((_, entry) => entry.outcome is :finished(_)) {
-      @handicap_at(race.start) == (old self).handicap_at(race.start)
+      @handicap_in(race) == (old self).handicap_in(race)
     }
   }
 
-  if races.any(race => race.is_sailed(now) and race.start >= from) {
+  if races.any(race => race.is_sailed(now) and from <= max(race.start, race.rated_at())) {
     fail error.conflict(
-      "a handicap can only change from after the start of the last race that's been sailed",
+      "a handicap can only change from after each sailed race's start, as sailed and as corrected",
       code: "already_sailed",
     )
   }

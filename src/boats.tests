@@ -20,3 +20,17 @@ test "a handicap can't be backdated to the start of a sailed race" {
   boat.change_handicap(0.7, at(101), calendar, now: at(500))
   expect boat.handicap_at(at(100)) == 0.6 and boat.handicap_at(at(900)) == 0.7
 }
+
+test "nor can it be backdated to between a race's first start and its corrected one" {
+  (first, corrected) = each((100, 200), (200, 100))
+  var boat = Boat { name: "Hansa", first_handicap: 0.6 }, race = Race("Sailed", at(first))
+  race.move_start(at(corrected), now: at(500))
+  expect boat.change_handicap(0.7, at(200), [race], now: at(500)) fails error.Error {
+    status: 409,
+    ..,
+  }
+
+  boat.change_handicap(0.7, at(201), [race], now: at(500))
+  race.move_start(at(300), now: at(500))
+  expect boat.handicap_in(race) == 0.6
+}

@@ -2,7 +2,7 @@
 import tasks
 import server/access_test { Customer }
 import server/request_search
-import server/scenarios { Reply, anonymous, day, wait }
+import server/scenarios { Reply, anonymous, day, kill, start, wait }
 import ./club { Club, refusal, sign_up }
 
 fn with_server(scenario: fn()) { scenarios.run(main, scenario) }
@@ -166,6 +166,40 @@ test "a handicap change reaches planned races and no sailed one, even if it's po
 
     posted_late = club.add_race("Race 2", day: 20)
     expect club.set_crew(posted_late, boat, [ann]).json_at("results.0.handicap") == "0.800"
+  })
+}
+
+test "correcting a sailed race's start doesn't bring in a later handicap" with scenarios {
+  with_server(() => {
+    club = Club("olga")
+    (hansa, sonar) = (club.add_boat("Hansa", "0.8"), club.add_boat("Sonar", "1"))
+    race = club.add_race("Race 1", day: 1)
+    club.sail(race, hansa, [club.add_sailor("Ann")], 48m)
+    club.sail(race, sonar, [club.add_sailor("Bo")], 40m)
+    backdated = `{"handicap":0.95,"from":"2027-02-01T12:03:00Z"}`
+    expect club.post("/boats/{hansa}/handicaps", backdated).status() == 201
+
+    corrected = club.patch(race.path, `{"start":"2027-02-01T12:05:00Z"}`)
+    expect corrected.text_at("results.0.boat.name") == "Hansa"
+    expect corrected.json_at("results.0.handicap") == "0.800"
+    expect corrected.json_at("results.0.corrected_seconds") == "2064.000"
+
+    kill()
+    start([])
+    expect club.get("/standings").text_at("standings.0.sailor.name") == "Ann"
+  })
+}
+
+test "a race that's postponed gets the handicaps of its new day" with scenarios {
+  with_server(() => {
+    club = Club("olga")
+    (race, boat) = (club.add_race("Race 1", day: 1), club.add_boat("Hansa", "0.8"))
+    _ = club.set_crew(race, boat, [])
+    expect club.post("/boats/{boat}/handicaps", `{"handicap":0.9}`).status() == 201
+    for (moved_to, handicap) in [("02-02", "0.800"), ("03-08", "0.900")] {
+      moved = club.patch(race.path, "\{\"start\":\"2027-{moved_to}T12:00:00Z\"}")
+      expect moved.json_at("results.0.handicap") == handicap
+    }
   })
 }
 

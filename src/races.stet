@@ -34,6 +34,9 @@ pub type Race {
   pub readonly entries: Map<BoatId, Entry> = Map(),
   pub readonly crews: Map<SailorId, BoatId> = Map(),
   pub readonly excused: Set<SailorId> = Set(),
+
+  // The start that it had when it was sailed, if that has since been corrected.
+  pub readonly first_start: RaceTime? = none,
 }
   claim every _, entry in @entries { entry.outcome.fits(@start) }
   claim every _, boat in @crews { @entries.has(boat) }
@@ -46,7 +49,10 @@ pub Race is Equal
 
 pub fn Race.new(name: Name, start: RaceTime) -> Race { Race { name, start } }
 
-fn Race.has_outcomes(self) -> Bool { @entries.any((_, entry) => entry.outcome is not :racing) }
+// The race is scored under the handicaps that were in force at this moment.
+pub fn Race.rated_at(self) -> RaceTime { @first_start else @start }
+
+pub fn Race.has_outcomes(self) -> Bool { @entries.any((_, entry) => entry.outcome is not :racing) }
 
 // An outcome settles it even if the server's clock has since been set back.
 pub fn Race.is_sailed(self, now: Moment) -> Bool { @start <= now or @has_outcomes() }
@@ -57,7 +63,24 @@ pub fn Race.crew_of(self, boat: Str) -> List<SailorId> {
   @crews.keys().filter(sailor => @crews.get(sailor) == boat).sorted()
 }
 
+// A move to the future is a postponement, and the race is then rated at its new start. Any other
+// move of a sailed race is a correction, which mustn't bring in another day's handicaps.
 pub fn Race.move_start(edit self, start: RaceTime, now: Moment) {
+  claim succeeds
+    == (start == old @start
+      or (every _, entry in @entries {
+        (entry.outcome is :racing or start <= now)
+          and (entry.outcome is not :finished(at) or start < at)
+      }))
+
+  claim @start == if succeeds { start } else { old @start }
+  claim identical(self, Race { ..old self, start: @start, first_start: @first_start })
+  claim if (old self).has_outcomes() or (old @start <= now and start <= now) {
+    @rated_at() == (old self).rated_at()
+  } else if @start != old @start {
+    @rated_at() == start
+  }
+
   if start == @start { return }
   if not @entries.all((_, entry) => entry.outcome.fits(start)) {
     fail error.conflict("the start has to be before every finish", code: "finish_before_start")
@@ -67,6 +90,7 @@ pub fn Race.move_start(edit self, start: RaceTime, now: Moment) {
     fail error.conflict("a race that has results can't start in the future", code: "in_the_future")
   }
 
+  @first_start = if @is_sailed(now) and start <= now { @rated_at() } else { none }
   @start = start
 }
 

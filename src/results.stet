@@ -39,14 +39,15 @@ fn penalty_points(entry: Entry) -> Points {
 }
 
 // Returns none if the boat takes no place in the race, so that those behind it move up.
-fn corrected_time(entry: Entry, boat: Boat, start: Moment) -> Seconds? {
+fn corrected_time(entry: Entry, boat: Boat, race: Race) -> Seconds? {
   claim if entry.outcome is :finished(at) and entry.penalties.is_empty() {
-    result is some(time) and time.units == (at - start).seconds() * boat.handicap_at(start).units
+    result is some(time)
+      and time.units == (at - race.start).seconds() * boat.handicap_in(race).units
   }
 
   :finished(at) = entry.outcome else return none
   if is_disqualified(entry) { return none }
-  places.corrected_time((at - start).seconds(), boat.handicap_at(start))
+  places.corrected_time((at - race.start).seconds(), boat.handicap_in(race))
 }
 
 fn status_of(entry: Entry) -> Status {
@@ -101,13 +102,13 @@ pub type ScoredRace { pub readonly race: Race, pub readonly results: Map<BoatId,
 fn corrected_times(race: Race, fleet: Map<BoatId, Boat>) -> Map<BoatId, Seconds> {
   claim result.size <= race.entries.size
   claim every id, entry in race.entries {
-    fleet.get(id) is some(boat) and result.get(id) == corrected_time(entry, boat, race.start)
+    fleet.get(id) is some(boat) and result.get(id) == corrected_time(entry, boat, race)
   }
 
   var times = Map<BoatId, Seconds>()
   for id, entry in race.entries {
     boat = fleet.get(id) else panic("a race's boats exist")
-    if corrected_time(entry, boat, race.start) is some(time) { times[id] = time }
+    if corrected_time(entry, boat, race) is some(time) { times[id] = time }
   }
 
   times

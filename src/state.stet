@@ -157,14 +157,26 @@ fn keeps_references(before: State, after: State) -> Bool {
     })
 }
 
+// A handicap in a race depends on both the boat's row and the race's.
 fn keeps_handicaps(before: State, after: State, now: Moment) -> Bool {
   after.boats.all_changes(before.boats, ((series, _), old_row, new_row) => {
     (some(old_boat), some(new_boat)) = (old_row, new_row) else return true
     before.all_races(series, race => {
       not race.is_sailed(now)
-        or unsealed(old_boat).handicap_at(race.start) == unsealed(new_boat).handicap_at(race.start)
+        or unsealed(old_boat).handicap_in(race) == unsealed(new_boat).handicap_in(race)
     })
   })
+    and after.races.all_changes(before.races, (_, old_row, new_row) => {
+      (some(old_race), some(new_race)) = (old_row, new_row) else return true
+      keeps_rating(unsealed(old_race), unsealed(new_race), now)
+    })
+}
+
+// A race whose start passed with no result may still be postponed, since it turned out not to be
+// sailed.
+fn keeps_rating(before: Race, after: Race, now: Moment) -> Bool {
+  is_postponed = not before.has_outcomes() and not after.is_sailed(now)
+  not before.is_sailed(now) or is_postponed or after.rated_at() == before.rated_at()
 }
 
 // A request may run into these, and gets 409 with the message.

@@ -124,6 +124,26 @@ test "a sailed race keeps its handicaps" {
     == (delay > 0s)
 }
 
+// Replaces the race with one that knows nothing of its old start, as a careless route might.
+fn restart_race(edit state: State, start: Moment) {
+  state.races.put(("spring", "1"), Private("spring", Race("Race 1", start)))
+}
+
+test "a sailed race stays rated at its start, unless it has no result and is postponed" {
+  (earlier, later) = (Moment.epoch() - 1s, Moment.epoch() + 1s)
+  expect not is_allowed_after(sail_a_race, "rob", state => restart_race(edit state, earlier))
+  expect is_allowed_after(sail_a_race, "rob", state => restart_race(edit state, later))
+
+  var race = Race("Race 1", Moment.epoch())
+  race.set_crew("hansa", [])
+  race.set_outcome("hansa", :retired, now: Moment.epoch())
+  expect not is_allowed_after(
+    state => state.races.put(("spring", "1"), Private("spring", race)),
+    "rob",
+    state => restart_race(edit state, later),
+  )
+}
+
 test "a deleted series leaves nothing behind" {
   var state = State {}
   add_series(edit state, "spring")

@@ -79,7 +79,7 @@ pub fn view(state: State, viewer: Viewer, id: Str) -> RaceView {
     lines.push(EntryView {
       boat: Named { id: boat_id, name: boat.name },
       crew: named_sailors(state, viewer, race.crew_of(boat_id)),
-      handicap: boat.handicap_at(race.start),
+      handicap: boat.handicap_in(race),
       status: result.status,
       finish: if entry.outcome is :finished(at) { at } else { none },
       corrected_seconds: result.corrected,
