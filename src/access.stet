@@ -57,10 +57,30 @@ pub fn Viewer.row<T: Copy + Owned>(self, rows: SeriesRows<T>, id: Str) -> T {
   @open(rows.get(@key(id)))
 }
 
+pub spec fn Viewer.opened<T: Copy + Owned>(self, rows: SeriesRows<T>, id: Text) -> T? {
+  stored = try rows.row((@reader.owner, id))
+  stored.read(@reader)
+}
+
 // The series' rows by id, in the order that they were created.
 pub fn Viewer.rows<T: Copy + Owned>(self, rows: SeriesRows<T>) -> Map<Text, T> {
+  claim every id: Text { identical(result.get(id), @opened(rows, id)) }
+
+  claim every id: Text {
+    result.has(id) == (rows.row((@reader.owner, id)) is not none)
+  }
+
   var found = Map<Text, T>()
   for row in rows.all().under(@reader.owner) {
+    invariant every id: Text {
+      if _rest.rows_left().has((@reader.owner, id)) {
+        not found.has(id)
+      } else {
+        identical(found.get(id), @opened(rows, id))
+          and found.has(id) == (rows.row((@reader.owner, id)) is not none)
+      }
+    }
+
     found[row.key().1] = row.value().read(@reader) else panic("a row is private to its own series")
   }
 

@@ -59,7 +59,18 @@ pub fn State.series_of(self, member: Str) -> List<SeriesId> {
 }
 
 pub fn State.has_organizer(self, series: Str) -> Bool {
-  @seats.all().under(series).values().has(:organizer)
+  claim result == any member: Text { @seats.row((series, member)) == :organizer }
+
+  for seat in @seats.all().under(series) {
+    invariant every member: Text {
+      _rest.rows_left().has((series, member)) or @seats.row((series, member)) != :organizer
+    }
+
+    prove @seats.row((series, seat.key().1)) == seat.value()
+    if seat.value() is :organizer { return true }
+  }
+
+  false
 }
 
 pub fn State.remove_series(edit self, id: Str) {
@@ -79,14 +90,24 @@ pub State is saved_state.Stored {
   fn rules(before: State, after: State, edit tx: Tx) {
     // A new table needs a line in each of these.
     State { series: _, seats: _, sailors: _, boats: _, races: _ } = after
-    tx.guard_rule("a row is private to its own series", is_filed_rightly(before, after))
-    tx.guard_rule(
+    kept_filing =
+      tx.keeps_rule("a row is private to its own series", is_filed_rightly(before, after))
+    proved require kept_filing
+
+    kept_roles = tx.keeps_rule(
       "a change is made by someone whose role allows it",
       is_permitted(before, after, tx.user_id),
     )
-    tx.guard_rule("a series has an organizer", keeps_organizers(before, after))
+    proved require kept_roles
+
+    kept_handicaps =
+      tx.keeps_rule("a sailed race keeps its handicaps", keeps_handicaps(before, after, tx.now))
+    proved require kept_handicaps
+
+    kept_organizers = tx.keeps_rule("a series has an organizer", keeps_organizers(before, after))
+    proved require kept_organizers
+
     tx.guard_rule("a race's boats and sailors exist", keeps_references(before, after))
-    tx.guard_rule("a sailed race keeps its handicaps", keeps_handicaps(before, after, tx.now))
     guard_quotas(before, after, edit tx)
   }
 }
@@ -161,15 +182,32 @@ fn keeps_references(before: State, after: State) -> Bool {
 fn keeps_handicaps(before: State, after: State, now: Moment) -> Bool {
   after.boats.all_changes(before.boats, ((series, _), old_row, new_row) => {
     (some(old_boat), some(new_boat)) = (old_row, new_row) else return true
-    before.all_races(series, race => {
-      not race.is_sailed(now)
-        or unsealed(old_boat).handicap_in(race) == unsealed(new_boat).handicap_in(race)
-    })
+    not before.alters_a_race(series, unsealed(old_boat), unsealed(new_boat), now)
   })
     and after.races.all_changes(before.races, (_, old_row, new_row) => {
       (some(old_race), some(new_race)) = (old_row, new_row) else return true
       keeps_rating(unsealed(old_race), unsealed(new_race), now)
     })
+}
+
+fn State.alters_a_race(self, series: Str, old_boat: Boat, new_boat: Boat, now: Moment) -> Bool {
+  claim if result {
+    any id: Text {
+      @races.row((series, id)) is some(row)
+        and unsealed(row).is_sailed(now)
+        and old_boat.handicap_in(unsealed(row)) != new_boat.handicap_in(unsealed(row))
+    }
+  }
+
+  for row in @races.all().under(series) {
+    prove identical(@races.row((series, row.key().1)), some(row.value()))
+    race = unsealed(row.value())
+    if race.is_sailed(now) and old_boat.handicap_in(race) != new_boat.handicap_in(race) {
+      return true
+    }
+  }
+
+  false
 }
 
 // A race whose start passed with no result may still be postponed, since it turned out not to be

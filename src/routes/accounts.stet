@@ -35,10 +35,9 @@ fn log_out(caller: SignedIn<Text>, request: Request) -> Response {
 fn leave(caller: SignedIn<Text>, request: Request) -> Response {
   members.confirm_caller(request, caller, account.password_if_sent(request), database, grace: 10m)
   database.write(request, caller, (state, tx) => {
-    for series in state.series_of(tx.user_id) {
-      state.seats.remove((series, tx.user_id))
-      people.check_has_organizer(state, series)
-    }
+    joined = state.series_of(tx.user_id)
+    for series in joined { state.seats.remove((series, tx.user_id)) }
+    people.check_have_organizers(state, joined)
 
     members.remove_account(edit tx, caller.id, members.as_self(), database)
     http.empty(204)

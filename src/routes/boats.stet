@@ -55,6 +55,7 @@ fn create(caller: SignedIn<Text>, request: Request, series: Str, new: NewBoat) -
   database.write(request, caller, (state, tx) => {
     viewer = access.writer_for(state, tx, series, :organize)
     (id, boat) = (tx.new_id(), Boat { name: new.name, first_handicap: new.handicap })
+    if state.boats.has(viewer.key(id)) { panic("a new id isn't in use") }
     save(edit state, viewer, id, boat)
     Created(view(id, boat, tx.now)).respond()
   })
@@ -92,6 +93,29 @@ fn delete(caller: SignedIn<Text>, request: Request, series: Str, boat: Str) -> R
 
 data NewHandicap is Json { handicap: Handicap, from: Moment? }
 
+fn NewHandicap.applied_to(self, boat: Boat, state: State, viewer: Viewer, now: Moment) -> Boat {
+  claim if succeeds {
+    every id: Text {
+      if viewer.opened(state.races, id) is some(race) and race.is_sailed(now) {
+        result.handicap_in(race) == boat.handicap_in(race)
+      }
+    }
+  }
+
+  if boat.changes.size >= max_changes {
+    fail error.conflict("a handicap can change at most {max_changes} times", code: "too_many")
+  }
+
+  calendar = viewer.rows(state.races)
+  var changed = copy boat
+  changed.change_handicap(@handicap, @from else now, calendar.values(), now)
+  prove every _, race in calendar {
+    not race.is_sailed(now) or changed.handicap_in(race) == boat.handicap_in(race)
+  }
+
+  changed
+}
+
 fn change_handicap(
   caller: SignedIn<Text>,
   request: Request,
@@ -101,13 +125,7 @@ fn change_handicap(
 ) -> Response {
   database.write(request, caller, (state, tx) => {
     viewer = access.writer_for(state, tx, series, :organize)
-    var changed = viewer.row(state.boats, boat)
-    if changed.changes.size >= max_changes {
-      fail error.conflict("a handicap can change at most {max_changes} times", code: "too_many")
-    }
-
-    from: Moment = new.from else tx.now
-    changed.change_handicap(new.handicap, from, viewer.rows(state.races).values(), tx.now)
+    changed = new.applied_to(viewer.row(state.boats, boat), state, viewer, tx.now)
     save(edit state, viewer, boat, changed)
     Created(view(boat, changed, tx.now)).respond()
   })

@@ -4,7 +4,7 @@ import json { Json }
 import server/http { Request, Response, SignedIn }
 import server/verbs { Verbs }
 import ../access
-import ../state { database, MemberId, Role, State }
+import ../state { database, MemberId, Role, SeriesId, State }
 
 pub fn add_routes(edit router: http.Router<Text>) {
   router.read("GET /series/:series/people", list)
@@ -40,7 +40,7 @@ fn set_role(caller: SignedIn<Text>, request: Request, series: Str, new: NewRole)
     _ = access.writer_for(state, tx, series, :organize)
     member = error.check_field("name", tx.members.by_name(new.name), "isn't an account's name")
     state.seats.put((series, member.id), new.role)
-    check_has_organizer(state, series)
+    check_have_organizers(state, [series])
     http.json_of(200, PersonView { id: member.id, name: member.name, role: new.role })
   })
 }
@@ -50,14 +50,14 @@ fn remove(caller: SignedIn<Text>, request: Request, series: Str, person: Str) ->
     _ = access.writer_for(state, tx, series, access.action_to_remove(tx, person))
     _ = error.found(state.role(series, person))
     state.seats.remove((series, person))
-    check_has_organizer(state, series)
+    check_have_organizers(state, [series])
     tx.withhold_stored_responses(person)
     http.empty(204)
   })
 }
 
-pub fn check_has_organizer(state: State, series: Str) {
-  if not state.has_organizer(series) {
+pub fn check_have_organizers(state: State, series: [SeriesId]) {
+  if not series.all(id => state.has_organizer(id)) {
     fail error.conflict(
       "a series needs an organizer, so appoint another or delete the series",
       code: "last_organizer",
