@@ -14,6 +14,8 @@ pub HandicapChange is Json
 pub data Boat { name: Name, first_handicap: Handicap, changes: List<HandicapChange> = [] }
 
 pub fn Boat.handicap_at(self, start: Moment) -> Handicap {
+  claim if @changes.is_empty() { result == @first_handicap }
+
   @changes.last_where(change => change.from <= start)?.handicap else @first_handicap
 }
 

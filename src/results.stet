@@ -27,11 +27,80 @@ pub data BoatResult {
   is_discardable: Bool,
 }
 
+// The claims say what a race's results have to be in these terms, which call none of the code
+// below. Times are in thousandths of a second, and points in hundredths.
+spec fn takes_a_place(entry: Entry) -> Bool {
+  entry.outcome is :finished(_)
+    and every penalty in entry.penalties { penalty.sanction is :points(_) }
+}
+
+spec fn exact_time(entry: Entry, boat: Boat, race: Race) -> Int {
+  :finished(at) = entry.outcome else return 0
+  (at - race.start).seconds() * boat.handicap_at(race.first_start else race.start).units
+}
+
+// How many boats take a place with a time that's less than `limit`.
+spec fn boats_under(
+  limit: Int,
+  entries: [MapEntry<BoatId, Entry>],
+  race: Race,
+  fleet: Map<BoatId, Boat>,
+) -> Int {
+  entries.count(other => {
+    takes_a_place(other.value)
+      and fleet.get(other.key) is some(boat)
+      and exact_time(other.value, boat, race) < limit
+  })
+}
+
+spec fn added_points(entry: Entry) -> Int {
+  entry.penalties.sum(penalty => if penalty.sanction is :points(points) { points.units } else { 0 })
+}
+
+spec fn is_status_of(status: Status, entry: Entry) -> Bool {
+  if any penalty in entry.penalties { penalty.sanction is :disqualification } {
+    status is :disqualified
+  } else {
+    (status, entry.outcome) is (:finished, :finished(_))
+      | (:racing, :racing)
+      | (:did_not_start, :did_not_start)
+      | (:did_not_finish, :did_not_finish)
+      | (:retired, :retired)
+  }
+}
+
+// A boat that takes a place gets the middle of the places that it shares, and its own penalty
+// points.
+spec fn is_result(
+  scored: BoatResult,
+  entry: Entry,
+  boat: Boat,
+  race: Race,
+  fleet: Map<BoatId, Boat>,
+) -> Bool {
+  opaque
+  (own, worst) = (exact_time(entry, boat, race), 100 * (race.entries.size + 1))
+  first = boats_under(own, race.entries.entry_list(), race, fleet) + 1
+  last = boats_under(own + 1, race.entries.entry_list(), race, fleet)
+  is_status_of(scored.status, entry)
+    and if takes_a_place(entry) {
+      scored.corrected is some(time)
+        and time.units == own
+        and scored.placing is some(placed)
+        and placed.place == first
+        and scored.points.units == min(50 * (first + last) + added_points(entry), worst)
+    } else {
+      scored.corrected is none and scored.placing is none and scored.points.units == worst
+    }
+}
+
 fn is_disqualified(entry: Entry) -> Bool {
   entry.penalties.any(penalty => penalty.sanction is :disqualification)
 }
 
 fn penalty_points(entry: Entry) -> Points {
+  claim result.units == added_points(entry)
+
   entry.penalties.sum(penalty => match penalty.sanction {
     :points(points) => Points(points)
     :disqualification => Points(0)
@@ -40,10 +109,8 @@ fn penalty_points(entry: Entry) -> Points {
 
 // Returns none if the boat takes no place in the race, so that those behind it move up.
 fn corrected_time(entry: Entry, boat: Boat, race: Race) -> Seconds? {
-  claim if entry.outcome is :finished(at) and entry.penalties.is_empty() {
-    result is some(time)
-      and time.units == (at - race.start).seconds() * boat.handicap_in(race).units
-  }
+  claim (result is not none) == takes_a_place(entry)
+  claim if result is some(time) { time.units == exact_time(entry, boat, race) }
 
   :finished(at) = entry.outcome else return none
   if is_disqualified(entry) { return none }
@@ -73,6 +140,16 @@ fn boat_result(
   claim 100 <= result.points.units <= 100 * (boats_entered + 1)
   claim if corrected is some(own) and entry.penalties.is_empty() and times.size <= boats_entered {
     result.points.units == places.share(times, own)
+  }
+
+  claim is_status_of(result.status, entry) and result.corrected == corrected
+  claim if corrected is some(own) {
+    result.placing is some(placed)
+      and placed.place == 1 + times.count(time => time < own)
+      and result.points.units
+        == min(places.share(times, own) + added_points(entry), 100 * (boats_entered + 1))
+  } else {
+    result.placing is none and result.points.units == 100 * (boats_entered + 1)
   }
 
   worst = Points(boats_entered + 1)
@@ -105,6 +182,11 @@ fn corrected_times(race: Race, fleet: Map<BoatId, Boat>) -> Map<BoatId, Seconds>
     fleet.get(id) is some(boat) and result.get(id) == corrected_time(entry, boat, race)
   }
 
+  claim every limit: Int {
+    result.values().count(time => time.units < limit)
+      == boats_under(limit, race.entries.entry_list(), race, fleet)
+  }
+
   var times = Map<BoatId, Seconds>()
   for id, entry in race.entries {
     boat = fleet.get(id) else panic("a race's boats exist")
@@ -115,6 +197,15 @@ fn corrected_times(race: Race, fleet: Map<BoatId, Boat>) -> Map<BoatId, Seconds>
 }
 
 pub fn ScoredRace.new(race: Race, fleet: Map<BoatId, Boat>) -> ScoredRace {
+  claim identical(result.race, race)
+  claim every id, entry in race.entries {
+    fleet.get(id) is some(boat)
+      and result.results.get(id) is some(scored)
+      and is_result(scored, entry, boat, race, fleet)
+  }
+
+  claim every id, _ in result.results { race.entries.has(id) }
+
   // A finisher with no penalty gets the share of the points that its corrected time earns.
   spec all_times = corrected_times(race, fleet)
   claim every id, entry in race.entries {
@@ -128,10 +219,31 @@ pub fn ScoredRace.new(race: Race, fleet: Map<BoatId, Boat>) -> ScoredRace {
   times = corrected.values()
   var results = Map<BoatId, BoatResult>()
   for id, entry in race.entries {
-    results[id] = boat_result(entry, corrected.get(id), times, race.entries.size)
+    scored = boat_result(entry, corrected.get(id), times, race.entries.size)
+    prove if corrected.get(id) is some(own) {
+      times.count(time => time < own)
+          == boats_under(own.units, race.entries.entry_list(), race, fleet)
+        and places.share(times, own)
+          == 50
+            + 50 * boats_under(own.units, race.entries.entry_list(), race, fleet)
+            + 50 * boats_under(own.units + 1, race.entries.entry_list(), race, fleet)
+    } by {
+      if corrected.get(id) is some(own) { share_by_places(times, own) }
+    }
+
+    prove fleet.get(id) is some(boat) and is_result(scored, entry, boat, race, fleet)
+    results[id] = scored
   }
 
   ScoredRace { race, results }
+}
+
+proof fn share_by_places(times: [Seconds], own: Seconds) {
+  claim times.count(time => time < own) == times.count(time => time.units < own.units)
+  claim places.share(times, own)
+    == 50
+      + 50 * times.count(time => time.units < own.units)
+      + 50 * times.count(time => time.units < own.units + 1)
 }
 
 // A race counts toward the standings from its first finish, unless it's abandoned.

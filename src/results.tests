@@ -60,3 +60,28 @@ test "penalty points add up, move nobody else, and stop at the score for not fin
   expect ScoredRace(race, fleet).results.values().map(result => result.is_discardable)
     == [false, true, true, true]
 }
+
+type Minutes = Int where 0 <= it <= 3  // 0 stands for a boat that retired
+type FourBoats = Int where 0 <= it <= 3
+
+test "a penalty never helps its own boat, and never costs another" (
+  times: [Minutes; 4],
+  fouls: List<(FourBoats, races.Sanction)>,
+) {
+  var (race, fleet) = sail(
+    times.map(time => (Handicap(1), if time == 0 { Outcome.retired } else { after(60 * time) }))
+  )
+  for (fouler, sanction) in fouls.first_items(10) {
+    before = ScoredRace(race, fleet).results.values()
+    race.add_penalty("{fouler}", penalty(sanction))
+    for boat, scored in ScoredRace(race, fleet).results.values() {
+      if boat == fouler {
+        expect scored.points >= before[boat].points
+      } else if sanction is :disqualification {
+        expect scored.points <= before[boat].points
+      } else {
+        expect scored == before[boat]
+      }
+    }
+  }
+}
