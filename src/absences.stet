@@ -1,4 +1,6 @@
 // What an excused absence earns.
+part proofs/absences
+
 import json { Json }
 import ./places { Points }
 import ./scorecards { Score }
@@ -43,16 +45,19 @@ pub spec fn has_sailed_enough(scores: [Score], race: Int, settings: AverageSetti
     >= settings.min_races_sailed
 }
 
+spec fn races_averaged(scores: [Score], race: Int, settings: AverageSettings) -> [Score] {
+  races_considered(scores, race, settings).filter(score => {
+    score.boat is not none or (score.status is :absent and settings.includes_unexcused)
+  })
+}
+
 pub spec fn is_average(
   points: Points,
   scores: [Score],
   race: Int,
   settings: AverageSettings,
 ) -> Bool {
-  counted = races_considered(scores, race, settings).filter(score => {
-    score.boat is not none or (score.status is :absent and settings.includes_unexcused)
-  })
-
+  counted = races_averaged(scores, race, settings)
   is_nearest(
     points.units,
     counted.sum(score => score.points.units),
@@ -61,9 +66,57 @@ pub spec fn is_average(
   )
 }
 
-// `limit` is a whole number of points, so that rounding can't pass it.
+// Whether `awarded` is what the settings make of `scores`, in which an excused absence costs the
+// same as any other.
+pub spec fn are_awarded(awarded: [Score], scores: [Score], settings: AverageSettings) -> Bool {
+  opaque
+  awarded.size == scores.size
+    and every i in 0..scores.size { is_awarded(awarded[i], scores, i, settings) }
+    and keeps_limit(awarded, settings.max_averaged)
+    and favors_the_best(awarded, scores, settings)
+}
+
+spec fn is_awarded(awarded: Score, scores: [Score], race: Int, settings: AverageSettings) -> Bool {
+  score = scores.get(race) else return false
+  if score.status is not :excused { return awarded == score }
+  awarded.boat == score.boat
+    and awarded.is_discardable == score.is_discardable
+    and match awarded.status {
+      :excused => has_sailed_enough(scores, race, settings)
+        and is_average(awarded.points, scores, race, settings)
+      :excused_too_few_races =>
+        not has_sailed_enough(scores, race, settings) and awarded.points == score.points
+      :excused_over_limit =>
+        has_sailed_enough(scores, race, settings) and awarded.points == score.points
+      else => false
+    }
+}
+
+// No more absences earn the average than the limit allows, and none is over it until that many
+// have.
+spec fn keeps_limit(awarded: [Score], max_averaged: MaxAveraged?) -> Bool {
+  earned = awarded.count(score => score.status is :excused)
+  eligible = awarded.count(score => score.status is :excused | :excused_over_limit)
+  earned == if max_averaged is some(limit) { min(limit, eligible) } else { eligible }
+}
+
+// An absence that's over the limit had a worse average than each that earned one, or the same and
+// came later.
+spec fn favors_the_best(awarded: [Score], scores: [Score], settings: AverageSettings) -> Bool {
+  every over in 0..awarded.size {
+    awarded[over].status is not :excused_over_limit or any missed: Points {
+      is_average(missed, scores, over, settings) and every i, score in awarded {
+        score.status is not :excused
+          or score.points < missed
+          or (score.points == missed and i < over)
+      }
+    }
+  }
+}
+
+// Each score is from 1 to `limit` points. That's a whole number, so that rounding can't pass it.
 pub spec fn are_within(scores: [Score], limit: Int) -> Bool {
-  every score in scores { score.points.units <= 100 * limit }
+  every score in scores { 100 <= score.points.units <= 100 * limit }
 }
 
 fn rounded_average(sum: Int, count: Int, step: Int) -> Int {
@@ -83,7 +136,7 @@ fn average_for(scores: [Score], race: Size, settings: AverageSettings) -> Points
   claim (result is not none) == has_sailed_enough(scores, race, settings)
   claim if result is some(average) { is_average(average, scores, race, settings) }
   claim every limit: Int {
-    if are_within(scores, limit) and result is some(average) { average.units <= 100 * limit }
+    if are_within(scores, limit) and result is some(average) { 100 <= average.units <= 100 * limit }
   }
 
   basis = if settings.average_of is :earlier_races { scores[..race] } else { scores }
@@ -93,7 +146,7 @@ fn average_for(scores: [Score], race: Size, settings: AverageSettings) -> Points
   count = basis.count(score => settings.averages_in(score))
   rounded = rounded_average(sum, count, settings.round_to.hundredths)
   prove every limit: Int {
-    if are_within(scores, limit) { rounded <= 100 * limit }
+    if are_within(scores, limit) { 100 <= rounded <= 100 * limit }
   } by {
     sum_is_within(basis, settings, limit)
     rounding_is_within(rounded, sum, count, settings.round_to, limit)
@@ -102,24 +155,11 @@ fn average_for(scores: [Score], race: Size, settings: AverageSettings) -> Points
   Points.units(rounded)
 }
 
-proof fn sum_is_within(scores: [Score], settings: AverageSettings, limit: Int) {
-  claim if are_within(scores, limit) {
-    scores.sum(score => if settings.averages_in(score) { score.points.units } else { 0 })
-      <= 100 * limit * scores.count(score => settings.averages_in(score))
-  }
-
-  if scores.size > 0 { sum_is_within(scores[..scores.size - 1], settings, limit) }
-}
-
-proof fn rounding_is_within(average: Int, sum: Int, count: Int, round_to: Rounding, limit: Int) {
-  require count >= 1, is_nearest(average, sum, count, round_to.hundredths)
-
-  claim if sum <= 100 * limit * count { average <= 100 * limit }
-}
-
 // How many absences come before this one for the places that `max_averaged` allows. The best
 // averages go first. If the earliest did, being excused once more could cost a sailor points.
 fn absences_ahead(averages: [Points?], own: Points, race: Size) -> Int {
+  claim result == position(averages, own, race)
+
   averages[..race].count(average => average is some(other) and other <= own)
     + averages[race..].count(average => average is some(other) and other < own)
 }
@@ -127,23 +167,12 @@ fn absences_ahead(averages: [Points?], own: Points, race: Size) -> Int {
 // Takes a sailor's scores, in which an excused absence costs the same as any other, and gives
 // their average to those that earn it.
 pub fn award_averages(scores: [Score], settings: AverageSettings) -> List<Score> {
+  proved require every score in scores { score.status is not :excused_over_limit }
+
+  claim are_awarded(result, scores, settings)
   claim result.size == scores.size
   claim every i, score in scores { score.status is :excused or result[i] == score }
   claim every i, score in scores { result[i].is_discardable == score.is_discardable }
-  claim every i, score in scores {
-    if score.status is :excused {
-      match result[i].status {
-        :excused => has_sailed_enough(scores, i, settings)
-          and is_average(result[i].points, scores, i, settings)
-        :excused_too_few_races =>
-          not has_sailed_enough(scores, i, settings) and result[i].points == score.points
-        :excused_over_limit =>
-          settings.max_averaged is not none and result[i].points == score.points
-        else => false
-      }
-    }
-  }
-
   claim every limit: Int {
     if are_within(scores, limit) { are_within(result, limit) }
   }
@@ -152,7 +181,7 @@ pub fn award_averages(scores: [Score], settings: AverageSettings) -> List<Score>
     if scores[i].status is :excused { average_for(scores, i, settings) } else { none }
   })
 
-  List.filled_by(scores.size, i => {
+  awarded = List.filled_by(scores.size, i => {
     score = scores[i]
     if score.status is not :excused { return score }
     average = averages[i] else return Score { ..score, status: :excused_too_few_races }
@@ -162,4 +191,10 @@ pub fn award_averages(scores: [Score], settings: AverageSettings) -> List<Score>
 
     Score { ..score, points: average }
   })
+
+  prove every i in 0..scores.size { is_awarded(awarded[i], scores, i, settings) }
+  prove follows_positions(awarded, averages, settings.max_averaged)
+  proof positions_keep_limit(awarded, averages, settings.max_averaged)
+  proof positions_favor_the_best(awarded, averages, scores, settings)
+  awarded
 }

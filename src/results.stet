@@ -173,7 +173,7 @@ pub type ScoredRace { pub readonly race: Race, pub readonly results: Map<BoatId,
       and scored.is_discardable == entry.penalties.all(penalty => penalty.is_discardable)
   }
   claim every _, scored in @results { 100 <= scored.points.units <= 100 * (@race.entries.size + 1) }
-  claim every _, scored in @results { scored.status is not :excused }
+  claim every _, scored in @results { scored.status is not :excused | :excused_over_limit }
 
 // The corrected times of the boats that take a place. `fleet` has all of the series' boats.
 fn corrected_times(race: Race, fleet: Map<BoatId, Boat>) -> Map<BoatId, Seconds> {

@@ -13,6 +13,9 @@ pub data Score { status: Status, boat: BoatId?, points: Points, is_discardable: 
 pub fn absence_points(season: [ScoredRace]) -> Points {
   claim season.all(scored => scored.results.all((_, sailed) => sailed.points <= result))
   claim result.units % 100 == 0
+  claim every scored in season { result.units >= 100 * (scored.race.entries.size + 1) }
+  claim season.is_empty()
+    or any scored in season { result.units == 100 * (scored.race.entries.size + 1) }
 
   Points((season.map(scored => scored.race.entries.size).max() else 0) + 1)
 }
@@ -30,6 +33,27 @@ fn race_score(scored: ScoredRace, sailor: Str, absence: Points) -> Score {
     points: sailed.points,
     is_discardable: sailed.is_discardable,
   }
+}
+
+// The sailor's scores before any average, so an excused absence still costs the same as any other.
+fn race_scores(sailor: Str, season: [ScoredRace], absence: Points) -> List<Score> {
+  claim result.size == season.size
+  claim every i, scored in season {
+    result[i].boat == scored.race.crews.get(sailor)
+      and if result[i].boat is some(boat) {
+        scored.results.get(boat) is some(sailed)
+          and result[i].points == sailed.points
+          and result[i].status == sailed.status
+          and result[i].is_discardable == sailed.is_discardable
+      } else {
+        result[i].points == absence
+          and result[i].is_discardable
+          and result[i].status
+            == if scored.race.excused.has(sailor) { Status.excused } else { :absent }
+      }
+  }
+
+  season.map(scored => race_score(scored, sailor, absence))
 }
 
 // `scores` and `dropped` have an item for each race of the season, in order. `net` is what's left
@@ -73,14 +97,20 @@ pub fn Scorecard.new(sailor: Str, season: [ScoredRace], scoring: Scoring) -> Sco
     }
   }
 
-  // No race costs more than an unexcused absence does.
+  claim absences.are_awarded(
+    result.scores,
+    race_scores(sailor, season, absence_points(season)),
+    scoring.excused_absences,
+  )
+
+  // No race costs more than an unexcused absence does, or less than a win.
   claim every i, scored in season {
-    result.scores[i].points <= absence_points(season)
+    1 <= result.scores[i].points <= absence_points(season)
       and (scored.race.has_sailor(sailor) or result.scores[i].points == absence_points(season))
   }
 
   absence = absence_points(season)
-  before_averages = season.map(scored => race_score(scored, sailor, absence))
+  before_averages = race_scores(sailor, season, absence)
   prove absences.are_within(before_averages, absence.units / 100)
   scores = absences.award_averages(before_averages, scoring.excused_absences)
   dropped = discards.choose(scores, discards.allowed(scoring.discards_after, season.size))
