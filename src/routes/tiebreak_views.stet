@@ -9,6 +9,13 @@ pub type Rule = best_results | latest_race | unbroken
 // `sailors` has the ids of two neighbors in the standings, in the order that they're listed.
 pub data TiebreakView is Json { sailors: List<Text>, rule: Rule, explanation: Text }
 
+pub spec fn reports(shown: TiebreakView, tiebreak: Tiebreak, ahead: Named, behind: Named) -> Bool {
+  shown.sailors == [ahead.id, behind.id]
+    and (shown.rule, tiebreak) is (:best_results, :best_results(_))
+      | (:latest_race, :latest_race(_))
+      | (:unbroken, :unbroken)
+}
+
 // `races` has the races that count, in order.
 pub fn view(
   tiebreak: Tiebreak,
@@ -17,6 +24,8 @@ pub fn view(
   net: Points,
   races: [Named],
 ) -> TiebreakView {
+  claim reports(result, tiebreak, ahead, behind)
+
   (rule, reason) = match tiebreak {
     :best_results(found) => (Rule.best_results, best_results_reason(ahead.name, found))
     :latest_race(found) => (Rule.latest_race, latest_race_reason(ahead.name, found, races))

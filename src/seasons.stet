@@ -1,0 +1,52 @@
+// A whole season: which races count, and where each sailor stands after them.
+import ./boats { Boat }
+import ./races { BoatId, Race, SailorId }
+import ./ranking { Contender, Line }
+import ./results { ScoredRace }
+import ./scorecards { Scorecard }
+import ./scoring { Scoring }
+
+pub type ListedRace = MapEntry<Text, Race>
+
+// Races that start together stay in the order that they were posted.
+pub fn races_that_count(calendar: Map<Text, Race>) -> List<ListedRace> {
+  claim is_permutation(result, calendar.entry_list().filter(race => {
+    not race.value.is_abandoned
+      and any _, entry in race.value.entries { entry.outcome is :finished(_) }
+  }))
+
+  claim every i in 1..result.size { result[i - 1].value.start <= result[i].value.start }
+
+  calendar.entry_list()
+    .filter(race => results.counts(race.value))
+    .sorted_by(race => race.value.start)
+}
+
+pub fn score(counted: [ListedRace], fleet: Map<BoatId, Boat>) -> List<ScoredRace> {
+  claim result.size == counted.size
+  claim every i, race in counted { identical(result[i], ScoredRace(race.value, fleet)) }
+
+  counted.map(race => ScoredRace(race.value, fleet))
+}
+
+// Each sailor has one line, which has their own scorecard.
+pub fn rank(sailors: [SailorId], season: [ScoredRace], scoring: Scoring) -> List<Line> {
+  claim is_permutation(result.map(line => line.contender.sailor), sailors)
+  claim every line in result {
+    line.contender.card == Scorecard(line.contender.sailor, season, scoring)
+  }
+
+  claim every i in 1..result.size { ranking.follows(result[i - 1], result[i], i + 1) }
+  claim result.size == 0 or (result[0].rank == 1 and result[0].tiebreak is none)
+
+  contenders = sailors.map(id => Contender(id, Scorecard(id, season, scoring)))
+  lines = ranking.rank(contenders)
+  prove contenders.map(it => it.sailor) == sailors
+  prove lines.map(line => line.contender).map(it => it.sailor)
+    == lines.map(line => line.contender.sailor)
+  prove is_permutation(
+    lines.map(line => line.contender).map(it => it.sailor),
+    contenders.map(it => it.sailor),
+  )
+  lines
+}
