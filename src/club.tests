@@ -45,10 +45,13 @@ pub fn Club.add_boat(self, name: Str, handicap: Str) -> Text {
 // A race's path within the series, and its start.
 pub data PostedRace { path: Text, start: Moment }
 
-// The race starts at noon on this day of February 2027. A scene begins on March 1.
+// Noon on this day of February 2027. A scene begins on March 1.
+pub fn noon(day: Int) -> Moment {
+  (time.parse("2027-02-01T12:00:00Z") else panic("that's a time")) + 24h * (day - 1)
+}
+
 pub fn Club.add_race(self, name: Str, day: Int) -> PostedRace {
-  start = time.parse("2027-02-01T12:00:00Z") else panic("that's a time")
-  at = start + 24h * (day - 1)
+  at = noon(day)
   id = @post("/races", json.object().put("name", name).put("start", "{at}").finish()).text_at("id")
   PostedRace { path: "/races/{id}", start: at }
 }

@@ -1,15 +1,11 @@
-// Posts generated seasons to the real server, and compares its standings with those of a slow,
-// plain model. The model is written from the README's rules, and calls none of the server's code.
+// Posts generated seasons to the real server, and compares all that it shows with plain.tests.
 import json { Json }
 import server/scenarios
-import ./club { Club, PostedRace }
+import ./club { Club, PostedRace, noon }
 import ./main
+import ./plain { Berth, Foul, Heat, Hundredths, Named, Plan, Season, Standings, excused }
 
 // There are few choices of each thing, so that ties are common.
-type Berth = Int where 0 <= it <= 4  // a boat's number, or one of the next two
-const excused = 3
-const absent = 4
-
 table Pace | minutes: Int {
   fast     | 40
   steady   | 50
@@ -23,111 +19,12 @@ table Rating | thousandths: Int {
   low        | 500
 }
 
-type Foul = clean | minor | lasting_minor | disqualified | lasting_disqualified
-
-data Run { rating: Rating, pace: Pace, foul: Foul }
+data Run { rating: Rating, pace: Pace, foul: Foul? }
 data Day { berths: [Berth; 4], runs: [Run; 3], is_abandoned: Bool, is_abandoned_too: Bool }
 type Days = List<Day> where it.size <= 6
 
-table Step  | hundredths: Int {
-  hundredth | 1
-  tenth     | 10
-  whole     | 100
-}
-
-type Few = Int where 0 <= it <= 2
-
-data Plan {
-  discards: Few,
-  only_earlier: Bool,
-  with_unexcused: Bool,
-  extra_races: Few,
-  limit: Few?,
-  step: Step,
-}
-
 fn Day.entered(self) -> List<Int> { [0, 1, 2].filter(boat => @berths.has(boat)) }
 fn Day.is_off(self) -> Bool { @is_abandoned and @is_abandoned_too }
-
-fn Day.counts(self) -> Bool {
-  not @is_off() and @entered().any(boat => @runs[boat].pace is not :retired)
-}
-
-fn Run.is_placed(self) -> Bool {
-  @pace is not :retired and @foul is :clean | :minor | :lasting_minor
-}
-
-fn Run.corrected(self) -> Int { @pace.minutes * @rating.thousandths }
-
-// All points here are in hundredths.
-fn boat_points(day: Day, boat: Int) -> Int {
-  (run, last) = (day.runs[boat], 100 * (day.entered().size + 1))
-  if not run.is_placed() { return last }
-
-  times = day.entered()
-    .map(other => day.runs[other])
-    .filter(other => other.is_placed())
-    .map(other => other.corrected())
-  var shared = List<Int>()
-  for i, time in times.sorted() {
-    if time == run.corrected() { shared.push(100 * (i + 1)) }
-  }
-
-  min(shared.sum() / shared.size + if run.foul is :clean { 0 } else { 125 }, last)
-}
-
-fn average(days: [Day], sailor: Int, missed: Int, absence: Int, plan: Plan) -> Int? {
-  var points = List<Int>(), sailed = 0
-  for i, day in days {
-    if plan.only_earlier and i >= missed { break }
-    berth = day.berths[sailor]
-    if berth < excused {
-      points.push(boat_points(day, berth))
-      sailed += 1
-    }
-
-    if berth == absent and plan.with_unexcused { points.push(absence) }
-  }
-
-  if sailed < 1 + plan.extra_races { return none }
-  steps = List.filled_by(401 / plan.step.hundredths + 1, i => i * plan.step.hundredths)
-  steps.min_by(step => ((step * points.size - points.sum()).abs(), -step))
-}
-
-data Card { sailor: Int, points: List<Int>, dropped: List<Bool> }
-
-fn card(days: [Day], sailor: Int, plan: Plan) -> Card {
-  absence = 100 * ((days.map(day => day.entered().size).max() else 0) + 1)
-  var points = List<Int>(), averages = List<(Int, Int)>(), droppable = List<Int>()
-  for i, day in days {
-    berth = day.berths[sailor]
-    points.push(if berth < excused { boat_points(day, berth) } else { absence })
-    if berth == excused and average(days, sailor, i, absence, plan) is some(mean) {
-      averages.push((mean, i))
-    }
-
-    if berth >= excused or day.runs[berth].foul is not :lasting_minor | :lasting_disqualified {
-      droppable.push(i)
-    }
-  }
-
-  for (mean, i) in averages.sorted().first_items(plan.limit else days.size) { points[i] = mean }
-
-  // The schedule is [], [2] or [2, 3].
-  discards = min(plan.discards, max(days.size - 1, 0))
-  worst = droppable.sorted_by(i => (-points[i], i))
-  Card {
-    sailor,
-    points,
-    dropped: List.filled_by(days.size, i => worst.first_items(discards).has(i)),
-  }
-}
-
-fn Card.kept(self) -> List<Int> {
-  List.filled_by(@points.size, i => i).filter(i => not @dropped[i]).map(i => @points[i]).sorted()
-}
-
-fn Card.merit(self) -> (Int, List<Int>, List<Int>) { (@kept().sum(), @kept(), @points.reversed()) }
 
 fn scoring_json(plan: Plan) -> Text {
   absences = json.object()
@@ -146,43 +43,64 @@ fn scoring_json(plan: Plan) -> Text {
     .finish()
 }
 
-fn post_run(club: Club, race: PostedRace, boat: Str, crew: List<Text>, run: Run) {
-  club.sail(race, boat, crew, 1m * max(run.pace.minutes, 1))
+fn foul_json(foul: Foul) -> Text {
+  kind = if foul.is_disqualification { `"disqualification"` } else { `"points","points":1.25` }
+  "\{\"kind\":{kind},\"is_discardable\":{foul.is_discardable}}"
+}
+
+type Thousandths = Decimal(3)
+
+fn handicap_json(rating: Rating, from: Moment) -> Text {
+  json.object()
+    .put("handicap", Thousandths.units(rating.thousandths))
+    .put("from", "{from}")
+    .finish()
+}
+
+fn post_run(club: Club, race: PostedRace, boat: Str, crew: List<Text>, run: Run) -> plain.Run {
+  elapsed = 1m * max(run.pace.minutes, 1)
+  club.sail(race, boat, crew, elapsed)
   path = "{race.path}/boats/{boat}"
+  var posted = plain.Run { status: "finished", finish: race.start + elapsed }
   if run.pace is :retired {
     expect club.put("{path}/finish", `{"status":"retired"}`).status() == 200
+    posted = plain.Run { status: "retired" }
   }
 
-  penalty = match run.foul {
-    :clean => return
-    :minor => `{"kind":"points","points":1.25,"is_discardable":true}`
-    :lasting_minor => `{"kind":"points","points":1.25,"is_discardable":false}`
-    :disqualified => `{"kind":"disqualification","is_discardable":true}`
-    :lasting_disqualified => `{"kind":"disqualification","is_discardable":false}`
+  if run.foul is some(foul) {
+    expect club.post("{path}/penalties", foul_json(foul)).status() == 200
+    posted.fouls.push(foul)
   }
 
-  expect club.post("{path}/penalties", penalty).status() == 200
+  posted
 }
 
 // Every handicap changes before every race, so the earlier races have to keep theirs.
-fn post_season(days: [Day], plan: Plan) -> Club {
-  club = Club("olga")
+fn post_season(club: Club, days: [Day], plan: Plan) -> Season {
   expect club.patch("", scoring_json(plan)).status() == 200
-  sailors = [0, 1, 2, 3].map(i => club.add_sailor("{i}"))
-  fleet = [0, 1, 2].map(i => club.add_boat("{i}", "3"))
+  sailors = [0, 1, 2, 3].map(i => club.add_sailor("Sailor {i}"))
+  fleet = [0, 1, 2].map(i => club.add_boat("Boat {i}", "3"))
+  var heats = List<Heat>()
   for i, day in days {
     for boat, run in day.runs {
-      change = json.object()
-        .put("handicap", Thousandths.units(run.rating.thousandths))
-        .put("from", "2027-02-0{i + 1}T06:00:00Z")
-      expect club.post("/boats/{fleet[boat]}/handicaps", change.finish()).status() == 201
+      change = handicap_json(run.rating, from: noon(i + 1) - 6h)
+      expect club.post("/boats/{fleet[boat]}/handicaps", change).status() == 201
     }
 
     race = club.add_race("Race {i}", day: i + 1)
+    var heat = Heat {
+      id: race.path.trim_prefix("/races/"),
+      name: "Race {i}",
+      start: race.start,
+      ratings: day.runs.map(run => run.rating.thousandths),
+      is_abandoned: day.is_off(),
+      berths: copy day.berths[..],
+    }
+
     for boat in day.entered() {
       crew =
         [0, 1, 2, 3].filter(sailor => day.berths[sailor] == boat).map(sailor => sailors[sailor])
-      post_run(club, race, fleet[boat], crew, day.runs[boat])
+      heat.runs[boat] = post_run(club, race, fleet[boat], crew, day.runs[boat])
     }
 
     for sailor, berth in day.berths {
@@ -194,46 +112,55 @@ fn post_season(days: [Day], plan: Plan) -> Club {
     if day.is_off() {
       expect club.patch(race.path, `{"is_abandoned":true}`).status() == 200
     }
+
+    heats.push(heat)
   }
 
-  club
+  Season { plan, sailors, fleet, heats }
 }
 
-type Thousandths = Decimal(3)
-type Hundredths = Decimal(2)
-data ShownScore is Json { points: Hundredths, is_dropped: Bool }
-data ShownSailor is Json { name: Text }
-data ShownLine is Json { rank: Int, sailor: ShownSailor, net: Hundredths, scores: List<ShownScore> }
-data ShownTiebreak is Json { rule: Text }
-data ShownStandings is Json { standings: List<ShownLine>, tiebreaks: List<ShownTiebreak> }
+data ShownEntry is Json {
+  boat: Named,
+  crew: List<Named>,
+  handicap: Thousandths,
+  status: Text,
+  finish: Moment?,
+  corrected_seconds: Thousandths?,
+  place: Int?,
+  points: Hundredths,
+}
+
+data ShownRace is Json { start: Moment, results: List<ShownEntry>, excused: List<Named> }
+
+fn sailors_in(season: Season, heat: Heat, berth: Int) -> List<Text> {
+  [0, 1, 2, 3].filter(sailor => heat.berths[sailor] == berth).map(sailor => season.sailors[sailor])
+}
+
+fn compare_race(club: Club, season: Season, heat: Heat) {
+  shown = json.decode<ShownRace>(club.get("/races/{heat.id}").body)
+  expect shown.start == heat.start
+  expect shown.excused.map(sailor => sailor.id).sorted() == sailors_in(season, heat, excused)
+
+  order = heat.runs.keys().sorted_by(boat => (heat.places(boat).first() else 4, boat))
+  expect shown.results.map(entry => entry.boat.id) == order.map(boat => season.fleet[boat])
+  for i, boat in order {
+    (entry, run) = (shown.results[i], heat.runs[boat])
+    expect entry.crew.map(sailor => sailor.id) == sailors_in(season, heat, boat)
+    expect entry.handicap.units == heat.ratings[boat]
+    expect entry.status == run.shown_status() and entry.finish == run.finish
+    expect entry.corrected_seconds?.units == heat.corrected(boat)
+    expect entry.place == heat.places(boat).first() and entry.points.units == heat.points(boat)
+  }
+}
+
+fn compare(club: Club, season: Season) {
+  for heat in season.heats { compare_race(club, season, heat) }
+  expect json.decode_strict<Standings>(club.get("/standings").body) == season.standings()
+}
 
 test "the standings agree with a plain model" (days: Days, plan: Plan) with scenarios {
   scenarios.run(main.main, () => {
-    shown = json.decode<ShownStandings>(post_season(days, plan).get("/standings").body)
-    counted = days.filter(day => day.counts())
-    cards = [0, 1, 2, 3].map(sailor => card(counted, sailor, plan)).sorted_by(it => it.merit())
-    expect shown.standings.size == cards.size
-
-    var rules = List<Text>()
-    for i, line in shown.standings {
-      own = cards[i]
-      expect line.sailor.name == "{own.sailor}" and line.net.units == own.kept().sum()
-      expect line.rank == 1 + cards.count(other => other.merit() < own.merit())
-      expect line.scores.map(score => score.points.units) == own.points
-      expect line.scores.map(score => score.is_dropped) == own.dropped
-      if cards.get(i - 1) is some(above) and above.kept().sum() == own.kept().sum() {
-        rules.push(
-          if above.kept() != own.kept() {
-            "best_results"
-          } else if above.points != own.points {
-            "latest_race"
-          } else {
-            "unbroken"
-          }
-        )
-      }
-    }
-
-    expect shown.tiebreaks.map(tiebreak => tiebreak.rule) == rules
+    club = Club("olga")
+    compare(club, post_season(club, days, plan))
   })
 }

@@ -125,3 +125,25 @@ test "every tie is explained" {
     ]
   })
 }
+
+test "an explanation quotes a dropped result if it's the latest race that differs" {
+  with_server(() => {
+    club = Club("olga")
+    sailors = ["Ann", "Bo", "Cy", "Di"].map(name => club.add_sailor(name))
+    fleet = [0, 1, 2, 3].map(i => club.add_boat("Boat {i}", "1"))
+    for day, places in [[1, 4, 3, 2], [3, 4, 2, 1], [4, 3, 1, 2], [1, 3, 2, 4]] {
+      race = club.add_race("Race {day + 1}", day + 1)
+      for i, place in places { club.sail(race, fleet[i], [sailors[i]], 40m + 1m * place) }
+    }
+
+    expect board(club)
+      == ["Ann: 1 3 (4) 1 = 5", "Cy: (3) 2 1 2 = 5", "Di: 2 1 2 (4) = 5", "Bo: (4) 4 3 3 = 10"]
+    shown = json.decode<StandingsView>(club.get("/standings").body)
+    expect shown.tiebreaks.map(tiebreak => tiebreak.explanation) == [
+      "Ann and Cy are tied on 5 points. Ann is ahead on best results. Leaving out dropped races, "
+        + "the first difference is in their 2nd best scores: 1 against 2.",
+      "Cy and Di are tied on 5 points. Their best results are the same too. Cy is ahead on the "
+        + "latest race in which their scores differ, Race 4: 2 against 4.",
+    ]
+  })
+}

@@ -1,0 +1,240 @@
+// A slow, plain model of how a season is scored. It's written from the README's rules, and calls
+// none of the server's code. Sailors and boats are numbers, and all points are in hundredths.
+import json { Json }
+
+pub type Berth = Int where 0 <= it <= 4  // a boat's number, or one of the next two
+pub const excused = 3
+pub const absent = 4
+
+pub table Foul         | is_disqualification: Bool | is_discardable: Bool {
+  minor                | false                     | true
+  lasting_minor        | false                     | false
+  disqualified         | true                      | true
+  lasting_disqualified | true                      | false
+}
+
+pub data Run { status: Text = "racing", finish: Moment? = none, fouls: List<Foul> = [] }
+
+// `ratings` has each boat's handicap in this race, in thousandths, and `berths` has each sailor's.
+pub data Heat {
+  id: Text,
+  name: Text,
+  start: Moment,
+  ratings: List<Int>,
+  is_abandoned: Bool = false,
+  berths: List<Berth> = [absent, absent, absent, absent],
+  runs: Map<Int, Run> = Map(),
+}
+
+pub table Step | hundredths: Int {
+  hundredth    | 1
+  tenth        | 10
+  whole        | 100
+}
+
+pub type Few = Int where 0 <= it <= 2
+
+pub data Plan {
+  discards: Few,
+  only_earlier: Bool,
+  with_unexcused: Bool,
+  extra_races: Few,
+  limit: Few?,
+  step: Step,
+}
+
+// `sailors` and `fleet` have the server's ids, and `heats` are in the order that they were posted.
+pub data Season { plan: Plan, sailors: List<Text>, fleet: List<Text>, heats: List<Heat> = [] }
+
+// What the API shows.
+pub type Hundredths = Decimal(2)
+pub data Named is Json { id: Text, name: Text }
+
+pub data Score is Json {
+  points: Hundredths,
+  status: Text,
+  boat: Text?,
+  is_discardable: Bool,
+  is_dropped: Bool = false,
+}
+
+pub data Line is Json {
+  rank: Int,
+  sailor: Named,
+  net: Hundredths,
+  total: Hundredths,
+  scores: List<Score>,
+}
+
+pub data Tiebreak is Json { sailors: List<Text>, rule: Text, explanation: Text }
+
+pub data Standings is Json {
+  races: List<Named>,
+  discards: Int,
+  is_provisional: Bool,
+  standings: List<Line>,
+  tiebreaks: List<Tiebreak>,
+}
+
+fn Heat.counts(self) -> Bool {
+  not @is_abandoned and @runs.any((_, run) => run.finish is not none)
+}
+
+pub fn Run.shown_status(self) -> Text {
+  if @fouls.any(foul => foul.is_disqualification) { "disqualified" } else { @status }
+}
+
+// In thousandths of a second, or none for a boat that takes no place.
+pub fn Heat.corrected(self, boat: Int) -> Int? {
+  run = try @runs.get(boat)
+  if run.shown_status() != "finished" { return none }
+  ((try run.finish) - @start).seconds() * @ratings[boat]
+}
+
+// The places that the boat shares.
+pub fn Heat.places(self, boat: Int) -> List<Int> {
+  var shared = List<Int>()
+  for i, time in [0, 1, 2].filter_map(other => @corrected(other)).sorted() {
+    if @corrected(boat) == time { shared.push(i + 1) }
+  }
+
+  shared
+}
+
+pub fn Heat.points(self, boat: Int) -> Int {
+  (shared, last) = (@places(boat), 100 * (@runs.size + 1))
+  if shared.is_empty() { return last }
+  min(100 * shared.sum() / shared.size + 125 * @runs[boat].fouls.size, last)
+}
+
+fn average(heats: [Heat], sailor: Int, missed: Int, absence: Int, plan: Plan) -> Int? {
+  var points = List<Int>(), sailed = 0
+  for i, heat in heats {
+    if plan.only_earlier and i >= missed { break }
+    berth = heat.berths[sailor]
+    if berth < excused {
+      points.push(heat.points(berth))
+      sailed += 1
+    }
+
+    if berth == absent and plan.with_unexcused { points.push(absence) }
+  }
+
+  if sailed < 1 + plan.extra_races { return none }
+  steps = List.filled_by(401 / plan.step.hundredths + 1, i => i * plan.step.hundredths)
+  steps.min_by(step => ((step * points.size - points.sum()).abs(), -step))
+}
+
+// The schedule is [], [2] or [2, 3].
+fn discards(heats: [Heat], plan: Plan) -> Int { min(plan.discards, max(heats.size - 1, 0)) }
+
+fn Season.scores(self, heats: [Heat], sailor: Int) -> List<Score> {
+  absence = 100 * ((heats.map(heat => heat.runs.size).max() else 0) + 1)
+  var scores = List<Score>(), averages = List<(Int, Int)>()
+  for i, heat in heats {
+    berth = heat.berths[sailor]
+    var score = Score {
+      points: Hundredths.units(absence),
+      status: "absent",
+      boat: none,
+      is_discardable: true,
+    }
+
+    if heat.runs.get(berth) is some(run) {
+      score = Score {
+        points: Hundredths.units(heat.points(berth)),
+        status: run.shown_status(),
+        boat: @fleet[berth],
+        is_discardable: run.fouls.all(foul => foul.is_discardable),
+      }
+    } else if berth == excused {
+      score.status = "excused_too_few_races"
+      if average(heats, sailor, i, absence, @plan) is some(mean) {
+        score.status = "excused_over_limit"
+        averages.push((mean, i))
+      }
+    }
+
+    scores.push(score)
+  }
+
+  for (mean, i) in averages.sorted().first_items(@plan.limit else heats.size) {
+    scores[i].points = Hundredths.units(mean)
+    scores[i].status = "excused"
+  }
+
+  droppable = List.filled_by(scores.size, i => i).filter(i => scores[i].is_discardable)
+  worst_first = droppable.sorted_by(i => (-scores[i].points, i))
+  for i in worst_first.first_items(discards(heats, @plan)) { scores[i].is_dropped = true }
+  scores
+}
+
+fn kept(scores: [Score]) -> List<Hundredths> {
+  scores.filter(score => not score.is_dropped).map(score => score.points).sorted()
+}
+
+fn Line.merit(self) -> (Hundredths, List<Hundredths>, List<Hundredths>) {
+  (@net, kept(@scores), @scores.map(score => score.points).reversed())
+}
+
+fn spoken(points: Hundredths) -> Text { points.text().without_trailing_zeros() }
+
+// Returns the rule that separates two tied sailors, and the sentences that say so.
+fn reason(ahead: Line, behind: Line, heats: [Heat]) -> (Text, Text) {
+  (winner, theirs) = (ahead.sailor.name, kept(behind.scores))
+  for i, own in kept(ahead.scores) {
+    if own == theirs[i] { continue }
+    nth: Text = ["best", "2nd best", "3rd best"].get(i) else "{i + 1}th best"
+    return (
+      "best_results",
+      "{winner} is ahead on best results. Leaving out dropped races, the first difference is in "
+        + "their {nth} scores: {spoken(own)} against {spoken(theirs[i])}.",
+    )
+  }
+
+  for i, heat in reverse heats {
+    (own, other) = (ahead.scores[i].points, behind.scores[i].points)
+    if own == other { continue }
+    return (
+      "latest_race",
+      "Their best results are the same too. {winner} is ahead on the latest race in which their "
+        + "scores differ, {heat.name}: {spoken(own)} against {spoken(other)}.",
+    )
+  }
+
+  ("unbroken", "No race separates them, so they share the rank.")
+}
+
+fn tiebreak(ahead: Line, behind: Line, heats: [Heat]) -> Tiebreak {
+  (rule, why) = reason(ahead, behind, heats)
+  net = if ahead.net == 1 { "1 point" } else { "{spoken(ahead.net)} points" }
+  Tiebreak {
+    sailors: [ahead.sailor.id, behind.sailor.id],
+    rule,
+    explanation: "{ahead.sailor.name} and {behind.sailor.name} are tied on {net}. {why}",
+  }
+}
+
+pub fn Season.standings(self) -> Standings {
+  heats = @heats.filter(heat => heat.counts()).sorted_by(heat => heat.start)
+  unranked = List.filled_by(@sailors.size, i => {
+    scores = @scores(heats, i)
+    (net, total) = (kept(scores).sum(), scores.sum(score => score.points))
+    Line { rank: 0, sailor: Named { id: @sailors[i], name: "Sailor {i}" }, net, total, scores }
+  })
+
+  lines = unranked
+    .sorted_by(line => line.merit())
+    .map(line => Line { ..line, rank: 1 + unranked.count(other => other.merit() < line.merit()) })
+
+  Standings {
+    races: heats.map(heat => Named { id: heat.id, name: heat.name }),
+    discards: discards(heats, @plan),
+    is_provisional: heats.any(heat => heat.runs.any((_, run) => run.shown_status() == "racing")),
+    tiebreaks: List
+      .filled_by(lines.size - 1, i => i)
+      .filter(i => lines[i].net == lines[i + 1].net)
+      .map(i => tiebreak(lines[i], lines[i + 1], heats)),
+    standings: lines,
+  }
+}
