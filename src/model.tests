@@ -6,27 +6,27 @@ import ./main
 import ./plain { Berth, Foul, Heat, Hundredths, Named, Plan, Season, Standings, excused }
 
 // There are few choices of each thing, so that ties are common.
-table Pace | minutes: Int {
-  fast     | 40
-  steady   | 50
-  slow     | 80
-  retired  | 0
+pub table Pace | minutes: Int {
+  fast         | 40
+  steady       | 50
+  slow         | 80
+  retired      | 0
 }
 
-table Rating | thousandths: Int {
-  scratch    | 1_000
-  middle     | 800
-  low        | 500
+pub table Rating | thousandths: Int {
+  scratch        | 1_000
+  middle         | 800
+  low            | 500
 }
 
-data Run { rating: Rating, pace: Pace, foul: Foul? }
-data Day { berths: [Berth; 4], runs: [Run; 3], is_abandoned: Bool, is_abandoned_too: Bool }
-type Days = List<Day> where it.size <= 6
+pub data Run { rating: Rating, pace: Pace, foul: Foul? }
+pub data Day { berths: [Berth; 4], runs: [Run; 3], is_abandoned: Bool, is_abandoned_too: Bool }
+pub type Days = List<Day> where it.size <= 6
 
 fn Day.entered(self) -> List<Int> { [0, 1, 2].filter(boat => @berths.has(boat)) }
 fn Day.is_off(self) -> Bool { @is_abandoned and @is_abandoned_too }
 
-fn scoring_json(plan: Plan) -> Text {
+pub fn scoring_json(plan: Plan) -> Text {
   absences = json.object()
     .put("average_of", if plan.only_earlier { "earlier_races" } else { "all_races" })
     .put("includes_unexcused", plan.with_unexcused)
@@ -43,14 +43,14 @@ fn scoring_json(plan: Plan) -> Text {
     .finish()
 }
 
-fn foul_json(foul: Foul) -> Text {
+pub fn foul_json(foul: Foul) -> Text {
   kind = if foul.is_disqualification { `"disqualification"` } else { `"points","points":1.25` }
   "\{\"kind\":{kind},\"is_discardable\":{foul.is_discardable}}"
 }
 
 type Thousandths = Decimal(3)
 
-fn handicap_json(rating: Rating, from: Moment) -> Text {
+pub fn handicap_json(rating: Rating, from: Moment) -> Text {
   json.object()
     .put("handicap", Thousandths.units(rating.thousandths))
     .put("from", "{from}")
@@ -76,7 +76,7 @@ fn post_run(club: Club, race: PostedRace, boat: Str, crew: List<Text>, run: Run)
 }
 
 // Every handicap changes before every race, so the earlier races have to keep theirs.
-fn post_season(club: Club, days: [Day], plan: Plan) -> Season {
+pub fn post_season(club: Club, days: [Day], plan: Plan) -> Season {
   expect club.patch("", scoring_json(plan)).status() == 200
   sailors = [0, 1, 2, 3].map(i => club.add_sailor("Sailor {i}"))
   fleet = [0, 1, 2].map(i => club.add_boat("Boat {i}", "3"))
@@ -132,7 +132,7 @@ data ShownEntry is Json {
 
 data ShownRace is Json { start: Moment, results: List<ShownEntry>, excused: List<Named> }
 
-fn sailors_in(season: Season, heat: Heat, berth: Int) -> List<Text> {
+pub fn sailors_in(season: Season, heat: Heat, berth: Int) -> List<Text> {
   [0, 1, 2, 3].filter(sailor => heat.berths[sailor] == berth).map(sailor => season.sailors[sailor])
 }
 
@@ -153,7 +153,7 @@ fn compare_race(club: Club, season: Season, heat: Heat) {
   }
 }
 
-fn compare(club: Club, season: Season) {
+pub fn compare(club: Club, season: Season) {
   for heat in season.heats { compare_race(club, season, heat) }
   expect json.decode_strict<Standings>(club.get("/standings").body) == season.standings()
 }
