@@ -205,7 +205,7 @@ fn reason(ahead: Line, behind: Line, heats: [Heat]) -> (Text, Text) {
   ("unbroken", "No race separates them, so they share the rank.")
 }
 
-fn tiebreak(ahead: Line, behind: Line, heats: [Heat]) -> Tiebreak {
+pub fn tiebreak(ahead: Line, behind: Line, heats: [Heat]) -> Tiebreak {
   (rule, why) = reason(ahead, behind, heats)
   net = if ahead.net == 1 { "1 point" } else { "{spoken(ahead.net)} points" }
   Tiebreak {
