@@ -39,6 +39,28 @@ pub fn writer_for(state: State, tx: Tx, series: Str, action: Action) -> Viewer {
   Viewer { reader: private_rows.read_as(series), role }
 }
 
+// An outsider gets the same refusal whatever is stored, and so can't tell that the series exists.
+pub fn refuses_alike(
+  one: State,
+  other: State,
+  caller: SignedIn<Text>,
+  series: Str,
+) -> ProofOnly<Bool> fails nothing {
+  claim result
+
+  if one.role(series, caller.id) is not none or other.role(series, caller.id) is not none {
+    return proof_only(true)
+  }
+
+  (first, second) = (refusal(one, caller, series), refusal(other, caller, series))
+  proof_only(first is not none and identical(first, second))
+}
+
+fn refusal(state: State, caller: SignedIn<Text>, series: Str) -> error.Error? {
+  _ = viewer_for(state, caller, series) catch e { return e }
+  none
+}
+
 // Anyone may leave a series, and only an organizer may remove someone else.
 pub fn action_to_remove(tx: Tx, member: MemberId) -> Action {
   if member == tx.user_id { :see } else { :organize }

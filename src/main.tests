@@ -3,6 +3,7 @@ import tasks
 import server/access_test { Customer }
 import server/request_search
 import server/scenarios { Reply, anonymous, day, kill, start, wait }
+import server/two_worlds
 import ./club { Club, refusal, sign_up }
 
 fn with_server(scenario: fn()) { scenarios.run(main, scenario) }
@@ -307,6 +308,60 @@ test "each route keeps one program's series from another's" with scenarios {
   access_test.run(with_server, set_up_customer, [
     :shared_input("POST /series/:series/people", "name"),
   ])
+}
+
+// Trying every mix of ids in these is more than one test can hold, so the scene sends them itself.
+const deep_writes: List<(Text, Text, Text)> = [
+  ("PUT", "boats/:boat", `{"crew":[]}`),
+  ("DELETE", "boats/:boat", ""),
+  ("PUT", "boats/:boat/finish", `{"status":"retired"}`),
+  ("POST", "boats/:boat/penalties", `{"kind":"disqualification","is_discardable":true}`),
+  ("DELETE", "boats/:boat/penalties/:penalty", ""),
+  ("PUT", "excused/:sailor", ""),
+  ("DELETE", "excused/:sailor", ""),
+]
+
+test "a former officer, who runs another series, can't tell what happens in this one"
+    with scenarios {
+  set_time_limit(5m)
+  sent_by_hand =
+    deep_writes.map(((method, path, _)) => "{method} /series/:series/races/:race/{path}")
+  two_worlds.run(
+    with_server,
+    worlds => {
+      (club, rival) = (Club("olga"), Club("pat"))
+      (race, boat) = (club.add_race("Race 1", day: 1), club.add_boat("Hansa", "0.8"))
+      ann = club.add_sailor("Ann")
+      club.sail(race, boat, [club.add_sailor("Bo")], 50m)
+      _ = club.delete("/people/{club.set_role("pat", "officer").text_at("id")}")
+      _ = sign_up("rob")
+      penalized = worlds.secretly(
+        owner: club.organizer,
+        outsiders: [rival.organizer, anonymous()],
+        () => {
+          expect club.put("{race.path}/excused/{ann}", "").status() == 200
+          expect club.post("/sailors", `{"name":"Cy"}`).status() == 201
+          expect club.set_role("rob", "sailor").status() == 200
+          club.post(
+            "{race.path}/boats/{boat}/penalties",
+            `{"kind":"disqualification","is_discardable":false}`,
+          )
+        },
+      )
+
+      penalty = penalized.text_at("results.0.penalties.0.id")
+      for (method, pattern, body) in deep_writes {
+        path = pattern.replace(":boat", boat).replace(":penalty", penalty).replace(":sailor", ann)
+        for series in [club.path, rival.path] {
+          expect rival.organizer.call(method, "{series}{race.path}/{path}", body).status() == 404
+        }
+      }
+
+      // A name only has to be unused in its own series.
+      expect rival.post("/sailors", `{"name":"Cy"}`).status() == 201
+    },
+    except: sent_by_hand.map(route => route[..]),
+  )
 }
 
 test "no sequence of requests breaks a rule" (seed: request_search.Seed) with scenarios {
