@@ -94,25 +94,55 @@ A series' `scoring` has these settings. A change applies to the whole season.
 
 ## What's proved
 
-- A finisher with no penalty is scored on its exact corrected time. A better time earns better
-  points, tied boats split their places exactly, and ties make and lose no points.
-- Nobody is in two boats, or both aboard and excused, in one race. A sailor gets their boat's points.
+**A race**
+- A boat takes a place just when it finished and isn't disqualified, and is placed by its exact
+  corrected time among the boats that do. Penalty points are added to its own score and move nobody.
+  Any other boat scores one more than the boats in the race, and no boat scores more than that.
+- A better time earns better points before penalties, tied boats split their places exactly, and ties
+  make and lose no points.
+- Nobody is in two boats, or both aboard and excused, in one race.
+
+**A sailor's season**
+- A sailor gets their boat's points and status, and an unexcused absence costs one more than the boats
+  in the largest race that counts. No race, excused or sailed, costs more than that.
+- An excused absence earns the correctly rounded average of the sailor's own scores, if they've sailed
+  enough races. Under `max_averaged`, just that many earn it, or all of them if there are fewer, and
+  the best go first. The rest cost the same as an unexcused absence.
 - A result with a penalty that isn't discardable is never dropped. Of the others the worst are
-  dropped, as many as are due, and a sailor's net is the sum of what's left.
-- Changing a boat's handicap leaves it as it was for every race that has started or has a finish.
-  That no other route changes it for those races is checked at run time.
-- Given a sailor's scores, an excused absence earns their correctly rounded average, if they've sailed
-  enough races. Handing over those scores, and applying `max_averaged`, are only tested.
-- No race, excused or sailed, costs more than an unexcused absence.
-- The ranking has each sailor once, fewer points rank higher, and tied neighbors always have a
-  tiebreak. Who wins it, and its wording, are only tested.
-- A series' name, settings, sailors, boats and races can be read only by its own people.
+  dropped, as many as are due. The total is the sum of the scores, and the net of those that are left.
 
-**Checked at run time,** on every change: that the caller's role allows it, that each row is filed
-under its own series, that a series keeps an organizer, that a race's boats and sailors exist, and
-that a sailed race keeps its handicaps.
+**The standings**
+- They have just the races that count, in order of start, and each sailor once, with the scores, total
+  and net that are described above.
+- Fewer points rank higher. A tie goes to the better sailor by the first rule that separates the two,
+  and a rank is shared only by sailors with the same score in every race. Each two tied neighbors get
+  one tiebreak, with their ids and that rule. Its sentences are only tested.
 
-**Only tested:** what a penalty or a missed finish costs, which races count and in what order, the
-routes and their JSON, who can list a series' people, that being excused never makes a whole season
-worse, and that acknowledged writes survive crashes and disk faults. Generated seasons are posted to
-the server and compared with a plain model. slow/largest.sh fills a series to its limits.
+**Every route**
+- No change alters a boat's handicap in a race that has started or has a result, whether it edits the
+  boat or the race. The exception is postponing a race that has no result to a time in the future. An
+  officer who first undoes all of a race's results can do that too.
+- A change is made only by someone whose role allows it, files each row under its own series, and
+  leaves a series an organizer. These and the rule on handicaps are also checked on every change.
+- A series' name, settings, sailors, boats and races can be read only by its own people. The check
+  that turns away any other reader gives the same refusal whether or not the series exists.
+
+**Where the proofs stop.** They cover the calls that return, and trust Stet's libraries, such as its
+store and its sign-in. Those about scoring begin at a series' stored races, boats, sailors and settings,
+and end at the record that's sent as the standings' JSON.
+
+**Checked at run time,** on every change: that a race's boats and sailors exist, and the quotas on
+series, people, sailors, boats and races.
+
+**Only tested**
+- That the routes accept what they should, store what was posted and score it under the series' own
+  settings, and all of their JSON, including a race's results.
+- The words of each explanation, `is_provisional`, and the order of races that start together and of
+  sailors who share a rank.
+- That being excused never makes a whole season worse, and that a penalty never helps its own boat in
+  a race or costs another.
+- That an outsider can't list a series' people, or learn anything of it from any other reply.
+- That acknowledged writes survive crashes and disk faults.
+
+Generated seasons are posted to the server and then corrected in any order, and after each correction
+the results and standings are compared with a plain model. slow/largest.sh fills a series to its limits.
