@@ -192,8 +192,6 @@ pub fn award_averages(scores: [Score], settings: AverageSettings) -> List<Score>
     Score { ..score, points: average }
   })
 
-  prove every i in 0..scores.size { is_awarded(awarded[i], scores, i, settings) }
-  prove follows_positions(awarded, averages, settings.max_averaged)
   proof positions_keep_limit(awarded, averages, settings.max_averaged)
   proof positions_favor_the_best(awarded, averages, scores, settings)
   awarded

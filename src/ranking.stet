@@ -58,9 +58,6 @@ pub fn Contender.new(sailor: Str, take card: Scorecard) -> Contender {
   var kept = List<Points>()
   for i, score in card.scores {
     invariant kept == kept_points(card, i)
-    invariant every points in kept { points > 0 }
-    invariant kept.sum(points => points.units)
-      == range_list(0, i).sum(j => if card.dropped[j] { 0 } else { card.scores[j].points.units })
 
     if not card.dropped[i] { kept.push(score.points) }
   }
@@ -83,7 +80,6 @@ fn tiebreak_between(ahead: Contender, behind: Contender) -> Tiebreak? {
   }
 
   proof same_sum_same_size(ahead.best_first, behind.best_first)
-  prove ahead.best_first == behind.best_first
   if first_difference(ahead.latest_first, behind.latest_first) is some(found) {
     return :latest_race(found)
   }

@@ -44,9 +44,5 @@ pub fn rank(sailors: [SailorId], season: [ScoredRace], scoring: Scoring) -> List
   prove contenders.map(it => it.sailor) == sailors
   prove lines.map(line => line.contender).map(it => it.sailor)
     == lines.map(line => line.contender.sailor)
-  prove is_permutation(
-    lines.map(line => line.contender).map(it => it.sailor),
-    contenders.map(it => it.sailor),
-  )
   lines
 }

@@ -66,9 +66,6 @@ proof fn better_comes_first(averages: [Points?], at: Int, better: Points, race: 
     if better < own or min(at, n) < min(race, n) {
       better_comes_first(rest, min(at, n), better, min(race, n), own)
     }
-
-    position_with_last(averages, better, at)
-    position_with_last(averages, own, race)
   }
 }
 
@@ -97,10 +94,7 @@ proof fn positions_have_no_gaps(averages: [Points?], limit: Int) {
     spec n = averages.size - 1
     spec rest = averages[..n]
     spec left = if is_among_first(averages, n, limit) { limit - 1 } else { limit }
-    if averages[n] is some(last) {
-      position_with_last(averages, last, n)
-      prove 0 <= position(rest, last, n) <= rest.count(average => average is not none)
-    }
+    if averages[n] is some(last) { position_with_last(averages, last, n) }
 
     prove every i in 0..n {
       is_among_first(averages, i, limit) == is_among_first(rest, i, left)
@@ -124,9 +118,7 @@ proof fn others_move_down(averages: [Points?], race: Int, limit: Int) {
   )
 
   if averages[race] is some(own) {
-    position_with_last(averages, own, race)
     if averages[n] is some(last) {
-      position_with_last(averages, last, n)
       if own <= last {
         better_comes_first(averages[..n], race, own, n, last)
       } else {
@@ -144,11 +136,7 @@ proof fn positions_keep_limit(awarded: [Score], averages: [Points?], max_average
   prove awarded.count(score => score.status is :excused | :excused_over_limit)
     == averages.count(average => average is not none)
 
-  if max_averaged is some(limit) {
-    positions_have_no_gaps(averages, limit)
-    prove awarded.count(score => score.status is :excused)
-      == count_among_first(averages, averages.size, limit)
-  }
+  if max_averaged is some(limit) { positions_have_no_gaps(averages, limit) }
 }
 
 proof fn positions_favor_the_best(

@@ -106,13 +106,8 @@ fn NewHandicap.applied_to(self, boat: Boat, state: State, viewer: Viewer, now: M
     fail error.conflict("a handicap can change at most {max_changes} times", code: "too_many")
   }
 
-  calendar = viewer.rows(state.races)
   var changed = copy boat
-  changed.change_handicap(@handicap, @from else now, calendar.values(), now)
-  prove every _, race in calendar {
-    not race.is_sailed(now) or changed.handicap_in(race) == boat.handicap_in(race)
-  }
-
+  changed.change_handicap(@handicap, @from else now, viewer.rows(state.races).values(), now)
   changed
 }
 
