@@ -190,16 +190,23 @@ fn keeps_handicaps(before: State, after: State, now: Moment) -> Bool {
     })
 }
 
+spec fn is_altered(race: Race, old_boat: Boat, new_boat: Boat, now: Moment) -> Bool {
+  (race.start <= now or any _, entry in race.entries { entry.outcome is not :racing })
+    and old_boat.handicap_in(race) != new_boat.handicap_in(race)
+}
+
 fn State.alters_a_race(self, series: Str, old_boat: Boat, new_boat: Boat, now: Moment) -> Bool {
-  claim if result {
-    any id: Text {
-      @races.row((series, id)) is some(row)
-        and unsealed(row).is_sailed(now)
-        and old_boat.handicap_in(unsealed(row)) != new_boat.handicap_in(unsealed(row))
-    }
+  claim result == any id: Text {
+    @races.row((series, id)) is some(row) and is_altered(unsealed(row), old_boat, new_boat, now)
   }
 
   for row in @races.all().under(series) {
+    invariant every id: Text {
+      _rest.rows_left().has((series, id))
+        or @races.row((series, id)) is not some(seen)
+        or not is_altered(unsealed(seen), old_boat, new_boat, now)
+    }
+
     prove identical(@races.row((series, row.key().1)), some(row.value()))
     race = unsealed(row.value())
     if race.is_sailed(now) and old_boat.handicap_in(race) != new_boat.handicap_in(race) {
