@@ -4,7 +4,7 @@ import server/access_test { Customer }
 import server/request_search
 import server/scenarios { Reply, anonymous, day, kill, start, wait }
 import server/two_worlds
-import ./club { Club, refusal, sign_up }
+import ./club { Club, PostedRace, noon, refusal, sign_up }
 
 fn with_server(scenario: fn()) { scenarios.run(main, scenario) }
 
@@ -188,6 +188,49 @@ test "correcting a sailed race's start doesn't bring in a later handicap" with s
     kill()
     start([])
     expect club.get("/standings").text_at("standings.0.sailor.name") == "Ann"
+  })
+}
+
+// The Hansa wins at 0.8, and would lose at 0.95.
+fn sail_hansa_and_sonar(club: Club, race: PostedRace, hansa: Str, sonar: Str) {
+  club.sail(race, hansa, [], 48m)
+  club.sail(race, sonar, [], 40m)
+}
+
+test "a race that's corrected to an earlier day isn't scored under a change from after that day"
+    with scenarios {
+  with_server(() => {
+    club = Club("olga")
+    (hansa, sonar) = (club.add_boat("Hansa", "0.8"), club.add_boat("Sonar", "1"))
+    change = `{"handicap":0.95,"from":"2027-02-03T00:00:00Z"}`
+    expect club.post("/boats/{hansa}/handicaps", change).status() == 201
+
+    misdated = club.add_race("Race 1", day: 5)
+    expect club.patch(misdated.path, "\{\"start\":\"{noon(1)}\"}").status() == 200
+    sail_hansa_and_sonar(club, PostedRace { ..misdated, start: noon(1) }, hansa, sonar)
+    expect club.get(misdated.path).text_at("results.0.boat.name") == "Hansa"
+    expect club.get(misdated.path).json_at("results.0.handicap") == "0.800"
+  })
+}
+
+test "a sailed race that's undone, postponed and put back has its old results" with scenarios {
+  with_server(() => {
+    club = Club("olga")
+    (hansa, sonar) = (club.add_boat("Hansa", "0.8"), club.add_boat("Sonar", "1"))
+    race = club.add_race("Race 1", day: 1)
+    sail_hansa_and_sonar(club, race, hansa, sonar)
+    as_sailed = club.get(race.path).body
+    expect club.post("/boats/{hansa}/handicaps", `{"handicap":0.95}`).status() == 201
+
+    for boat in [hansa, sonar] {
+      expect club.put("{race.path}/boats/{boat}/finish", `{"status":"racing"}`).status() == 200
+    }
+
+    expect club.patch(race.path, "\{\"start\":\"{noon(29)}\"}").status() == 200
+    wait(day)
+    expect club.patch(race.path, "\{\"start\":\"{race.start}\"}").status() == 200
+    sail_hansa_and_sonar(club, race, hansa, sonar)
+    expect club.get(race.path).body == as_sailed
   })
 }
 
