@@ -19,7 +19,13 @@ pub fn Boat.handicap_at(self, start: Moment) -> Handicap {
   @changes.last_where(change => change.from <= start)?.handicap else @first_handicap
 }
 
-pub fn Boat.handicap_in(self, race: Race) -> Handicap { @handicap_at(race.rated_at()) }
+pub fn Boat.handicap_in(self, race: Race) -> Handicap {
+  // However the race has been edited, it's never scored under a change from after its start.
+  claim result == @first_handicap
+    or any change in @changes { change.handicap == result and change.from <= race.start }
+
+  @handicap_at(race.rated_at())
+}
 
 // Sets the handicap for races that start at `from` or later, overriding any change that was
 // announced for then. `races` is all of the series' races, since a boat may be entered late.

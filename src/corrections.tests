@@ -54,8 +54,8 @@ type SeriesEdit =
 
 data Change { boat: Int, from: Moment, rating: Int }
 
-// Unlike the server, the model writes each race's handicaps down, and leaves them once it's sailed.
-// `sailed_starts` has the start that they were written down for.
+// Unlike the server, the model writes each race's handicaps down, and no change of a handicap
+// touches them once it's sailed. `sailed_starts` has the start that each race had then.
 type Desk { club: Club, season: Season, changes: List<Change>, sailed_starts: List<Moment> }
 
 fn Desk.new(days: [Day], plan: Plan) -> Desk {
@@ -122,11 +122,10 @@ fn Desk.move_start(edit self, race: Int, moved: Moment) {
 
   reply = @club.patch("/races/{heat.id}", json.object().put("start", "{moved}").finish())
   if not answered(reply, if is_refused { 409 } else { 200 }) { return }
-  if heat.start > now or moved > now {
-    @season.heats[race].ratings = @ratings_at(moved)
-    @sailed_starts[race] = moved
-  }
+  if heat.start > now or moved > now { @sailed_starts[race] = moved }
 
+  // A change only counts if it came before the race, both as it was sailed and as it now stands.
+  @season.heats[race].ratings = @ratings_at(min(moved, @sailed_starts[race]))
   @season.heats[race].start = moved
 }
 
