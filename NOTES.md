@@ -6,11 +6,12 @@ SPEC.md is a brief. Where it's silent, the program follows Appendix A of the Rac
   and is never rounded. A Portsmouth number N is the factor 1000 / N.
 - **May a mistyped handicap be mended for a race that's been sailed?** No, since the spec says
   "never". The way round is to register the boat again and enter that one in the race.
-- **Which handicaps does a race have if its start is moved after it has passed?** The ones that it
-  had, since a correction could otherwise bring in a later change. That holds even with no results
-  posted, as they may still be on paper. Only a move to the future, which is a postponement, gives it
-  those of its new start. So a race that was posted under the wrong date, or whose postponement is
-  posted after the new start, has to be abandoned and posted again if a handicap changed in between.
+- **Which handicaps does a race have if its start is moved after it has passed?** Those of the
+  earlier of the two starts, so that a correction never brings in a later change. That holds even with
+  no results posted, as they may still be on paper. Only a move to the future, which is a
+  postponement, gives it those of a later start. So a race that was posted under too early a date, or
+  whose postponement is posted after the new start, keeps the older handicaps with no warning, and has
+  to be abandoned and posted again if one changed in between.
 - **Are standings public?** No. They show who was excused, which may hint at someone's health, so
   only the people whom an organizer adds can read them. No reason for an absence is stored.
 

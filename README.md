@@ -68,7 +68,8 @@ A write that repeats an `idempotency-key` header is done only once.
 
 - **Corrected time** is elapsed time times the handicap that the boat had at the race's start. A
   handicap has up to three decimal places, and a faster boat has a larger one. Correcting a sailed
-  race's start changes its elapsed times, and never its handicaps.
+  race's start never brings in a later handicap. If it's moved to before a change, that change no
+  longer applies.
 - **Points** are the boat's place, and go to each of its crew. The fewest win. Boats with equal
   corrected times split their places, so two that tie for first get 1.5 each.
 - **A boat that doesn't finish, or is disqualified,** scores one more than the boats in that race,
@@ -100,6 +101,7 @@ A series' `scoring` has these settings. A change applies to the whole season.
   Any other boat scores one more than the boats in the race, and no boat scores more than that.
 - A better time earns better points before penalties, tied boats split their places exactly, and ties
   make and lose no points.
+- No race is scored under a handicap that took effect after its start.
 - Nobody is in two boats, or both aboard and excused, in one race.
 
 **A sailor's season**
@@ -119,9 +121,10 @@ A series' `scoring` has these settings. A change applies to the whole season.
   one tiebreak, with their ids and that rule. Its sentences are only tested.
 
 **Every route**
-- No change alters a boat's handicap in a race that has started or has a result, whether it edits the
-  boat or the race. The exception is postponing a race that has no result to a time in the future. An
-  officer who first undoes all of a race's results can do that too.
+- Once a race has started or has a result, no edit to a boat alters its handicap for that start or
+  any earlier one, and no edit to the race brings in a later handicap. The exception is postponing a
+  race that has no result to a time in the future, after which it's like any planned race. An officer
+  who first undoes all of a race's results can do that too.
 - A change is made only by someone whose role allows it, files each row under its own series, and
   leaves a series an organizer. These and the rule on handicaps are also checked on every change.
 - A series' name, settings, sailors, boats and races can be read only by its own people. The check

@@ -27,6 +27,17 @@ pub fn Boat.handicap_in(self, race: Race) -> Handicap {
   @handicap_at(race.rated_at())
 }
 
+// Whether nothing that's in force by `moment` differs between two versions of a boat.
+pub fn Boat.agrees_until(self, other: Boat, moment: Moment) -> Bool {
+  claim every start: Moment {
+    if result and start <= moment { @handicap_at(start) == other.handicap_at(start) }
+  }
+
+  @first_handicap == other.first_handicap
+    and @changes.filter(change => change.from <= moment)
+      == other.changes.filter(change => change.from <= moment)
+}
+
 // Sets the handicap for races that start at `from` or later, overriding any change that was
 // announced for then. `races` is all of the series' races, since a boat may be entered late.
 pub fn Boat.change_handicap(
@@ -37,7 +48,7 @@ pub fn Boat.change_handicap(
   now: Moment,
 ) {
   claim fails == races.any(race => {
-    race.is_sailed(now) and (race.start >= from or race.rated_at() >= from)
+    race.is_sailed(now) and (race.start >= from or race.start_as_sailed() >= from)
   })
 
   claim if succeeds {
@@ -50,10 +61,11 @@ pub fn Boat.change_handicap(
   claim every race in races {
     if race.start <= now or race.entries.any((_, entry) => entry.outcome is :finished(_)) {
       @handicap_in(race) == (old self).handicap_in(race)
+        and (old self).agrees_until(self, race.start_as_sailed())
     }
   }
 
-  if races.any(race => race.is_sailed(now) and from <= max(race.start, race.rated_at())) {
+  if races.any(race => race.is_sailed(now) and from <= max(race.start, race.start_as_sailed())) {
     fail error.conflict(
       "a handicap can only change from after each sailed race's start, as sailed and as corrected",
       code: "already_sailed",

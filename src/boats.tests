@@ -34,3 +34,12 @@ test "nor can it be backdated to between a race's first start and its corrected 
   race.move_start(at(300), now: at(500))
   expect boat.handicap_in(race) == 0.6
 }
+
+test "a start that's mistyped and put right leaves a sailed race its handicap" {
+  var boat = Boat { name: "Hansa", first_handicap: 0.6 }, race = Race("Sailed", at(200))
+  boat.change_handicap(0.7, at(150), [], now: at(0))
+  boat.change_handicap(0.8, at(250), [race], now: at(500))
+  race.move_start(at(each(100, 300)), now: at(500))
+  race.move_start(at(200), now: at(500))
+  expect boat.handicap_in(race) == 0.7
+}

@@ -49,8 +49,11 @@ pub Race is Equal
 
 pub fn Race.new(name: Name, start: RaceTime) -> Race { Race { name, start } }
 
-// The race is scored under the handicaps that were in force at this moment.
-pub fn Race.rated_at(self) -> RaceTime { @first_start else @start }
+pub fn Race.start_as_sailed(self) -> RaceTime { @first_start else @start }
+
+// The race is scored under the handicaps that were in force at this moment. It's the earlier of the
+// two starts, so that a change that came after either of them can't reach the race.
+pub fn Race.rated_at(self) -> RaceTime { min(@start, @start_as_sailed()) }
 
 pub fn Race.has_outcomes(self) -> Bool { @entries.any((_, entry) => entry.outcome is not :racing) }
 
@@ -64,7 +67,7 @@ pub fn Race.crew_of(self, boat: Str) -> List<SailorId> {
 }
 
 // A move to the future is a postponement, and the race is then rated at its new start. Any other
-// move of a sailed race is a correction, which mustn't bring in another day's handicaps.
+// move of a sailed race is a correction, which mustn't bring in a later handicap.
 pub fn Race.move_start(edit self, start: RaceTime, now: Moment) {
   claim succeeds
     == (start == old @start
@@ -76,9 +79,9 @@ pub fn Race.move_start(edit self, start: RaceTime, now: Moment) {
   claim @start == if succeeds { start } else { old @start }
   claim identical(self, Race { ..old self, start: @start, first_start: @first_start })
   claim if (old self).has_outcomes() or (old @start <= now and start <= now) {
-    @rated_at() == (old self).rated_at()
+    @start_as_sailed() == (old self).start_as_sailed()
   } else if @start != old @start {
-    @rated_at() == start
+    @start_as_sailed() == start
   }
 
   if start == @start { return }
@@ -90,7 +93,7 @@ pub fn Race.move_start(edit self, start: RaceTime, now: Moment) {
     fail error.conflict("a race that has results can't start in the future", code: "in_the_future")
   }
 
-  @first_start = if @is_sailed(now) and start <= now { @rated_at() } else { none }
+  @first_start = if @is_sailed(now) and start <= now { @start_as_sailed() } else { none }
   @start = start
 }
 

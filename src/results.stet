@@ -36,7 +36,8 @@ spec fn takes_a_place(entry: Entry) -> Bool {
 
 spec fn exact_time(entry: Entry, boat: Boat, race: Race) -> Int {
   :finished(at) = entry.outcome else return 0
-  (at - race.start).seconds() * boat.handicap_at(race.first_start else race.start).units
+  (at - race.start).seconds()
+    * boat.handicap_at(min(race.start, race.first_start else race.start)).units
 }
 
 // How many boats take a place with a time that's less than `limit`.

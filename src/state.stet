@@ -178,7 +178,8 @@ fn keeps_references(before: State, after: State) -> Bool {
     })
 }
 
-// A handicap in a race depends on both the boat's row and the race's.
+// A handicap in a race depends on both the boat's row and the race's. All of a boat's history up to
+// a sailed race is fixed, since the race's start may be corrected to any earlier time.
 fn keeps_handicaps(before: State, after: State, now: Moment) -> Bool {
   after.boats.all_changes(before.boats, ((series, _), old_row, new_row) => {
     (some(old_boat), some(new_boat)) = (old_row, new_row) else return true
@@ -192,7 +193,7 @@ fn keeps_handicaps(before: State, after: State, now: Moment) -> Bool {
 
 spec fn is_altered(race: Race, old_boat: Boat, new_boat: Boat, now: Moment) -> Bool {
   (race.start <= now or any _, entry in race.entries { entry.outcome is not :racing })
-    and old_boat.handicap_in(race) != new_boat.handicap_in(race)
+    and not old_boat.agrees_until(new_boat, race.start_as_sailed())
 }
 
 fn State.alters_a_race(self, series: Str, old_boat: Boat, new_boat: Boat, now: Moment) -> Bool {
@@ -209,7 +210,7 @@ fn State.alters_a_race(self, series: Str, old_boat: Boat, new_boat: Boat, now: M
 
     prove identical(@races.row((series, row.key().1)), some(row.value()))
     race = unsealed(row.value())
-    if race.is_sailed(now) and old_boat.handicap_in(race) != new_boat.handicap_in(race) {
+    if race.is_sailed(now) and not old_boat.agrees_until(new_boat, race.start_as_sailed()) {
       return true
     }
   }
@@ -221,7 +222,7 @@ fn State.alters_a_race(self, series: Str, old_boat: Boat, new_boat: Boat, now: M
 // sailed.
 fn keeps_rating(before: Race, after: Race, now: Moment) -> Bool {
   is_postponed = not before.has_outcomes() and not after.is_sailed(now)
-  not before.is_sailed(now) or is_postponed or after.rated_at() == before.rated_at()
+  not before.is_sailed(now) or is_postponed or after.start_as_sailed() == before.start_as_sailed()
 }
 
 // A request may run into these, and gets 409 with the message.

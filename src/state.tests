@@ -1,5 +1,6 @@
 // These tests break each rule in `State.rules` on purpose. The routes never do, so nothing else
 // would notice if a rule were weakened or removed.
+import ./boats { Handicap }
 
 fn add_series(edit state: State, id: Str) {
   state.series.put(id, Private(id, Series { name: "Spring", creator: "olga" }))
@@ -122,6 +123,19 @@ test "a sailed race keeps its handicaps" {
   row = Private("spring", Boat { name: "Hansa", first_handicap: 1, changes: [change] })
   expect is_allowed_after(sail_a_race, "olga", state => state.boats.put(("spring", "hansa"), row))
     == (delay > 0s)
+}
+
+test "so does any earlier start that it may be corrected to" {
+  changes = [(2h, Handicap(2)), (1h, Handicap(1))].map(((ago, handicap)) => {
+    boats.HandicapChange { from: Moment.epoch() - ago, handicap }
+  })
+
+  row = Private("spring", Boat { name: "Hansa", first_handicap: 1, changes })
+  expect not is_allowed_after(
+    sail_a_race,
+    "olga",
+    state => state.boats.put(("spring", "hansa"), row),
+  )
 }
 
 // Replaces the race with one that knows nothing of its old start, as a careless route might.

@@ -97,7 +97,7 @@ fn NewHandicap.applied_to(self, boat: Boat, state: State, viewer: Viewer, now: M
   claim if succeeds {
     every id: Text {
       if viewer.opened(state.races, id) is some(race) and race.is_sailed(now) {
-        result.handicap_in(race) == boat.handicap_in(race)
+        boat.agrees_until(result, race.start_as_sailed())
       }
     }
   }
