@@ -44,6 +44,27 @@ test "a series is seen by its people, and changed by its organizers" with scenar
   })
 }
 
+test "once a series is deleted, repeating a write doesn't show what was in it" with scenarios {
+  with_server(() => {
+    club = Club("olga")
+    (rob, _) = club.add_person("rob", "officer")
+    (ann, race) = (club.add_sailor("Ann"), club.add_race("Race 1", day: 1))
+    desks = [club.organizer, rob].map(it => it.with_header("idempotency-key", "excuse"))
+    excuse = "{club.path}{race.path}/excused/{ann}"
+    for desk in desks {
+      expect desk.put(excuse, "").text_at("excused.0.name") == "Ann"
+    }
+
+    // The deletion itself can still be repeated.
+    deleter = club.organizer.with_header("idempotency-key", "delete")
+    for _ in 0..2 { expect deleter.delete(club.path).status() == 204 }
+    for desk in desks {
+      repeated = desk.put(excuse, "")
+      expect not repeated.contains("Ann") and refusal(repeated) == "409 already_done"
+    }
+  })
+}
+
 test "the only organizer has to hand over before leaving" with scenarios {
   with_server(() => {
     club = Club("olga")
