@@ -62,7 +62,8 @@ and organizers change anything. The sailors who are scored are a separate list, 
 | `PUT`, `DELETE /excused/SAILOR` | |
 
 Times are RFC 3339, and starts and finishes are whole seconds. An error is `{"error", "message"}`.
-A write that repeats an `idempotency-key` header is done only once.
+A write that repeats an `idempotency-key` header within a day is done only once. It gets the first
+reply, or 409 `already_done` if the caller has since lost their place in any series.
 
 ## Scoring
 
@@ -144,7 +145,8 @@ series, people, sailors, boats and races.
   sailors who share a rank.
 - That being excused never makes a whole season worse, and that a penalty never helps its own boat in
   a race or costs another.
-- That an outsider can't list a series' people, or learn anything of it from any other reply.
+- That an outsider can't list a series' people, or learn anything of it from any other reply. That
+  includes the stored reply to a repeated write, which the proofs don't see.
 - That acknowledged writes survive crashes and disk faults.
 
 Generated seasons are posted to the server and then corrected in any order, and after each correction

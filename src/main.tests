@@ -65,6 +65,22 @@ test "once a series is deleted, repeating a write doesn't show what was in it" w
   })
 }
 
+test "nor does it once the officer has been removed" with scenarios {
+  with_server(() => {
+    club = Club("olga")
+    (rob, rob_id) = club.add_person("rob", "officer")
+    (ann, race) = (club.add_sailor("Ann"), club.add_race("Race 1", day: 1))
+    desk = rob.with_header("idempotency-key", "excuse")
+    excuse = "{club.path}{race.path}/excused/{ann}"
+    for _ in 0..2 {
+      expect desk.put(excuse, "").text_at("excused.0.name") == "Ann"
+    }
+
+    expect club.delete("/people/{rob_id}").status() == 204
+    expect refusal(desk.put(excuse, "")) == "409 already_done"
+  })
+}
+
 test "the only organizer has to hand over before leaving" with scenarios {
   with_server(() => {
     club = Club("olga")

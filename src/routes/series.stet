@@ -69,6 +69,7 @@ fn change(
 fn delete(caller: SignedIn<Text>, request: Request, series: Str) -> Response {
   database.write(request, caller, (state, tx) => {
     _ = access.writer_for(state, tx, series, :organize)
+    for (member, _) in state.people_in(series) { tx.withhold_stored_responses(member) }
     state.remove_series(series)
     http.empty(204)
   })
