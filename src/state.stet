@@ -151,6 +151,9 @@ fn keeps_organizers(before: State, after: State) -> Bool {
   after.seats.all_changes(before.seats, ((series, _), _, _) => {
     not after.series.has(series) or after.has_organizer(series)
   })
+    and after.series.all_changes(before.series, (series, old_row, _) => {
+      old_row is not none or after.has_organizer(series)
+    })
 }
 
 // A claim in main.stet keeps everything but the rules from using this.

@@ -45,6 +45,9 @@ test "only an organizer changes a series or its people, but anyone may leave" {
 
 test "a series has an organizer" {
   expect not is_allowed("olga", state => state.seats.remove(("spring", "olga")))
+
+  unseated = Private("fall", Series { name: "Fall", creator: "olga" })
+  expect not is_allowed("olga", state => state.series.put("fall", unseated))
 }
 
 test "a series has at most 1,000 people" {
