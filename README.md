@@ -63,7 +63,7 @@ and organizers change anything. The sailors who are scored are a separate list, 
 
 Times are RFC 3339, and starts and finishes are whole seconds. An error is `{"error", "message"}`.
 A write that repeats an `idempotency-key` header within a day is done only once. It gets the first
-reply, or 409 `already_done` if the caller has since lost their place in any series.
+reply, or else 409 `already_done`, as when the caller has since lost their place in any series.
 
 ## Scoring
 
@@ -122,10 +122,11 @@ A series' `scoring` has these settings. A change applies to the whole season.
   one tiebreak, with their ids and that rule. Its sentences are only tested.
 
 **Every route**
-- Once a race has started or has a result, no edit to a boat alters its handicap for that start or
-  any earlier one, and no edit to the race brings in a later handicap. The exception is postponing a
-  race that has no result to a time in the future, after which it's like any planned race. An officer
-  who first undoes all of a race's results can do that too.
+- Once a race has started or has a result, no edit to a boat alters its handicap in that race. No edit
+  to the race brings in a change from after the start that it was sailed under, and it can't be
+  deleted unless its series is. The exception is postponing a race that has no result to a time in the
+  future, after which it's like any planned race. An officer who first undoes all of a race's results
+  can do that too.
 - A change is made only by someone whose role allows it, files each row under its own series, and
   leaves a series an organizer. These and the rule on handicaps are also checked on every change.
 - A series' name, settings, sailors, boats and races can be read only by its own people. The check

@@ -188,8 +188,13 @@ fn keeps_handicaps(before: State, after: State, now: Moment) -> Bool {
     (some(old_boat), some(new_boat)) = (old_row, new_row) else return true
     not before.alters_a_race(series, unsealed(old_boat), unsealed(new_boat), now)
   })
-    and after.races.all_changes(before.races, (_, old_row, new_row) => {
-      (some(old_race), some(new_race)) = (old_row, new_row) else return true
+    and after.races.all_changes(before.races, ((series, _), old_row, new_row) => {
+      old_race = old_row else return true
+
+      // If a sailed race could be deleted, it could be posted again under other handicaps.
+      new_race =
+        new_row else return not after.series.has(series) or not unsealed(old_race).is_sailed(now)
+
       keeps_rating(unsealed(old_race), unsealed(new_race), now)
     })
 }

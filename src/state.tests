@@ -161,6 +161,11 @@ test "a sailed race stays rated at its start, unless it has no result and is pos
   )
 }
 
+test "a sailed race is only deleted along with its series" {
+  expect not is_allowed_after(sail_a_race, "olga", state => state.races.remove(("spring", "1")))
+  expect is_allowed_after(sail_a_race, "olga", state => state.remove_series("spring"))
+}
+
 test "a deleted series leaves nothing behind" {
   var state = State {}
   add_series(edit state, "spring")
