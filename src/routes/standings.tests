@@ -1,7 +1,9 @@
 // Whole seasons, posted to the real server and read back.
+import tasks
 import server/scenarios { Reply }
 import ../club { Club }
 import ../main
+import ../races { Penalty }
 
 with scenarios
 
@@ -146,4 +148,38 @@ test "an explanation quotes a dropped result if it's the latest race that differ
         + "latest race in which their scores differ, Race 4: 2 against 4.",
     ]
   })
+}
+
+fn id(n: Int) -> Text { n.zero_pad(32) }
+
+// It has 100 boats, each with five sailors and ten penalties that have the longest reason.
+fn fullest_race() -> Race {
+  var race = Race("Race", Moment.epoch())
+  for boat in 0..100 {
+    race.set_crew(id(boat), List.filled_by(5, i => id(5 * boat + i)))
+    race.set_outcome(id(boat), :finished(Moment.from_seconds(1 + boat)), Moment.from_seconds(100))
+    for i in 0..10 {
+      reason = "x".repeat(200)
+      penalty = Penalty { id: id(i), sanction: :points(0.01), is_discardable: true, reason }
+      race.add_penalty(id(boat), penalty)
+    }
+  }
+
+  race
+}
+
+// Posting this many penalties takes too long, so the test makes the rows that `show` would read.
+test "the standings of a series that's at every quota fit in a request's memory" {
+  set_time_limit(120s)
+  (race, boat) = (fullest_race(), Boat { name: "Hansa", first_handicap: 1 })
+  lines = tasks.isolated(limits: tasks.Limits { memory: http.Config {}.memory }, () => {
+    view(
+      Map.of_pairs(List.filled_by(200, i => (id(i), race))),
+      Map.of_pairs(List.filled_by(100, i => (id(i), boat))),
+      Map.of_pairs(List.filled_by(500, i => (id(i), Sailor { name: "Ann" }))),
+      Scoring {},
+    ).standings.size
+  })
+
+  expect lines == 500
 }
