@@ -151,4 +151,5 @@ series, people, sailors, boats and races.
 - That acknowledged writes survive crashes and disk faults.
 
 Generated seasons are posted to the server and then corrected in any order, and after each correction
-the results and standings are compared with a plain model. slow/largest.sh fills a series to its limits.
+the results and standings are compared with a plain model. slow/largest.sh fills a series to its limits,
+with penalties in one race. A test checks that the standings fit in memory with them in every race.

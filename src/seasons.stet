@@ -8,18 +8,20 @@ import ./scoring { Scoring }
 
 pub type ListedRace = MapEntry<Text, Race>
 
-// Races that start together stay in the order that they were posted.
-pub fn races_that_count(calendar: Map<Text, Race>) -> List<ListedRace> {
-  claim is_permutation(result, calendar.entry_list().filter(race => {
+// Races that start together stay in the order that they were posted. This takes the calendar and
+// sorts in place, since a request has no room for three copies of the largest one.
+pub fn races_that_count(take calendar: Map<Text, Race>) -> List<ListedRace> {
+  claim is_permutation(result, (old calendar).entry_list().filter(race => {
     not race.value.is_abandoned
       and any _, entry in race.value.entries { entry.outcome is :finished(_) }
   }))
 
   claim every i in 1..result.size { result[i - 1].value.start <= result[i].value.start }
 
-  calendar.entry_list()
-    .filter(race => results.counts(race.value))
-    .sorted_by(race => race.value.start)
+  var counted = calendar.entry_list()
+  counted.retain(race => results.counts(race.value))
+  counted.sort_by(race => race.value.start)
+  counted
 }
 
 pub fn score(counted: [ListedRace], fleet: Map<BoatId, Boat>) -> List<ScoredRace> {

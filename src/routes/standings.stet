@@ -60,12 +60,12 @@ fn show(caller: SignedIn<Text>, request: Request, series: Str) -> StandingsView 
 }
 
 fn view(
-  calendar: Map<Text, Race>,
+  take calendar: Map<Text, Race>,
   fleet: Map<BoatId, Boat>,
   sailors: Map<SailorId, Sailor>,
   scoring: Scoring,
 ) -> StandingsView {
-  spec due = seasons.races_that_count(calendar)
+  spec due = seasons.races_that_count(old calendar)
   spec ranked = seasons.rank(sailors.keys(), seasons.score(due, fleet), scoring)
   claim result.races.size == due.size and every i, race in due {
     result.races[i].id == race.key and result.races[i].name == race.value.name
