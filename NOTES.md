@@ -12,6 +12,21 @@ SPEC.md is a brief. Where it's silent, the program follows Appendix A of the Rac
   postponement, gives it those of a later start. So a race that was posted under too early a date, or
   whose postponement is posted after the new start, keeps the older handicaps with no warning, and has
   to be abandoned and posted again if one changed in between.
+- **May a race be postponed once it has had results?** Yes, if they're all undone first, since they
+  may have been posted to the wrong race. While it's postponed, an organizer can backdate a handicap
+  to before its old start, and that applies if the race is put back. The alternative is that such a
+  race can only be abandoned.
+- **Does a penalty that isn't discardable outlast its race, or its crew?** No. It scores nothing if
+  the race is abandoned or has no finish, as when the only finisher is then marked `retired`. It also
+  leaves a sailor who's taken out of the crew, and they can then be excused. The alternatives are to
+  count such a race, and to refuse the change of crew until the penalty is lifted.
+- **Should a person have to agree to join a series?** Today they don't. So a stranger can fill their
+  list of series, make them the only organizer of one, which they have to delete before they can
+  delete their account, or add and remove them so that their repeated writes get 409. The alternative
+  is an invitation.
+- **Should anyone be able to sign up and create series?** Today they can. The quotas let one account
+  store about 8 GB, all in memory, and once that's full nobody can post a result. The alternatives are
+  to approve organizers, or to lower the quotas.
 - **Are standings public?** No. They show who was excused, which may hint at someone's health, so
   only the people whom an organizer adds can read them. No reason for an absence is stored.
 
@@ -36,6 +51,7 @@ SPEC.md is a brief. Where it's silent, the program follows Appendix A of the Rac
   penalties, even those that aren't discardable.
 - Races are in order of start, and then of posting.
 - A penalty falls on the boat's whole crew. A boat that has one can't be withdrawn until it's lifted.
+  It may be posted before the start, and stays if the race is postponed.
 - A boat may have no listed crew, as when guests sail it or crews are being swapped. It still takes
   a place.
 - A sailor who was in a crew has sailed that race, even if the boat didn't start or finish.
@@ -44,8 +60,9 @@ SPEC.md is a brief. Where it's silent, the program follows Appendix A of the Rac
 - Under `max_averaged`, the absences with the best averages earn them, and then the earliest.
 - Of equally bad results, the earliest is dropped. An absence or an average can be dropped too.
   `discards_after` has to rise, from 2 up, so that a race is always kept.
-- Two sailors, or two boats, can't share a name in any mix of cases. Neither can be deleted while a
-  race names them.
+- Two sailors, or two boats, can't share a name in any mix of cases, though names that differ only
+  in inner spaces or invisible characters count as different. Neither can be deleted while a race
+  names them.
 - Anyone may sign up and create a series. An organizer adds an account without asking it, and it may
   leave. A series' only organizer can't leave, step down or delete their account.
 - Quotas: 100 series created by an account; 1,000 people, 500 sailors, 100 boats and 200 races in a
