@@ -55,8 +55,9 @@ pub fn noon(day: Int) -> Moment {
   (time.parse("2027-02-01T12:00:00Z") else panic("that's a time")) + 24h * (day - 1)
 }
 
-pub fn Club.add_race(self, name: Str, day: Int) -> PostedRace {
-  at = noon(day)
+pub fn Club.add_race(self, name: Str, day: Int) -> PostedRace { @add_race_at(name, noon(day)) }
+
+pub fn Club.add_race_at(self, name: Str, at: Moment) -> PostedRace {
   id = @post("/races", json.object().put("name", name).put("start", "{at}").finish()).text_at("id")
   PostedRace { path: "/races/{id}", start: at }
 }
