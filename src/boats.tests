@@ -43,3 +43,58 @@ test "a start that's mistyped and put right leaves a sailed race its handicap" {
   race.move_start(at(200), now: at(500))
   expect boat.handicap_in(race) == 0.7
 }
+
+// There are few times, six hours apart, so that ties and moves of just 12 hours are common.
+type Watch = Int where 0 <= it <= 6
+
+fn watch(count: Watch) -> Moment { at(6 * 3_600 * count) }
+
+// The clock may be set back as well as forward.
+type Step = move(Watch) | rate_from(Watch) | finish | retire | undo | reenter | set_clock(Watch)
+
+type Regatta { race: Race, boat: Boat, now: Moment }
+
+fn Regatta.new(start: Watch) -> Regatta {
+  var race = Race("Race 1", watch(start))
+  race.set_crew("hansa", [])
+  Regatta { race, boat: Boat { name: "Hansa", first_handicap: 1 }, now: watch(3) }
+}
+
+// Returns whether the step was accepted. Each change is to a handicap that the boat has never had.
+fn Regatta.accepts(edit self, step: Step) -> Bool {
+  {
+    match step {
+      :move(to) => @race.move_start(watch(to), @now)
+      :rate_from(from) =>
+        @boat.change_handicap(Handicap(2 + @boat.changes.size), watch(from), [@race], @now)
+      :finish => @race.set_outcome("hansa", :finished(@race.start + 1m), @now)
+      :retire => @race.set_outcome("hansa", :retired, @now)
+      :undo => @race.set_outcome("hansa", :racing, @now)
+      :reenter => {
+        @race.withdraw("hansa")
+        @race.set_crew("hansa", [])
+      }
+      :set_clock(to) => @now = watch(to)
+    }
+  } catch _ {
+    return false
+  }
+
+  true
+}
+
+test "whatever is done to a race that has had a finish, later handicap changes don't reach it" (
+  start: Watch,
+  steps: [Step; 30],
+) {
+  var regatta = Regatta(start), at_first_finish: Boat? = none
+  for step in steps {
+    if regatta.accepts(step) and step is :finish and at_first_finish is none {
+      at_first_finish = regatta.boat
+    }
+
+    if at_first_finish is some(as_sailed) {
+      expect regatta.boat.handicap_in(regatta.race) == as_sailed.handicap_in(regatta.race)
+    }
+  }
+}

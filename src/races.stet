@@ -57,6 +57,10 @@ pub fn Race.rated_at(self) -> RaceTime { min(@start, @start_as_sailed()) }
 
 pub fn Race.has_outcomes(self) -> Bool { @entries.any((_, entry) => entry.outcome is not :racing) }
 
+pub fn Race.has_had_finish(self) -> Bool {
+  @entries.any((_, entry) => entry.outcome is :finished(_))
+}
+
 // An outcome settles it even if the server's clock has since been set back.
 pub fn Race.is_sailed(self, now: Moment) -> Bool { @start <= now or @has_outcomes() }
 

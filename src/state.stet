@@ -200,7 +200,9 @@ fn keeps_handicaps(before: State, after: State, now: Moment) -> Bool {
 }
 
 spec fn is_altered(race: Race, old_boat: Boat, new_boat: Boat, now: Moment) -> Bool {
-  (race.start <= now or any _, entry in race.entries { entry.outcome is not :racing })
+  (race.start <= now
+      or race.has_had_finish()
+      or any _, entry in race.entries { entry.outcome is not :racing })
     and not old_boat.agrees_until(new_boat, race.start_as_sailed())
 }
 
@@ -226,9 +228,14 @@ fn State.alters_a_race(self, series: Str, old_boat: Boat, new_boat: Boat, now: M
   false
 }
 
-// A race whose start passed with no result may still be postponed, since it turned out not to be
+// A finish fixes the start as sailed for good, so the race has to go on showing that it had one. A
+// race whose start passed with no result may still be postponed, since it turned out not to be
 // sailed.
 fn keeps_rating(before: Race, after: Race, now: Moment) -> Bool {
+  if before.has_had_finish() {
+    return after.has_had_finish() and after.start_as_sailed() == before.start_as_sailed()
+  }
+
   is_postponed = not before.has_outcomes() and not after.is_sailed(now)
   not before.is_sailed(now) or is_postponed or after.start_as_sailed() == before.start_as_sailed()
 }
