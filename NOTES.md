@@ -12,10 +12,6 @@ SPEC.md is a brief. Where it's silent, the program follows Appendix A of the Rac
   postponement, gives it those of a later start. So a race that was posted under too early a date, or
   whose postponement is posted after the new start, keeps the older handicaps with no warning, and has
   to be abandoned and posted again if one changed in between.
-- **May a race be postponed once it has had results?** Yes, if they're all undone first, since they
-  may have been posted to the wrong race. While it's postponed, an organizer can backdate a handicap
-  to before its old start, and that applies if the race is put back. The alternative is that such a
-  race can only be abandoned.
 - **Does a penalty that isn't discardable outlast its race, or its crew?** No. It scores nothing if
   the race is abandoned or has no finish, as when the only finisher is then marked `retired`. It also
   leaves a sailor who's taken out of the crew, and they can then be excused. The alternatives are to
@@ -38,6 +34,8 @@ SPEC.md is a brief. Where it's silent, the program follows Appendix A of the Rac
 5. An excused absence earns my average, and never costs me more than staying away unexcused.
 6. Fewer points always rank higher, and every tie is explained.
 7. Only the series' own people can read it, and only its organizers and officers can change it.
+8. Once a boat has had a finish time in a race, no handicap change that's posted afterwards alters
+   that race, whatever requests come before or after it.
 
 ## Other rules that a user would notice
 - A race is sailed once its start has passed. A handicap change whose `from` isn't after every
@@ -46,7 +44,9 @@ SPEC.md is a brief. Where it's silent, the program follows Appendix A of the Rac
 - A handicap change overrides any that was announced for later. A boat's first handicap covers all
   earlier races.
 - A finish has to be after the start, and at most five minutes ahead of the server's clock. No result
-  can be posted before the start, and a race that has results can't be moved into the future.
+  can be posted before the start.
+- A race is settled while any boat in it has a result, and for good once any boat has had a finish
+  time in it. A penalty isn't a result. A settled race can't be moved into the future.
 - A race is abandoned and never deleted. One that doesn't count scores nothing, and nor do its
   penalties, even those that aren't discardable.
 - Races are in order of start, and then of posting.

@@ -57,9 +57,11 @@ pub fn Boat.change_handicap(
     }
   }
 
-  // No race that has started, or that a boat has finished, is altered.
+  // No race that has started, or that a boat has ever finished, is altered.
   claim every race in races {
-    if race.start <= now or race.entries.any((_, entry) => entry.outcome is :finished(_)) {
+    if race.start <= now
+        or race.has_erased_finish
+        or race.entries.any((_, entry) => entry.outcome is :finished(_)) {
       @handicap_in(race) == (old self).handicap_in(race)
         and (old self).agrees_until(self, race.start_as_sailed())
     }

@@ -55,8 +55,15 @@ type SeriesEdit =
 data Change { boat: Int, from: Moment, rating: Int }
 
 // Unlike the server, the model writes each race's handicaps down, and no change of a handicap
-// touches them once it's sailed. `sailed_starts` has the start that each race had then.
-type Desk { club: Club, season: Season, changes: List<Change>, sailed_starts: List<Moment> }
+// touches them once it's sailed. `sailed_starts` has the start that each race had then, and
+// `ever_finished` has the ids of the races in which a finish time has been posted.
+type Desk {
+  club: Club,
+  season: Season,
+  changes: List<Change>,
+  sailed_starts: List<Moment>,
+  ever_finished: Set<Text>,
+}
 
 fn Desk.new(days: [Day], plan: Plan) -> Desk {
   club = Club("olga")
@@ -68,7 +75,9 @@ fn Desk.new(days: [Day], plan: Plan) -> Desk {
     }
   }
 
-  Desk { club, sailed_starts: season.heats.map(heat => heat.start), season, changes }
+  // Each boat was posted with a finish, even if it was then marked as retired.
+  ever_finished = Set.of(season.heats.filter(heat => not heat.runs.is_empty()).map(heat => heat.id))
+  Desk { club, sailed_starts: season.heats.map(heat => heat.start), season, changes, ever_finished }
 }
 
 fn Desk.ratings_at(self, moment: Moment) -> List<Int> {
@@ -116,9 +125,9 @@ fn Desk.add_race(edit self, date: Date) {
 
 fn Desk.move_start(edit self, race: Int, moved: Moment) {
   (heat, now) = (@season.heats[race], Clock.now())
-  is_refused = heat.runs.any((_, run) => {
-    (run.finish is some(at) and at <= moved) or (run.status != "racing" and moved > now)
-  })
+  is_settled = @ever_finished.has(heat.id) or heat.runs.any((_, run) => run.status != "racing")
+  is_refused = heat.runs.any((_, run) => run.finish is some(at) and at <= moved)
+    or (is_settled and moved > now)
 
   reply = @club.patch("/races/{heat.id}", json.object().put("start", "{moved}").finish())
   if not answered(reply, if is_refused { 409 } else { 200 }) { return }
@@ -181,6 +190,7 @@ fn Desk.set_outcome(edit self, race: Int, boat: Int, status: Str, finish: Moment
 
   reply = @club.put("{@entry_path(race, boat)}/finish", body.finish())
   if answered(reply, if not heat.runs.has(boat) { 404 } else if is_refused { 409 } else { 200 }) {
+    if finish is not none { @ever_finished.add(heat.id) }
     @season.heats[race].runs[boat] = Run { ..heat.runs[boat], status, finish }
   }
 }

@@ -250,7 +250,8 @@ test "a race that's corrected to an earlier day isn't scored under a change from
   })
 }
 
-test "a sailed race that's undone, postponed and put back has its old results" with scenarios {
+test "a sailed race that's undone can't be postponed, and gets its old results back"
+    with scenarios {
   with_server(() => {
     club = Club("olga")
     (hansa, sonar) = (club.add_boat("Hansa", "0.8"), club.add_boat("Sonar", "1"))
@@ -263,7 +264,7 @@ test "a sailed race that's undone, postponed and put back has its old results" w
       expect club.put("{race.path}/boats/{boat}/finish", `{"status":"racing"}`).status() == 200
     }
 
-    expect club.patch(race.path, "\{\"start\":\"{noon(29)}\"}").status() == 200
+    expect refusal(club.patch(race.path, "\{\"start\":\"{noon(29)}\"}")) == "409 in_the_future"
     wait(day)
     expect club.patch(race.path, "\{\"start\":\"{race.start}\"}").status() == 200
     sail_hansa_and_sonar(club, race, hansa, sonar)

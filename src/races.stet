@@ -37,6 +37,9 @@ pub type Race {
 
   // The start that it had when it was sailed, if that has since been corrected.
   pub readonly first_start: RaceTime? = none,
+
+  // Whether a finish time has ever been replaced, undone or withdrawn. Ask `has_had_finish`.
+  pub readonly has_erased_finish: Bool = false,
 }
   claim every _, entry in @entries { entry.outcome.fits(@start) }
   claim every _, boat in @crews { @entries.has(boat) }
@@ -58,11 +61,14 @@ pub fn Race.rated_at(self) -> RaceTime { min(@start, @start_as_sailed()) }
 pub fn Race.has_outcomes(self) -> Bool { @entries.any((_, entry) => entry.outcome is not :racing) }
 
 pub fn Race.has_had_finish(self) -> Bool {
-  @entries.any((_, entry) => entry.outcome is :finished(_))
+  @has_erased_finish or @entries.any((_, entry) => entry.outcome is :finished(_))
 }
 
-// An outcome settles it even if the server's clock has since been set back.
-pub fn Race.is_sailed(self, now: Moment) -> Bool { @start <= now or @has_outcomes() }
+// A race is settled while it has a result, and for good once it has had a finish time.
+pub fn Race.is_settled(self) -> Bool { @has_outcomes() or @has_had_finish() }
+
+// A settled race stays sailed even if the server's clock has since been set back.
+pub fn Race.is_sailed(self, now: Moment) -> Bool { @start <= now or @is_settled() }
 
 pub fn Race.has_sailor(self, sailor: Str) -> Bool { @crews.has(sailor) or @excused.has(sailor) }
 
@@ -75,14 +81,14 @@ pub fn Race.crew_of(self, boat: Str) -> List<SailorId> {
 pub fn Race.move_start(edit self, start: RaceTime, now: Moment) {
   claim succeeds
     == (start == old @start
-      or (every _, entry in @entries {
+      or ((start <= now or not @has_erased_finish) and every _, entry in @entries {
         (entry.outcome is :racing or start <= now)
           and (entry.outcome is not :finished(at) or start < at)
       }))
 
   claim @start == if succeeds { start } else { old @start }
   claim identical(self, Race { ..old self, start: @start, first_start: @first_start })
-  claim if (old self).has_outcomes() or (old @start <= now and start <= now) {
+  claim if (old self).is_settled() or (old @start <= now and start <= now) {
     @start_as_sailed() == (old self).start_as_sailed()
   } else if @start != old @start {
     @start_as_sailed() == start
@@ -93,8 +99,11 @@ pub fn Race.move_start(edit self, start: RaceTime, now: Moment) {
     fail error.conflict("the start has to be before every finish", code: "finish_before_start")
   }
 
-  if start > now and @has_outcomes() {
-    fail error.conflict("a race that has results can't start in the future", code: "in_the_future")
+  if start > now and @is_settled() {
+    fail error.conflict(
+      "a race that has results, or has had a finish, can't start in the future",
+      code: "in_the_future",
+    )
   }
 
   @first_start = if @is_sailed(now) and start <= now { @start_as_sailed() } else { none }
@@ -117,13 +126,15 @@ pub fn Race.set_crew(edit self, boat: Str, crew: [SailorId]) {
 }
 
 pub fn Race.withdraw(edit self, boat: Str) {
-  if not error.found(@entries.get(boat)).penalties.is_empty() {
+  entry = error.found(@entries.get(boat))
+  if not entry.penalties.is_empty() {
     fail error.conflict(
       "that boat has a penalty, which has to be lifted first",
       code: "has_penalty",
     )
   }
 
+  if entry.outcome is :finished(_) { @has_erased_finish = true }
   @crews.retain((_, aboard) => aboard != boat)
   @entries.retain((entered, _) => entered != boat)
 }
@@ -145,6 +156,7 @@ pub fn Race.set_outcome(edit self, boat: Str, outcome: Outcome, now: Moment) {
     fail error.conflict("a finish has to be after the start", code: "finish_before_start")
   }
 
+  if entry.outcome is :finished(_) { @has_erased_finish = true }
   @entries[boat] = Entry { ..entry, outcome }
 }
 

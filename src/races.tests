@@ -51,6 +51,26 @@ test "a start can be postponed or corrected, but not to after a result" {
   }) == "in_the_future"
 }
 
+test "a finish settles a race for good, and any other result only while it stands" {
+  (now, outcome) =
+    (at(2_000), each(Outcome.finished(at(1_500)), :did_not_start, :did_not_finish, :retired))
+  var race = race_with_two_boats()
+  race.add_penalty("sonar", Penalty {
+    id: "p",
+    sanction: :disqualification,
+    is_discardable: false,
+    reason: "",
+  })
+
+  expect not race.is_settled()
+  race.set_outcome("hansa", outcome, now)
+  expect race.is_settled()
+
+  if each(false, true) { race.set_outcome("hansa", :retired, now) }
+  if each(false, true) { race.withdraw("hansa") } else { race.set_outcome("hansa", :racing, now) }
+  expect race.is_settled() == (outcome is :finished(_))
+}
+
 test "a race with a result stays sailed if the clock is set back" {
   var race = race_with_two_boats()
   expect race.is_sailed(at(1_000)) and not race.is_sailed(at(999))

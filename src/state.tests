@@ -161,6 +161,18 @@ test "a sailed race stays rated at its start, unless it has no result and is pos
   )
 }
 
+test "a race can't forget that it has had a finish" {
+  var race = Race("Race 1", Moment.epoch())
+  race.set_crew("hansa", [])
+  race.set_outcome("hansa", :finished(Moment.epoch() + 1s), now: Moment.epoch())
+  if each(false, true) { race.withdraw("hansa") }
+  expect not is_allowed_after(
+    state => state.races.put(("spring", "1"), Private("spring", race)),
+    "rob",
+    state => restart_race(edit state, race.start),
+  )
+}
+
 test "a sailed race is only deleted along with its series" {
   expect not is_allowed_after(sail_a_race, "olga", state => state.races.remove(("spring", "1")))
   expect is_allowed_after(sail_a_race, "olga", state => state.remove_series("spring"))
