@@ -49,6 +49,13 @@ fn Duel.undo_finishes(self) {
   for boat in [@hansa, @sonar] { @mark(boat, "racing") }
 }
 
+// With no results, the Hansa is listed first.
+fn Duel.hansa_handicap(self) -> Text {
+  shown = @shown()
+  expect shown.text_at("results.0.boat.id") == @hansa
+  shown.json_at("results.0.handicap")
+}
+
 // Each boat in order of place, with its handicap, corrected time and points.
 fn Duel.results(self) -> List<Text> {
   shown = @shown()
@@ -71,5 +78,103 @@ test "a race whose finishes are undone can't be postponed and rescored" with sce
     expect refusal(duel.raise_hansa(from: june("01T00:00:00"))) == "409 already_sailed"
     duel.finish("06")
     expect duel.results() == ["Hansa 0.8 2304 1", "Sonar 1 2400 2"]
+  })
+}
+
+test "a race that's sailed a week later takes that day's handicaps" with scenarios {
+  with_duel(duel => {
+    expect duel.raise_hansa().status() == 201
+    expect duel.move(june("13T14:00:00")).status() == 200
+    duel.finish("13")
+    expect duel.results() == ["Sonar 1 2400 1", "Hansa 0.95 2736 2"]
+  })
+}
+
+test "small moves add up to 12 hours" with scenarios {
+  with_duel(june("09T13:00:00"), duel => {
+    expect duel.raise_hansa().status() == 201
+    for (to, handicap) in [("10T00:59:59", "0.800"), ("10T01:00:00", "0.950")] {
+      expect duel.move(june(to)).status() == 200
+      expect duel.hansa_handicap() == handicap
+    }
+  })
+}
+
+test "a race that's moved to an earlier day stops holding back a handicap change" with scenarios {
+  with_duel(june("13T14:00:00"), duel => {
+    expect duel.move(june("06T14:00:00")).status() == 200
+    expect duel.raise_hansa().status() == 201
+    expect duel.hansa_handicap() == "0.800"
+  })
+}
+
+test "a race with finishes can't be moved past a handicap change, and the refusal changes nothing"
+    with scenarios {
+  with_duel(duel => {
+    expect duel.raise_hansa().status() == 201
+    duel.finish("13")
+    before = duel.shown().body
+    refused = duel.club.patch(
+      duel.race.path,
+      `{"start":"2026-06-13T14:00:00Z","name":"Resail","is_abandoned":true}`,
+    )
+    expect refusal(refused) == "409 handicaps_changed"
+    expect refused.text_at("message").contains("abandon the race and post it again")
+    expect duel.shown().body == before
+      and duel.shown().text_at("start") == "2026-06-06T14:00:00.000Z"
+  })
+}
+
+test "it can be moved as far if no handicap has changed" with scenarios {
+  with_duel(duel => {
+    duel.finish("13")
+    expect duel.move(june("13T14:00:00")).status() == 200
+    expect duel.results() == ["Hansa 0.8 2304 1", "Sonar 1 2400 2"]
+  })
+}
+
+test "a race stays settled when its finishes are undone and its boats withdrawn" with scenarios {
+  with_duel(duel => {
+    expect duel.raise_hansa().status() == 201
+    duel.finish("06")
+    duel.undo_finishes()
+    for boat in [duel.hansa, duel.sonar] {
+      expect duel.club.delete("{duel.race.path}/boats/{boat}").status() == 200
+    }
+
+    expect refusal(duel.move(june("13T14:00:00"))) == "409 handicaps_changed"
+  })
+}
+
+test "a result that isn't a finish settles a race until it's undone" with scenarios {
+  with_duel(duel => {
+    expect duel.raise_hansa().status() == 201
+    duel.mark(duel.sonar, "did_not_start")
+    expect refusal(duel.move(june("13T14:00:00"))) == "409 handicaps_changed"
+    duel.mark(duel.sonar, "racing")
+    expect duel.move(tomorrow()).status() == 200
+    expect duel.hansa_handicap() == "0.950"
+  })
+}
+
+test "a small correction keeps the handicaps that the race was sailed under" with scenarios {
+  with_duel(duel => {
+    duel.finish("06")
+    expect duel.raise_hansa(from: june("06T14:03:00")).status() == 201
+    expect duel.move(june("06T14:05:00")).status() == 200
+    expect duel.results() == ["Hansa 0.8 2064 1", "Sonar 1 2100 2"]
+  })
+}
+
+test "a move that's refused for another reason too gets that one" with scenarios {
+  with_duel(duel => {
+    expect duel.raise_hansa().status() == 201
+    duel.finish("06")
+    for to in [june("13T14:00:00"), tomorrow()] {
+      expect refusal(duel.move(to)) == "409 finish_before_start"
+    }
+
+    duel.undo_finishes()
+    expect refusal(duel.move(tomorrow())) == "409 in_the_future"
   })
 }
