@@ -98,3 +98,17 @@ test "whatever is done to a race that has had a finish, later handicap changes d
     }
   }
 }
+
+test "whatever is done to a race, it's never left 12 hours late under a handicap that had ended" (
+  start: Watch,
+  steps: [Step; 30],
+) {
+  var regatta = Regatta(start)
+  for step in steps {
+    _ = regatta.accepts(step)
+    Regatta { race, boat, .. } = regatta
+    if race.start >= race.start_as_sailed() + 12h {
+      expect boat.handicap_in(race) == boat.handicap_at(race.start)
+    }
+  }
+}

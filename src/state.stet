@@ -104,6 +104,12 @@ pub State is saved_state.Stored {
       tx.keeps_rule("a sailed race keeps its handicaps", keeps_handicaps(before, after, tx.now))
     proved require kept_handicaps
 
+    kept_moves = tx.keeps_rule(
+      "a race that's moved to a later day has that day's handicaps",
+      moves_are_rated(before, after),
+    )
+    proved require kept_moves
+
     kept_organizers = tx.keeps_rule("a series has an organizer", keeps_organizers(before, after))
     proved require kept_organizers
 
@@ -238,6 +244,20 @@ fn keeps_rating(before: Race, after: Race, now: Moment) -> Bool {
 
   is_postponed = not before.has_outcomes() and not after.is_sailed(now)
   not before.is_sailed(now) or is_postponed or after.start_as_sailed() == before.start_as_sailed()
+}
+
+// This looks only at moves, since an earlier release may have stored a race that breaks it, and
+// that one keeps its results. It covers every boat, since one may be entered late.
+fn moves_are_rated(before: State, after: State) -> Bool {
+  after.races.all_changes(before.races, ((series, _), old_row, new_row) => {
+    (some(old_race), some(new_race)) = (old_row, new_row) else return true
+    race = unsealed(new_race)
+    race.start == unsealed(old_race).start
+      or race.start < race.start_as_sailed() + 12h
+      or after.boats.all().under(series).values().all(row => {
+        unsealed(row).handicap_in(race) == unsealed(row).handicap_at(race.start)
+      })
+  })
 }
 
 // A request may run into these, and gets 409 with the message.
