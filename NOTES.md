@@ -6,12 +6,6 @@ SPEC.md is a brief. Where it's silent, the program follows Appendix A of the Rac
   and is never rounded. A Portsmouth number N is the factor 1000 / N.
 - **May a mistyped handicap be mended for a race that's been sailed?** No, since the spec says
   "never". The way round is to register the boat again and enter that one in the race.
-- **Which handicaps does a race have if its start is moved after it has passed?** Those of the
-  earlier of the two starts, so that a correction never brings in a later change. That holds even with
-  no results posted, as they may still be on paper. Only a move to the future, which is a
-  postponement, gives it those of a later start. So a race that was posted under too early a date, or
-  whose postponement is posted after the new start, keeps the older handicaps with no warning, and has
-  to be abandoned and posted again if one changed in between.
 - **Does a penalty that isn't discardable outlast its race, or its crew?** No. It scores nothing if
   the race is abandoned or has no finish, as when the only finisher is then marked `retired`. It also
   leaves a sailor who's taken out of the crew, and they can then be excused. The alternatives are to
@@ -36,6 +30,8 @@ SPEC.md is a brief. Where it's silent, the program follows Appendix A of the Rac
 7. Only the series' own people can read it, and only its organizers and officers can change it.
 8. Once a boat has had a finish time in a race, no handicap change that's posted afterwards alters
    that race, whatever requests come before or after it.
+9. No move leaves a race starting 12 hours or more after its start as sailed, under a handicap that
+   was no longer in force by then.
 
 ## Other rules that a user would notice
 - A race is sailed once its start has passed. A handicap change whose `from` isn't after every
@@ -45,8 +41,13 @@ SPEC.md is a brief. Where it's silent, the program follows Appendix A of the Rac
   earlier races.
 - A finish has to be after the start, and at most five minutes ahead of the server's clock. No result
   can be posted before the start.
-- A race is settled while any boat in it has a result, and for good once any boat has had a finish
-  time in it. A penalty isn't a result. A settled race can't be moved into the future.
+- A penalty isn't a result, so it doesn't settle a race. Nor does abandoning it.
+- A handicap that changed and then changed back doesn't stop a settled race from being moved. A move
+  that's refused for several reasons gets `finish_before_start`, then `in_the_future`, and then
+  `handicaps_changed`.
+- A race that an earlier release stored is settled by the results that it holds, and not by a finish
+  that was undone back then. One that it left under old handicaps keeps them, until it's rescheduled.
+  Sending the start that a race already has isn't a move.
 - A race is abandoned and never deleted. One that doesn't count scores nothing, and nor do its
   penalties, even those that aren't discardable.
 - Races are in order of start, and then of posting.

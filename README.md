@@ -68,9 +68,7 @@ reply, or else 409 `already_done`, as when the caller has since lost their place
 ## Scoring
 
 - **Corrected time** is elapsed time times the handicap that the boat had at the race's start. A
-  handicap has up to three decimal places, and a faster boat has a larger one. Correcting a sailed
-  race's start never brings in a later handicap. If it's moved to before a change, that change no
-  longer applies.
+  handicap has up to three decimal places, and a faster boat has a larger one.
 - **Points** are the boat's place, and go to each of its crew. The fewest win. Boats with equal
   corrected times split their places, so two that tie for first get 1.5 each.
 - **A boat that doesn't finish, or is disqualified,** scores one more than the boats in that race,
@@ -93,6 +91,28 @@ A series' `scoring` has these settings. A change applies to the whole season.
 | `min_races_sailed` | `1` | With fewer of those races sailed, it scores as an absence (`excused_too_few_races`) |
 | `max_averaged` | `null` | How many absences may earn the average. The rest score as absences (`excused_over_limit`) |
 | `round_to` | `tenth` | Or `hundredth` or `whole`. A half rounds up |
+
+## Moving a race
+
+A race is **settled** while any boat in it has a result, and for good once any boat has had a finish
+time in it, even one that's since been undone or withdrawn. Its **start as sailed** is the start that
+it was posted with, or last rescheduled to. The 12 hours are measured from that, so small moves add up.
+
+| The new start is | If the race isn't settled | If it's settled |
+|-|-|-|
+| In the future | Rescheduled | 409 `in_the_future` |
+| 12 hours or more later | Rescheduled | 409 `handicaps_changed` if any boat of the series has a different handicap by then, and otherwise corrected |
+| 12 hours or more earlier | Rescheduled | Corrected |
+| Any other | Corrected, or rescheduled if its start hadn't passed | Corrected |
+
+- A race that's **rescheduled** is as if it had been posted with the new start. It takes that start's
+  handicaps, and its old start no longer holds back a handicap change.
+- A start that's **corrected** never brings in a later handicap. If it's moved to before a change,
+  that change no longer applies.
+- After `handicaps_changed`, abandon the race and post it again. A refused request changes nothing.
+
+**The service can't know of results that are still on paper.** It treats such a race as not settled,
+so rescheduling it can change its handicaps.
 
 ## What's proved
 

@@ -24,14 +24,14 @@ test "a handicap can't be backdated to the start of a sailed race" {
 test "nor can it be backdated to between a race's first start and its corrected one" {
   (first, corrected) = each((100, 200), (200, 100))
   var boat = Boat { name: "Hansa", first_handicap: 0.6 }, race = Race("Sailed", at(first))
-  race.move_start(at(corrected), now: at(500))
+  race.move_start(at(corrected), [boat], now: at(500))
   expect boat.change_handicap(0.7, at(200), [race], now: at(500)) fails error.Error {
     status: 409,
     ..,
   }
 
   boat.change_handicap(0.7, at(201), [race], now: at(500))
-  race.move_start(at(300), now: at(500))
+  race.move_start(at(300), [boat], now: at(500))
   expect boat.handicap_in(race) == 0.6
 }
 
@@ -39,8 +39,8 @@ test "a start that's mistyped and put right leaves a sailed race its handicap" {
   var boat = Boat { name: "Hansa", first_handicap: 0.6 }, race = Race("Sailed", at(200))
   boat.change_handicap(0.7, at(150), [], now: at(0))
   boat.change_handicap(0.8, at(250), [race], now: at(500))
-  race.move_start(at(each(100, 300)), now: at(500))
-  race.move_start(at(200), now: at(500))
+  race.move_start(at(each(100, 300)), [boat], now: at(500))
+  race.move_start(at(200), [boat], now: at(500))
   expect boat.handicap_in(race) == 0.7
 }
 
@@ -64,7 +64,7 @@ fn Regatta.new(start: Watch) -> Regatta {
 fn Regatta.accepts(edit self, step: Step) -> Bool {
   {
     match step {
-      :move(to) => @race.move_start(watch(to), @now)
+      :move(to) => @race.move_start(watch(to), [@boat], @now)
       :rate_from(from) =>
         @boat.change_handicap(Handicap(2 + @boat.changes.size), watch(from), [@race], @now)
       :finish => @race.set_outcome("hansa", :finished(@race.start + 1m), @now)

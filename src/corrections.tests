@@ -19,14 +19,17 @@ table Date   | day: Int {
   next_month | 60
 }
 
-table Shift       | minutes: Int {
-  earlier         | -5
-  same            | 0
-  shortly_after   | 3
-  later           | 5
-  at_first_finish | 40
-  next_day        | 1_440
-  next_month      | 50_000
+table Shift        | minutes: Int {
+  half_day_earlier | -720
+  earlier          | -5
+  same             | 0
+  shortly_after    | 3
+  later            | 5
+  at_first_finish  | 40
+  nearly_half_day  | 715
+  half_day         | 720
+  next_day         | 1_440
+  next_month       | 50_000
 }
 
 type Ending = racing | did_not_start | did_not_finish | retired
@@ -39,6 +42,7 @@ type RaceEdit =
   | force_sailor(SailorNumber, Berth)  // without doing that
   | finish(BoatNumber, Pace)
   | end(BoatNumber, Ending)
+  | undo_results
   | withdraw(BoatNumber)
   | penalize(BoatNumber, Foul)
   | lift(BoatNumber, is_oldest: Bool)
@@ -124,14 +128,18 @@ fn Desk.add_race(edit self, date: Date) {
 }
 
 fn Desk.move_start(edit self, race: Int, moved: Moment) {
-  (heat, now) = (@season.heats[race], Clock.now())
+  (heat, now, sailed) = (@season.heats[race], Clock.now(), @sailed_starts[race])
   is_settled = @ever_finished.has(heat.id) or heat.runs.any((_, run) => run.status != "racing")
   is_refused = heat.runs.any((_, run) => run.finish is some(at) and at <= moved)
     or (is_settled and moved > now)
+    or (is_settled and moved >= sailed + 12h and @ratings_at(moved) != @ratings_at(sailed))
 
   reply = @club.patch("/races/{heat.id}", json.object().put("start", "{moved}").finish())
   if not answered(reply, if is_refused { 409 } else { 200 }) { return }
-  if heat.start > now or moved > now { @sailed_starts[race] = moved }
+  is_far = moved >= sailed + 12h or moved <= sailed - 12h
+  if heat.start > now or (not is_settled and (is_far or moved > now)) {
+    @sailed_starts[race] = moved
+  }
 
   // A change only counts if it came before the race, both as it was sailed and as it now stands.
   @season.heats[race].ratings = @ratings_at(min(moved, @sailed_starts[race]))
@@ -256,6 +264,7 @@ fn Desk.edit_race(edit self, race: Int, change: RaceEdit) {
     :force_sailor(sailor, berth) => @put_in(race, sailor, berth)
     :finish(boat, pace) => @set_outcome(race, boat, "finished", heat.start + 1m * pace.minutes)
     :end(boat, ending) => @set_outcome(race, boat, ending.name, none)
+    :undo_results => for boat in heat.runs.keys() { @set_outcome(race, boat, "racing", none) }
     :withdraw(boat) => @withdraw(race, boat)
     :penalize(boat, foul) => @penalize(race, boat, foul)
     :lift(boat, is_oldest) => @lift(race, boat, is_oldest)

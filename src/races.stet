@@ -1,6 +1,7 @@
 // What the race officers record about one race.
 import error
 import server/store
+import ./boats { Boat }
 import ./names { Name }
 import ./places { Points }
 
@@ -76,21 +77,32 @@ pub fn Race.crew_of(self, boat: Str) -> List<SailorId> {
   @crews.keys().filter(sailor => @crews.get(sailor) == boat).sorted()
 }
 
-// A move to the future is a postponement, and the race is then rated at its new start. Any other
-// move of a sailed race is a correction, which mustn't bring in a later handicap.
-pub fn Race.move_start(edit self, start: RaceTime, now: Moment) {
-  claim succeeds
-    == (start == old @start
-      or ((start <= now or not @has_erased_finish) and every _, entry in @entries {
-        (entry.outcome is :racing or start <= now)
-          and (entry.outcome is not :finished(at) or start < at)
-      }))
+// A start that's this far from the one as sailed is on another day's racing.
+const long_move = 12h
+
+// A race that isn't settled is rescheduled by a long move, or one to the future, and it's then as
+// if it had been posted with the new start. Any other move of a sailed race is a correction, which
+// mustn't bring in a later handicap. `fleet` is all of the series' boats, since one may be entered
+// late.
+pub fn Race.move_start(edit self, start: RaceTime, fleet: [Boat], now: Moment) {
+  spec sailed_at = (old self).start_as_sailed()
+  spec was_settled = old @has_erased_finish
+    or any _, entry in old @entries { entry.outcome is not :racing }
+  claim fails
+    == (start != old @start
+      and was_settled
+      and (start > now
+        or (any _, entry in @entries { entry.outcome is :finished(at) and at <= start })
+        or (start >= sailed_at + 12h
+          and any boat in fleet { boat.handicap_at(start) != boat.handicap_at(sailed_at) })))
 
   claim @start == if succeeds { start } else { old @start }
   claim identical(self, Race { ..old self, start: @start, first_start: @first_start })
-  claim if (old self).is_settled() or (old @start <= now and start <= now) {
-    @start_as_sailed() == (old self).start_as_sailed()
-  } else if @start != old @start {
+  claim if @start == old @start
+      or was_settled
+      or (old @start <= now and start <= now and sailed_at - 12h < start < sailed_at + 12h) {
+    @start_as_sailed() == sailed_at
+  } else {
     @start_as_sailed() == start
   }
 
@@ -106,7 +118,19 @@ pub fn Race.move_start(edit self, start: RaceTime, now: Moment) {
     )
   }
 
-  @first_start = if @is_sailed(now) and start <= now { @start_as_sailed() } else { none }
+  as_sailed = @start_as_sailed()
+  delay = start - as_sailed
+  if @is_settled()
+      and delay >= long_move
+      and fleet.any(boat => boat.handicap_at(start) != boat.handicap_at(as_sailed)) {
+    fail error.conflict(
+      "a handicap had changed by that start, so abandon the race and post it again",
+      code: "handicaps_changed",
+    )
+  }
+
+  is_rescheduled = not @is_settled() and (@start > now or start > now or delay.abs() >= long_move)
+  @first_start = if is_rescheduled { none } else { as_sailed }
   @start = start
 }
 

@@ -39,16 +39,51 @@ test "a finish is after the start, and not in the future" {
 
 test "a start can be postponed or corrected, but not to after a result" {
   now = at(2_000)
-  expect refusal(race => race.move_start(at(9_000), now)) == "none"
+  expect refusal(race => race.move_start(at(9_000), [], now)) == "none"
   expect refusal(race => {
     race.set_outcome("hansa", :finished(at(1_500)), now)
-    race.move_start(at(1_500), now)
+    race.move_start(at(1_500), [], now)
   }) == "finish_before_start"
 
   expect refusal(race => {
     race.set_outcome("hansa", :retired, now)
-    race.move_start(at(9_000), now)
+    race.move_start(at(9_000), [], now)
   }) == "in_the_future"
+}
+
+const half_day = 12 * 3_600
+
+test "a race that isn't settled is rescheduled by a move of 12 hours, either way" {
+  (direction, shortfall) = (each(-1, 1), each(0, 1))
+  moved = at(1_000 + direction * (half_day - shortfall))
+  var race = race_with_two_boats()
+  race.move_start(at(1_000 + direction * 60), [], now: at(900_000))
+  race.move_start(moved, [], now: at(900_000))
+  expect race.start_as_sailed() == if shortfall == 0 { moved } else { at(1_000) }
+}
+
+test "a settled race can't be moved 12 hours later to another handicap, even of a boat that isn't in it" {
+  (now, late) = (at(900_000), 1_000 + half_day)
+  var race = race_with_two_boats(), spare = Boat { name: "Martin", first_handicap: 1 }
+  race.set_outcome("hansa", :retired, now)
+  spare.change_handicap(2, at(2_000), [race], now)
+  spare.change_handicap(1, at(late + 1), [race], now)
+  race.move_start(at(late - 1), [spare], now)
+  expect race.move_start(at(late), [spare], now) fails error.Error { status: 409, .. }
+
+  // By then the handicap is back to what it was.
+  race.move_start(at(late + 1), [spare], now)
+  expect race.move_start(at(late), [spare], now) fails error.Error { status: 409, .. }
+  race.move_start(at(-900_000), [spare], now)
+  expect race.start_as_sailed() == at(1_000)
+}
+
+test "a race that an earlier release left days late keeps its handicaps until it's moved" {
+  var race = Race { ..race_with_two_boats(), first_start: at(-900_000) }
+  race.move_start(race.start, [], now: at(2_000))
+  expect race.rated_at() == at(-900_000)
+  race.move_start(at(1_001), [], now: at(2_000))
+  expect race.rated_at() == at(1_001)
 }
 
 test "a finish settles a race for good, and any other result only while it stands" {

@@ -235,15 +235,19 @@ fn State.alters_a_race(self, series: Str, old_boat: Boat, new_boat: Boat, now: M
 }
 
 // A finish fixes the start as sailed for good, so the race has to go on showing that it had one. A
-// race whose start passed with no result may still be postponed, since it turned out not to be
-// sailed.
+// race whose start passed with no result may be rescheduled, since it turned out not to be sailed
+// then.
 fn keeps_rating(before: Race, after: Race, now: Moment) -> Bool {
+  as_sailed = before.start_as_sailed()
   if before.has_had_finish() {
-    return after.has_had_finish() and after.start_as_sailed() == before.start_as_sailed()
+    return after.has_had_finish() and after.start_as_sailed() == as_sailed
   }
 
-  is_postponed = not before.has_outcomes() and not after.is_sailed(now)
-  not before.is_sailed(now) or is_postponed or after.start_as_sailed() == before.start_as_sailed()
+  is_rescheduled = not before.has_outcomes()
+    and not after.is_settled()
+    and after.start_as_sailed() == after.start
+    and (after.start > now or (after.start - as_sailed).abs() >= 12h)
+  not before.is_sailed(now) or is_rescheduled or after.start_as_sailed() == as_sailed
 }
 
 // This looks only at moves, since an earlier release may have stored a race that breaks it, and
@@ -254,10 +258,31 @@ fn moves_are_rated(before: State, after: State) -> Bool {
     race = unsealed(new_race)
     race.start == unsealed(old_race).start
       or race.start < race.start_as_sailed() + 12h
-      or after.boats.all().under(series).values().all(row => {
-        unsealed(row).handicap_in(race) == unsealed(row).handicap_at(race.start)
-      })
+      or not after.has_stale_handicap(series, race)
   })
+}
+
+fn is_stale(boat: Boat, race: Race) -> Bool {
+  boat.handicap_in(race) != boat.handicap_at(race.start)
+}
+
+fn State.has_stale_handicap(self, series: Str, race: Race) -> Bool {
+  claim result == any id: Text {
+    @boats.row((series, id)) is some(row) and is_stale(unsealed(row), race)
+  }
+
+  for row in @boats.all().under(series) {
+    invariant every id: Text {
+      _rest.rows_left().has((series, id))
+        or @boats.row((series, id)) is not some(seen)
+        or not is_stale(unsealed(seen), race)
+    }
+
+    prove identical(@boats.row((series, row.key().1)), some(row.value()))
+    if is_stale(unsealed(row.value()), race) { return true }
+  }
+
+  false
 }
 
 // A request may run into these, and gets 409 with the message.

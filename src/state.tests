@@ -146,10 +146,15 @@ fn restart_race(edit state: State, start: Moment) {
   state.races.put(("spring", "1"), Private("spring", Race("Race 1", start)))
 }
 
-test "a sailed race stays rated at its start, unless it has no result and is postponed" {
-  (earlier, later) = (Moment.epoch() - 1s, Moment.epoch() + 1s)
-  expect not is_allowed_after(sail_a_race, "rob", state => restart_race(edit state, earlier))
-  expect is_allowed_after(sail_a_race, "rob", state => restart_race(edit state, later))
+test "a sailed race stays rated at its start, unless it has no result and is rescheduled" {
+  (start, is_rescheduled) = each(
+    (Moment.epoch() - 1s, false),
+    (Moment.epoch() - 12h + 1s, false),
+    (Moment.epoch() - 12h, true),
+    (Moment.epoch() + 1s, true),
+  )
+  expect is_allowed_after(sail_a_race, "rob", state => restart_race(edit state, start))
+    == is_rescheduled
 
   var race = Race("Race 1", Moment.epoch())
   race.set_crew("hansa", [])
@@ -157,7 +162,48 @@ test "a sailed race stays rated at its start, unless it has no result and is pos
   expect not is_allowed_after(
     state => state.races.put(("spring", "1"), Private("spring", race)),
     "rob",
-    state => restart_race(edit state, later),
+    state => restart_race(edit state, start),
+  )
+}
+
+// Stores yesterday's race, which has a result, and a boat that isn't in it and whose handicap
+// changed an hour later. The race is moved with no regard to that, as a careless route might.
+fn store_delayed_race(edit state: State, delay: Duration, name: Name = "Race 1") {
+  as_sailed = Moment.epoch() - 24h
+  var race = Race(name, as_sailed)
+  {
+    race.set_crew("hansa", [])
+    race.set_outcome("hansa", :retired, now: Moment.epoch())
+    race.move_start(as_sailed + delay, fleet: [], now: Moment.epoch())
+  } catch _ {
+    panic("the race has started, and has no finish")
+  }
+
+  change = boats.HandicapChange { from: as_sailed + 1h, handicap: 2 }
+  add_boat(edit state, "hansa")
+  state.boats.put(("spring", "sonar"), Private("spring", Boat {
+    name: "Sonar",
+    first_handicap: 1,
+    changes: [change],
+  }))
+
+  state.races.put(("spring", "1"), Private("spring", race))
+}
+
+test "a race that's moved to a later day has that day's handicaps" {
+  delay = each(12h - 1s, 12h)
+  expect is_allowed_after(
+    state => store_delayed_race(edit state, 0s),
+    "olga",
+    state => store_delayed_race(edit state, delay),
+  ) == (delay < 12h)
+}
+
+test "one that an earlier release stored without them can still be edited" {
+  expect is_allowed_after(
+    state => store_delayed_race(edit state, 12h),
+    "olga",
+    state => store_delayed_race(edit state, 12h, name: "Opener"),
   )
 }
 

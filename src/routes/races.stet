@@ -61,6 +61,19 @@ fn save(edit state: State, viewer: Viewer, id: Str, take race: Race) -> Response
 
 data RaceFields is Json { name: Name, start: RaceTime, is_abandoned: Bool }
 
+// The claim carries what `move_start` checks of the fleet over to the stored boats.
+fn move(edit race: Race, start: RaceTime, state: State, viewer: Viewer, now: Moment) {
+  claim if race.start != old race.start and race.start >= race.start_as_sailed() + 12h {
+    every id: Text {
+      if viewer.opened(state.boats, id) is some(boat) {
+        boat.handicap_in(race) == boat.handicap_at(race.start)
+      }
+    }
+  }
+
+  race.move_start(start, viewer.rows(state.boats).values(), now)
+}
+
 fn change(
   caller: SignedIn<Text>,
   request: Request,
@@ -73,7 +86,7 @@ fn change(
     var edited = viewer.row(state.races, race)
     Race { name, start, is_abandoned, .. } = edited
     fields = patch.applied_to(RaceFields { name, start, is_abandoned })
-    edited.move_start(fields.start, tx.now)
+    move(edit edited, fields.start, state, viewer, tx.now)
     edited.name = fields.name
     edited.is_abandoned = fields.is_abandoned
     save(edit state, viewer, race, edited)
