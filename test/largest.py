@@ -75,6 +75,14 @@ def post_season():
     return series
 
 
+def move_fullest_race(series):
+    """Moves it a day later, which checks every boat's handicap. Its finishes have to go first."""
+    race = f"{series}/races/" + call("GET", series + "/races")["races"][0]["id"]
+    for result in call("GET", race)["results"]:
+        call("PUT", f"{race}/boats/{result['boat']['id']}/finish", {"status": "retired"})
+    call("PATCH", race, {"start": (FIRST_START + timedelta(1)).isoformat()})
+
+
 with tempfile.TemporaryDirectory() as data:
     server = start(data)
     try:
@@ -87,6 +95,7 @@ with tempfile.TemporaryDirectory() as data:
         server.wait()
         server = start(data)
         assert call("GET", series + "/standings") == standings, "the standings changed in a crash"
+        move_fullest_race(series)
         call("DELETE", series, status=204)
     finally:
         server.kill()
