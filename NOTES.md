@@ -1,30 +1,28 @@
 # Notes
 
 ## Open questions about the spec
-SPEC.md is a brief. Where it's silent, the program follows Appendix A of the Racing Rules of Sailing.
-- **Which handicap system?** Time on time: corrected time is elapsed time times the boat's factor,
-  and is never rounded. A Portsmouth number N is the factor 1000 / N.
-- **May a mistyped handicap be mended for a race that's been sailed?** No, since the spec says
-  "never". The way round is to register the boat again and enter that one in the race.
-- **Does a penalty that isn't discardable outlast its race, or its crew?** No. It scores nothing if
-  the race is abandoned or has no finish, as when the only finisher is then marked `retired`. It also
-  leaves a sailor who's taken out of the crew, and they can then be excused. The alternatives are to
-  count such a race, and to refuse the change of crew until the penalty is lifted.
-- **Should a person have to agree to join a series?** Today they don't. So a stranger can fill their
-  list of series, make them the only organizer of one, which they have to delete before they can
-  delete their account, or add and remove them so that their repeated writes get 409. The alternative
-  is an invitation.
-- **Should anyone be able to sign up and create series?** Today they can. The quotas let one account
-  store about 8 GB, all in memory, and once that's full nobody can post a result. The alternatives are
-  to approve organizers, or to lower the quotas.
-- **Are standings public?** No. They show who was excused, which may hint at someone's health, so
-  only the people whom an organizer adds can read them. No reason for an absence is stored.
+None is open. SPEC.md is a brief. Where it's silent, the program follows Appendix A of the Racing
+Rules of Sailing. The owner has decided these:
+- **Corrected time is time on time, and isn't rounded.** It's elapsed time times the boat's factor. A
+  Portsmouth number N is the factor 1000 / N.
+- **A mistyped handicap isn't mended for a sailed race.** The way round is to register the boat again
+  and enter that one in the race.
+- **A penalty that isn't discardable scores nothing in a race that doesn't count,** as when the race
+  is abandoned or its only finisher is then marked `retired`. **It also leaves a sailor who's taken
+  out of the crew,** who can then be excused.
+- **An organizer adds people without asking them.** So a stranger can fill their list of series, make
+  them the only organizer of one, which they have to delete before they can delete their account, or
+  add and remove them so that their repeated writes get 409.
+- **Standings aren't public.** They show who was excused, which may hint at someone's health, so only
+  the people whom an organizer adds can read them. No reason for an absence is stored.
+- **Anyone may sign up and create series,** though one account can then fill the service's memory.
 
 ## What must always hold
 1. My points follow me, whichever boat I sailed and whoever sailed with me.
 2. A better corrected time always earns better points, and equal times split their places exactly.
 3. Only my worst results are dropped, and never one with a penalty that's marked not discardable.
-4. A later handicap change never alters a race that I've already sailed.
+4. A later handicap change never alters a race that I've already sailed. A race that's rescheduled
+   is taken not to have been sailed, even if it has results on paper.
 5. An excused absence earns my average, and never costs me more than staying away unexcused.
 6. Fewer points always rank higher, and every tie is explained.
 7. Only the series' own people can read it, and only its organizers and officers can change it.
@@ -34,9 +32,9 @@ SPEC.md is a brief. Where it's silent, the program follows Appendix A of the Rac
    was no longer in force by then.
 
 ## Other rules that a user would notice
-- A race is sailed once its start has passed. A handicap change whose `from` isn't after every
-  sailed race's start, both as it was sailed and as it's been corrected, gets 409. So to enter a past
-  season, post races and changes in order.
+- A race is sailed once its start has passed, or if it's settled (README.md, "Moving a race"). A
+  handicap change whose `from` isn't after every sailed race's start, both as it was sailed and as
+  it's been corrected, gets 409. So to enter a past season, post races and changes in order.
 - A handicap change overrides any that was announced for later. A boat's first handicap covers all
   earlier races.
 - A finish has to be after the start, and at most five minutes ahead of the server's clock. No result
@@ -64,8 +62,7 @@ SPEC.md is a brief. Where it's silent, the program follows Appendix A of the Rac
 - Two sailors, or two boats, can't share a name in any mix of cases, though names that differ only
   in inner spaces or invisible characters count as different. Neither can be deleted while a race
   names them.
-- Anyone may sign up and create a series. An organizer adds an account without asking it, and it may
-  leave. A series' only organizer can't leave, step down or delete their account.
+- Anyone may leave a series, but its only organizer can't leave, step down or delete their account.
 - Quotas: 100 series created by an account; 1,000 people, 500 sailors, 100 boats and 200 races in a
   series; 500 changes to a handicap; 10 penalties for a boat in a race; 200 bytes in a name or reason.
   A handicap is 0.001 to 100, and a penalty is 0.01 to 1,000 points.

@@ -11,6 +11,11 @@ absence the sailor's average, and explains every tiebreak.
     tmp/main
 
 It listens on `HOST` and `PORT` (127.0.0.1:8080), and keeps its data in the folder `DATA` (data).
+
+**One account can fill the service's memory.** Anyone who can reach it may sign up and create series,
+and the quotas let each account store about 8 GB, all of it held in memory. Once that's full, nobody
+can post a result. So control who can reach it, or watch its memory.
+
 This scores a race, using curl and jq:
 
 ```sh
