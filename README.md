@@ -114,6 +114,7 @@ it was posted with, or last rescheduled to. The 12 hours are measured from that,
   handicaps, and its old start no longer holds back a handicap change.
 - A start that's **corrected** never brings in a later handicap. If it's moved to before a change,
   that change no longer applies.
+- No start can be moved up to or past a finish: 409 `finish_before_start`.
 - After `handicaps_changed`, abandon the race and post it again. A refused request changes nothing.
 
 **The service can't know of results that are still on paper.** It treats such a race as not settled,
@@ -128,6 +129,8 @@ so rescheduling it can change its handicaps.
 - A better time earns better points before penalties, tied boats split their places exactly, and ties
   make and lose no points.
 - No race is scored under a handicap that took effect after its start.
+- A move is rescheduled, corrected or refused just as "Moving a race" says. Which error a refusal
+  gets, and that it drops the rest of the request, are only tested.
 - Nobody is in two boats, or both aboard and excused, in one race.
 
 **A sailor's season**
@@ -147,13 +150,15 @@ so rescheduling it can change its handicaps.
   one tiebreak, with their ids and that rule. Its sentences are only tested.
 
 **Every route**
-- Once a race has started or has a result, no edit to a boat alters its handicap in that race. No edit
-  to the race brings in a change from after the start that it was sailed under, and it can't be
-  deleted unless its series is. The exception is postponing a race that has no result to a time in the
-  future, after which it's like any planned race. An officer who first undoes all of a race's results
-  can do that too.
+- Once a race has started or is settled, no edit to a boat alters its handicap in that race. No edit
+  to the race brings in a change from after its start as sailed, and it can't be deleted unless its
+  series is. The exception is rescheduling a race that isn't settled.
+- A race that has had a finish time stays settled, and keeps its start as sailed. So no handicap change
+  that's posted afterwards alters it, whatever is done to it in between.
+- A move that leaves a race 12 hours or more after its start as sailed leaves each of the series' boats
+  the handicap that's in force at the new start. That says nothing of a move by an earlier release.
 - A change is made only by someone whose role allows it, files each row under its own series, and
-  leaves a series an organizer. These and the rule on handicaps are also checked on every change.
+  leaves a series an organizer. These and the rules on handicaps are also checked on every change.
 - A series' name, settings, sailors, boats and races can be read only by its own people. The check
   that turns away any other reader gives the same refusal whether or not the series exists.
 

@@ -62,6 +62,11 @@ pub fn Race.rated_at(self) -> RaceTime { min(@start, @start_as_sailed()) }
 pub fn Race.has_outcomes(self) -> Bool { @entries.any((_, entry) => entry.outcome is not :racing) }
 
 pub fn Race.has_had_finish(self) -> Bool {
+  // The rules on the stored data keep this true, once it is.
+  claim every _, entry in @entries {
+    if entry.outcome is :finished(_) { result }
+  }
+
   @has_erased_finish or @entries.any((_, entry) => entry.outcome is :finished(_))
 }
 
