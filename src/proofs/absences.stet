@@ -122,6 +122,7 @@ proof fn others_move_down(averages: [Points?], race: Int, limit: Int) {
       if own <= last {
         better_comes_first(averages[..n], race, own, n, last)
       } else {
+        // The same holds with the two races swapped.
         better_comes_first(averages[..n], n, last, race, own)
       }
     }
