@@ -99,6 +99,12 @@ test "whatever is done to a race that has had a finish, later handicap changes d
   }
 }
 
+test "a race whose start was corrected holds back a change even if the clock is set back" {
+  var regatta = Regatta(0)
+  for step in [Step.retire, :move(2), :undo, :set_clock(0)] { expect regatta.accepts(step) }
+  expect not regatta.accepts(:rate_from(1))
+}
+
 test "whatever is done to a race, it's never left 12 hours late under a handicap that had ended" (
   start: Watch,
   steps: [Step; 30],
