@@ -73,8 +73,11 @@ pub fn Race.has_had_finish(self) -> Bool {
 // A race is settled while it has a result, and for good once it has had a finish time.
 pub fn Race.is_settled(self) -> Bool { @has_outcomes() or @has_had_finish() }
 
-// A settled race stays sailed even if the server's clock has since been set back.
-pub fn Race.is_sailed(self, now: Moment) -> Bool { @start <= now or @is_settled() }
+// A race that's settled or corrected stays sailed even if the server's clock has since been set
+// back.
+pub fn Race.is_sailed(self, now: Moment) -> Bool {
+  @start <= now or @is_settled() or @first_start is not none
+}
 
 pub fn Race.has_sailor(self, sailor: Str) -> Bool { @crews.has(sailor) or @excused.has(sailor) }
 
@@ -91,6 +94,7 @@ const long_move = 12h
 // late.
 pub fn Race.move_start(edit self, start: RaceTime, fleet: [Boat], now: Moment) {
   spec sailed_at = (old self).start_as_sailed()
+  spec had_started = old @start <= now or old @first_start is not none
   spec was_settled = old @has_erased_finish
     or any _, entry in old @entries { entry.outcome is not :racing }
   claim fails
@@ -105,7 +109,7 @@ pub fn Race.move_start(edit self, start: RaceTime, fleet: [Boat], now: Moment) {
   claim identical(self, Race { ..old self, start: @start, first_start: @first_start })
   claim if @start == old @start
       or was_settled
-      or (old @start <= now and start <= now and sailed_at - 12h < start < sailed_at + 12h) {
+      or (had_started and start <= now and sailed_at - 12h < start < sailed_at + 12h) {
     @start_as_sailed() == sailed_at
   } else {
     @start_as_sailed() == start
@@ -134,7 +138,8 @@ pub fn Race.move_start(edit self, start: RaceTime, fleet: [Boat], now: Moment) {
     )
   }
 
-  is_rescheduled = not @is_settled() and (@start > now or start > now or delay.abs() >= long_move)
+  is_rescheduled =
+    not @is_settled() and (not @is_sailed(now) or start > now or delay.abs() >= long_move)
   @first_start = if is_rescheduled { none } else { as_sailed }
   @start = start
 }
