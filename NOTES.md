@@ -1,8 +1,16 @@
 # Notes
 
 ## Open questions about the spec
-None is open. SPEC.md is a brief. Where it's silent, the program follows Appendix A of the Racing
-Rules of Sailing. The owner has decided these:
+- **Does a disqualified boat's `average` redress keep that race out of its crew's other redress
+  averages?** Redress "does nothing while the boat is disqualified", but an average leaves out "every
+  race in which their boat has `average` redress, whether or not that helped". The program leaves it
+  out. The disqualification still scores in full, and goes into the average for an excused absence.
+- **Should `average` redress stay fixed once it's given?** Under `all_races` it moves with each later
+  race, as an excused absence does, and those races may have newer handicaps. Rules 4 and 8 are taken
+  to be about a race's own times, places and points, which redress never alters.
+
+SPEC.md is a brief. Where it's silent, the program follows Appendix A of the Racing Rules of Sailing.
+The owner has decided these:
 - **Corrected time is time on time, and isn't rounded.** It's elapsed time times the boat's factor. A
   Portsmouth number N is the factor 1000 / N.
 - **A mistyped handicap isn't mended for a sailed race.** The way round is to register the boat again
@@ -19,7 +27,8 @@ Rules of Sailing. The owner has decided these:
 
 ## What must always hold
 1. My points follow me, whichever boat I sailed and whoever sailed with me.
-2. A better corrected time always earns better points, and equal times split their places exactly.
+2. A better corrected time always earns better points before penalties and redress, and equal times
+   split their places exactly.
 3. Only my worst results are dropped, and never one with a penalty that's marked not discardable.
 4. A later handicap change never alters a race that I've already sailed. A race that's rescheduled
    is taken not to have been sailed, even if it has results on paper.
@@ -30,6 +39,8 @@ Rules of Sailing. The owner has decided these:
    that race, whatever requests come before or after it.
 9. No move leaves a race starting 12 hours or more after its start as sailed, under a handicap that
    was no longer in force by then.
+10. Giving, changing or taking back a boat's redress changes no score of anyone outside its crew.
+11. My net is never worse than it would be if the series had no redress at all.
 
 ## Other rules that a user would notice
 - A race is sailed once its start has passed, or if it's settled (README.md, "Moving a race"). A
@@ -39,7 +50,7 @@ Rules of Sailing. The owner has decided these:
   earlier races.
 - A finish has to be after the start, and at most five minutes ahead of the server's clock. No result
   can be posted before the start.
-- A penalty isn't a result, so it doesn't settle a race. Nor does abandoning it.
+- A penalty or redress isn't a result, so it doesn't settle a race. Nor does abandoning it.
 - A handicap that changed and then changed back doesn't stop a settled race from being moved. A move
   that's refused for several reasons gets `finish_before_start`, then `in_the_future`, and then
   `handicaps_changed`.
@@ -47,10 +58,14 @@ Rules of Sailing. The owner has decided these:
   that was undone back then. One that it left under old handicaps keeps them, until it's rescheduled.
   Sending the start that a race already has isn't a move.
 - A race is abandoned and never deleted. One that doesn't count scores nothing, and nor do its
-  penalties, even those that aren't discardable.
+  redress and penalties, even those that aren't discardable.
 - Races are in order of start, and then of posting.
 - A penalty falls on the boat's whole crew. A boat that has one can't be withdrawn until it's lifted.
   It may be posted before the start, and stays if the race is postponed.
+- Redress may also be posted before the start, and stays if the race is postponed. Withdrawing a boat
+  that has both a penalty and redress gets `has_penalty`.
+- A redress is shown with no `reason` if none was posted. A null in its body gets 400.
+- `average` redress is rounded before the boat's penalty points are added.
 - A boat may have no listed crew, as when guests sail it or crews are being swapped. It still takes
   a place.
 - A sailor who was in a crew has sailed that race, even if the boat didn't start or finish.
