@@ -64,6 +64,7 @@ and organizers change anything. The sailors who are scored are a separate list, 
 | `PUT`, `DELETE /boats/BOAT` | `crew`, a list of sailors' ids |
 | `PUT /boats/BOAT/finish` | `at`, or else `status`: `did_not_start`, `did_not_finish`, `retired`, or `racing` to undo |
 | `POST /boats/BOAT/penalties`; `DELETE …/penalties/ID` | `kind`: `disqualification`, or `points` with `points`; `is_discardable`; `reason?` |
+| `PUT`, `DELETE /boats/BOAT/redress` | `kind`: `points` with `points`, `time` with `seconds`, or `average`; `reason?` |
 | `PUT`, `DELETE /excused/SAILOR` | |
 
 Times are RFC 3339, and starts and finishes are whole seconds. An error is `{"error", "message"}`.

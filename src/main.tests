@@ -371,6 +371,12 @@ fn set_up_customer(name: Str) -> Customer {
     "{race.path}/boats/{boat}/penalties",
     `{"kind":"points","points":1,"is_discardable":false,"reason":"Rule 10"}`,
   )
+  _ = club.put("{race.path}/boats/{boat}/redress", `{"kind":"average"}`)
+  _ = club.delete("{race.path}/boats/{boat}/redress")
+  _ = club.put(
+    "{race.path}/boats/{boat}/redress",
+    `{"kind":"time","seconds":60,"reason":"Rule 62"}`,
+  )
   _ = club.put("{race.path}/excused/{club.add_sailor("{name} absentee")}", "")
   Customer {
     people: [club.organizer, officer, sailor],
@@ -398,6 +404,8 @@ const deep_writes: List<(Text, Text, Text)> = [
   ("PUT", "boats/:boat/finish", `{"status":"retired"}`),
   ("POST", "boats/:boat/penalties", `{"kind":"disqualification","is_discardable":true}`),
   ("DELETE", "boats/:boat/penalties/:penalty", ""),
+  ("PUT", "boats/:boat/redress", `{"kind":"average"}`),
+  ("DELETE", "boats/:boat/redress", ""),
   ("PUT", "excused/:sailor", ""),
   ("DELETE", "excused/:sailor", ""),
 ]
@@ -421,6 +429,7 @@ test "a former officer, who runs another series, can't tell what happens in this
         outsiders: [rival.organizer, anonymous()],
         () => {
           expect club.put("{race.path}/excused/{ann}", "").status() == 200
+          expect club.put("{race.path}/boats/{boat}/redress", `{"kind":"average"}`).status() == 200
           expect club.post("/sailors", `{"name":"Cy"}`).status() == 201
           expect club.set_role("rob", "sailor").status() == 200
           club.post(

@@ -24,8 +24,17 @@ pub data Penalty { id: PenaltyId, sanction: Sanction, is_discardable: Bool, reas
 
 const max_penalties = 10
 
-// A penalty is the boat's, and so falls on all of its crew.
-pub data Entry { outcome: Outcome = :racing, penalties: List<Penalty> = [] }
+pub type RedressPoints = Points where 1 <= it <= 1_000
+pub type SecondsAllowed = Int where 1 <= it <= 86_400
+pub type Remedy = points(RedressPoints) | time(SecondsAllowed) | average
+pub data Redress { remedy: Remedy, reason: Reason? = none }
+
+// A penalty or redress is the boat's, and so goes to all of its crew.
+pub data Entry {
+  outcome: Outcome = :racing,
+  penalties: List<Penalty> = [],
+  redress: Redress? = none,
+}
 
 // `crews` is keyed by sailor, so nobody can be in two boats.
 pub type Race {
@@ -168,6 +177,13 @@ pub fn Race.withdraw(edit self, boat: Str) {
     )
   }
 
+  if entry.redress is not none {
+    fail error.conflict(
+      "that boat has redress, which has to be taken back first",
+      code: "has_redress",
+    )
+  }
+
   if entry.outcome is :finished(_) { @has_erased_finish = true }
   @crews.retain((_, aboard) => aboard != boat)
   @entries.retain((entered, _) => entered != boat)
@@ -210,6 +226,18 @@ pub fn Race.lift_penalty(edit self, boat: Str, id: Str) {
   entry = error.found(@entries.get(boat))
   if not entry.penalties.any(penalty => penalty.id == id) { fail error.not_found() }
   @entries[boat] = Entry { ..entry, penalties: entry.penalties.filter(penalty => penalty.id != id) }
+}
+
+// This replaces any redress that the boat had.
+pub fn Race.give_redress(edit self, boat: Str, take redress: Redress) {
+  entry = error.found(@entries.get(boat))
+  @entries[boat] = Entry { ..entry, redress }
+}
+
+pub fn Race.take_back_redress(edit self, boat: Str) {
+  entry = error.found(@entries.get(boat))
+  if entry.redress is none { fail error.not_found() }
+  @entries[boat] = Entry { ..entry, redress: none }
 }
 
 pub fn Race.excuse(edit self, sailor: Str) {

@@ -4,7 +4,7 @@ import json { Json }
 import ../access { Viewer }
 import ../boats { Handicap }
 import ../places { Points, Seconds }
-import ../races { Penalty, Race }
+import ../races { Penalty, Race, Redress }
 import ../results { ScoredRace, Status }
 import ../state { State }
 
@@ -47,6 +47,25 @@ fn penalty_view(penalty: Penalty) -> PenaltyView {
   }
 }
 
+pub type RedressKind = points | time | average
+
+// It has just the fields that were posted.
+pub data RedressView is Json {
+  kind: RedressKind,
+  points: Points? = none,
+  seconds: Int? = none,
+  reason: Text?,
+}
+
+fn redress_view(redress: Redress) -> RedressView {
+  Redress { remedy, reason } = redress
+  match remedy {
+    :points(points) => RedressView { kind: :points, points, reason }
+    :time(seconds) => RedressView { kind: :time, seconds, reason }
+    :average => RedressView { kind: :average, reason }
+  }
+}
+
 pub data EntryView is Json {
   boat: Named,
   crew: List<Named>,
@@ -57,6 +76,7 @@ pub data EntryView is Json {
   place: Int?,
   penalties: List<PenaltyView>,
   points: Points,
+  redress: RedressView?,
 }
 
 pub data RaceView is Json {
@@ -86,6 +106,7 @@ pub fn view(state: State, viewer: Viewer, id: Str) -> RaceView {
       place: result.placing?.place,
       penalties: entry.penalties.map(penalty_view),
       points: result.points,
+      redress: entry.redress.map(redress_view),
     })
   }
 

@@ -1,14 +1,17 @@
-// The routes by which race officers post starts, crews, finishes, penalties and excuses. Each
-// replies with the race as it now stands.
+// The routes by which race officers post starts, crews, finishes, penalties, redress and excuses.
+// Each replies with the race as it now stands.
 import error
 import json { Json }
 import server/http { Request, Response, SignedIn }
 import server/verbs { Verbs }
 import ../access { Viewer }
 import ../names { Name }
-import ../races { Outcome, Penalty, PenaltyPoints, Race, RaceTime, Reason, SailorId, Sanction }
+import ../races {
+  Outcome, Penalty, PenaltyPoints, Race, RaceTime, Reason, Redress, RedressPoints, Remedy, SailorId,
+  Sanction, SecondsAllowed,
+}
 import ../state { database, State }
-import ./race_views { PenaltyKind, RaceSummary, RaceView }
+import ./race_views { PenaltyKind, RaceSummary, RaceView, RedressKind }
 
 pub fn add_routes(edit router: http.Router<Text>) {
   router.read("GET /series/:series/races", list)
@@ -20,6 +23,8 @@ pub fn add_routes(edit router: http.Router<Text>) {
   router.write("PUT /series/:series/races/:race/boats/:boat/finish", set_finish)
   router.write("POST /series/:series/races/:race/boats/:boat/penalties", add_penalty)
   router.write("DELETE /series/:series/races/:race/boats/:boat/penalties/:penalty", lift_penalty)
+  router.write("PUT /series/:series/races/:race/boats/:boat/redress", give_redress)
+  router.write("DELETE /series/:series/races/:race/boats/:boat/redress", take_back_redress)
   router.write("PUT /series/:series/races/:race/excused/:sailor", excuse)
   router.write("DELETE /series/:series/races/:race/excused/:sailor", withdraw_excuse)
 }
@@ -215,6 +220,62 @@ fn lift_penalty(
     viewer = access.writer_for(state, tx, series, :officiate)
     var edited = viewer.row(state.races, race)
     edited.lift_penalty(boat, penalty)
+    save(edit state, viewer, race, edited)
+  })
+}
+
+data NewRedress {
+  kind: RedressKind,
+  points: RedressPoints?,
+  seconds: SecondsAllowed?,
+  reason: Reason?,
+}
+
+NewRedress is Json { null_is_none = false }
+
+fn NewRedress.remedy(self) -> Remedy {
+  if @kind is not :points and @points is not none {
+    fail error.with_field(error.bad_request("is only for the kind `points`"), "points")
+  }
+
+  if @kind is not :time and @seconds is not none {
+    fail error.with_field(error.bad_request("is only for the kind `time`"), "seconds")
+  }
+
+  match @kind {
+    :points => :points(error.check_field("points", @points, "is needed"))
+    :time => :time(error.check_field("seconds", @seconds, "is needed"))
+    :average => :average
+  }
+}
+
+fn give_redress(
+  caller: SignedIn<Text>,
+  request: Request,
+  series: Str,
+  race: Str,
+  boat: Str,
+  new: NewRedress,
+) -> Response {
+  database.write(request, caller, (state, tx) => {
+    viewer = access.writer_for(state, tx, series, :officiate)
+    var edited = viewer.row(state.races, race)
+    edited.give_redress(boat, Redress { remedy: new.remedy(), reason: new.reason })
+    save(edit state, viewer, race, edited)
+  })
+}
+
+fn take_back_redress(
+  caller: SignedIn<Text>,
+  request: Request,
+  series: Str,
+  race: Str,
+  boat: Str,
+) -> Response {
+  database.write(request, caller, (state, tx) => {
+    viewer = access.writer_for(state, tx, series, :officiate)
+    var edited = viewer.row(state.races, race)
+    edited.take_back_redress(boat)
     save(edit state, viewer, race, edited)
   })
 }

@@ -1,0 +1,157 @@
+// Redress, given through the real server in a series of three races.
+import json
+import tasks
+import time
+import server/scenarios { Reply }
+import ./club { Club, PostedRace, refusal, sign_up }
+import ./main
+import ./plain { Hundredths, Standings }
+
+with scenarios
+
+// The corrected times are 2,400 seconds for the Sonar, 2,430 for the Martin and 2,496 for the
+// Hansa.
+data Regatta {
+  club: Club,
+  ids: Map<Text, Text>,  // of sailors and boats, by name
+  races: List<PostedRace> = [],
+}
+
+// `crews` has the names aboard the Sonar, the Martin and the Hansa.
+fn Regatta.sail(edit self, day: Str, crews: [Str]) {
+  start = time.parse("2026-06-{day}T14:00:00Z") else panic("that's a time")
+  race = @club.add_race_at("Race {@races.size + 1}", start)
+  for i, (boat, elapsed) in [("Sonar", 40m), ("Martin", 45m), ("Hansa", 52m)] {
+    @club.sail(race, @ids[boat], crews[i].words().map(name => @ids[name]), elapsed)
+  }
+
+  @races.push(race)
+}
+
+fn with_regatta(scene: fn(edit Regatta)) {
+  scenarios.run(main.main, () => {
+    var it = Regatta { club: Club("olga"), ids: Map() }
+    for name in ["Ann", "Bo", "Cy", "Di"] { it.ids[name] = it.club.add_sailor(name) }
+    for (name, handicap) in [("Sonar", "1"), ("Martin", "0.9"), ("Hansa", "0.8")] {
+      it.ids[name] = it.club.add_boat(name, handicap)
+    }
+
+    it.sail("06", ["Ann", "Bo", "Cy Di"])
+    it.sail("13", ["Bo", "Ann Di", "Cy"])
+    it.sail("20", ["Bo", "Di", "Ann Cy"])
+    expect it.nets() == nets_as_sailed
+    scene(edit it)
+  })
+}
+
+const nets_as_sailed = "Bo 4, Ann 6, Di 7, Cy 9"
+
+// Races are numbered from 1.
+fn Regatta.entry(self, race: Int, boat: Str) -> Text {
+  "{@races[race - 1].path}/boats/{@ids[boat]}"
+}
+
+fn Regatta.give(self, race: Int, boat: Str, body: Str) {
+  expect @club.put("{@entry(race, boat)}/redress", body).status() == 200
+}
+
+fn Regatta.take_back(self, race: Int, boat: Str) -> Reply {
+  @club.delete("{@entry(race, boat)}/redress")
+}
+
+fn Regatta.standings(self) -> Standings {
+  json.decode_strict<Standings>(@club.get("/standings").body)
+}
+
+fn spoken(points: Hundredths) -> Text { points.text().without_trailing_zeros() }
+
+fn Regatta.nets(self) -> Text {
+  @standings().standings.map(line => "{line.sailor.name} {spoken(line.net)}").join(", ")
+}
+
+test "a race shows the latest redress as it was posted, and is otherwise as sailed" {
+  with_regatta(it => {
+    as_sailed = it.club.get(it.races[2].path).body
+    expect not as_sailed.contains("redress")
+    for body in [
+      `{"kind":"points","points":1000.00,"reason":"Stood by a capsized boat"}`,
+      `{"kind":"time","seconds":86400}`,
+      `{"kind":"average","reason":""}`,
+    ] {
+      given = it.club.put("{it.entry(3, "Hansa")}/redress", body)
+      expect given.json_at("results.2.redress") == body
+      expect given.body.replace(",\"redress\":{body}", "") == as_sailed
+    }
+
+    expect it.take_back(3, "Hansa").body == as_sailed
+  })
+}
+
+test "bad redress is refused, and so is anyone but an officer or an organizer" {
+  with_regatta(it => {
+    path = "{it.entry(3, "Hansa")}/redress"
+    for bad in [
+      `{"kind":"points","points":0.99}`,
+      `{"kind":"points","points":1000.01}`,
+      `{"kind":"points","points":1.001}`,
+      `{"kind":"points"}`,
+      `{"kind":"points","points":1,"seconds":1}`,
+      `{"kind":"time","seconds":0}`,
+      `{"kind":"time","seconds":1.5}`,
+      `{"kind":"time","seconds":86401}`,
+      `{"kind":"time"}`,
+      `{"kind":"time","seconds":1,"points":1}`,
+      `{"kind":"average","points":1}`,
+      `{"kind":"average","seconds":1}`,
+      `{"kind":"average","reason":null}`,
+      "\{\"kind\":\"average\",\"reason\":\"{"x".repeat(201)}\"}",
+      `{"kind":"pity"}`,
+      `{"points":1}`,
+    ] {
+      expect it.club.put(path, bad).status() == 400
+    }
+
+    good = `{"kind":"points","points":1}`
+    expect it.club.add_person("sam", "sailor").0.put(it.club.path + path, good).status() == 403
+    expect sign_up("pat").put(it.club.path + path, good).status() == 404
+
+    unentered = "{it.races[2].path}/boats/{it.club.add_boat("Liberty", "1")}/redress"
+    expect it.club.put(unentered, good).status() == 404
+      and it.club.delete(unentered).status() == 404
+    expect it.take_back(3, "Hansa").status() == 404
+    expect it.nets() == nets_as_sailed
+  })
+}
+
+test "redress before the start doesn't settle a race or make it count" {
+  with_regatta(it => {
+    it.races.push(it.club.add_race("Race 4", day: 40))
+    _ = it.club.set_crew(it.races[3], it.ids["Hansa"], [it.ids["Ann"]])
+    it.give(4, "Hansa", `{"kind":"points","points":1}`)
+    for start in ["2027-02-01T12:00:00Z", "2027-04-01T12:00:00Z"] {
+      moved = it.club.patch(it.races[3].path, "\{\"start\":\"{start}\"}")
+      expect moved.json_at("counts") == "false"
+        and moved.text_at("results.0.redress.kind") == "points"
+      expect it.nets() == nets_as_sailed
+    }
+  })
+}
+
+test "when one officer gives redress as another withdraws the boat, only one succeeds" {
+  with_regatta(it => {
+    (rob, entry) = (it.club.add_person("rob", "officer").0, it.entry(3, "Hansa"))
+    replies = simulate(only: [], () => tasks.map_index(2, i => {
+      if i == 0 {
+        rob.put("{it.club.path}{entry}/redress", `{"kind":"average"}`)
+      } else {
+        it.club.delete(entry)
+      }
+    }))
+
+    if replies[0].status() == 200 {
+      expect refusal(replies[1]) == "409 has_redress"
+    } else {
+      expect replies.map(reply => reply.status()) == [404, 200]
+    }
+  })
+}
