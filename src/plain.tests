@@ -50,12 +50,15 @@ pub data Season { plan: Plan, sailors: List<Text>, fleet: List<Text>, heats: Lis
 pub type Hundredths = Decimal(2)
 pub data Named is Json { id: Text, name: Text }
 
+pub data Improvement is Json { kind: Text, points_as_sailed: Hundredths, explanation: Text }
+
 pub data Score is Json {
   points: Hundredths,
   status: Text,
   boat: Text?,
   is_discardable: Bool,
   is_dropped: Bool = false,
+  redress: Improvement? = none,
 }
 
 pub data Line is Json {

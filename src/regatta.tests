@@ -5,7 +5,7 @@ import time
 import server/scenarios { Reply }
 import ./club { Club, PostedRace, refusal, sign_up }
 import ./main
-import ./plain { Hundredths, Standings }
+import ./plain { Hundredths, Line, Standings }
 
 with scenarios
 
@@ -67,6 +67,31 @@ fn spoken(points: Hundredths) -> Text { points.text().without_trailing_zeros() }
 
 fn Regatta.nets(self) -> Text {
   @standings().standings.map(line => "{line.sailor.name} {spoken(line.net)}").join(", ")
+}
+
+fn Regatta.line(self, sailor: Str) -> Line {
+  @standings().standings.first_where(line => line.sailor.name == sailor)
+    else panic("no such sailor")
+}
+
+// A dropped score is in parentheses, and one that redress improved reads like "2 by time from 3".
+fn Regatta.card(self, sailor: Str) -> Text {
+  line = @line(sailor)
+  scores = line.scores.map(score => {
+    points = if score.is_dropped { "({spoken(score.points)})" } else { spoken(score.points) }
+    redress = score.redress else return points
+    "{points} by {redress.kind} from {spoken(redress.points_as_sailed)}"
+  })
+
+  "{scores.join(", ")} = {spoken(line.net)}"
+}
+
+fn Regatta.explanation(self, sailor: Str, race: Int) -> Text {
+  @line(sailor).scores[race - 1].redress?.explanation else "none"
+}
+
+fn Regatta.set_scoring(self, scoring: Str) {
+  expect @club.patch("", "\{\"scoring\":{scoring}}").status() == 200
 }
 
 test "a race shows the latest redress as it was posted, and is otherwise as sailed" {
@@ -153,5 +178,61 @@ test "when one officer gives redress as another withdraws the boat, only one suc
     } else {
       expect replies.map(reply => reply.status()) == [404, 200]
     }
+  })
+}
+
+test "time is worth the place that finishing sooner would have earned, and moves nobody else" {
+  with_regatta(it => {
+    for (seconds, score) in [
+      (82, "3"),
+      (83, "2 by time from 3"),
+      (120, "1.5 by time from 3"),
+      (121, "1 by time from 3"),
+      (3_119, "1 by time from 3"),
+      (3_120, "3"),
+    ] {
+      it.give(1, "Hansa", json.object().put("kind", "time").put("seconds", seconds).finish())
+      expect it.card("Cy").starts_with("{score}, 3, 3 =")
+        and it.card("Di").starts_with("{score}, 2, 2 =")
+      expect it.card("Ann") == "1, 2, 3 = 6" and it.card("Bo") == "2, 1, 1 = 4"
+    }
+
+    it.give(1, "Hansa", `{"kind":"time","seconds":83}`)
+    expect it.explanation("Cy", 1)
+      == "The boat was allowed 83 seconds, which makes a corrected time of 2,429.6 seconds. That's worth 2 points."
+
+    expect it.club.put("{it.entry(1, "Hansa")}/finish", `{"status":"retired"}`).status() == 200
+    expect it.card("Cy") == "4, 3, 3 = 10"
+  })
+}
+
+test "penalty points are added to redress, and it does nothing while the boat is disqualified" {
+  with_regatta(it => {
+    it.set_scoring(`{"discards_after":[3]}`)
+    it.give(3, "Hansa", `{"kind":"points","points":2}`)
+    penalties = "{it.entry(3, "Hansa")}/penalties"
+    _ = it.club.post(penalties, `{"kind":"points","points":0.5,"is_discardable":false}`)
+    expect it.card("Ann") == "1, (2), 2.5 by points from 3.5 = 3.5"
+    expect it.explanation("Ann", 3)
+      == "The boat was awarded 2 points. Adding 0.5 penalty points makes 2.5."
+
+    posted = it.club.post(penalties, `{"kind":"disqualification","is_discardable":true}`)
+    expect it.card("Ann") == "1, (2), 4 = 5"
+    _ = it.club.delete("{penalties}/{posted.text_at("results.2.penalties.1.id")}")
+    expect it.card("Ann") == "1, (2), 2.5 by points from 3.5 = 3.5"
+  })
+}
+
+test "two boats may both score 1, and tiebreaks use the scores after redress" {
+  with_regatta(it => {
+    it.give(3, "Hansa", `{"kind":"points","points":1}`)
+    expect it.card("Bo") == "2, 1, 1 = 4" and it.card("Ann") == "1, 2, 1 by points from 3 = 4"
+    expect it.explanation("Ann", 3) == "The boat was awarded 1 point."
+    expect it.nets() == "Bo 4, Ann 4, Cy 7, Di 7"
+
+    tiebreaks = it.standings().tiebreaks
+    expect tiebreaks.map(tiebreak => tiebreak.rule) == ["latest_race", "best_results"]
+    expect tiebreaks[0].explanation.ends_with("Race 2: 1 against 2.")
+    expect refusal(it.club.delete(it.entry(3, "Hansa"))) == "409 has_redress"
   })
 }

@@ -1,8 +1,10 @@
-// The results of one race: each boat's corrected time, place and points.
+// The results of one race: each boat's corrected time, place and points, and what its redress
+// offers.
 import json { Json }
 import ./boats { Boat }
 import ./places { Placing, Points, Seconds }
 import ./races { BoatId, Entry, Race }
+import ./redress { Award, Offer }
 
 // Why a boat, or a sailor, has the points that they have.
 pub type Status =
@@ -168,7 +170,43 @@ fn boat_result(
   }
 }
 
-pub type ScoredRace { pub readonly race: Race, pub readonly results: Map<BoatId, BoatResult> }
+// `times` has the real corrected times of the boats that take a place.
+fn offer(entry: Entry, boat: Boat, race: Race, times: [Seconds]) -> Offer {
+  given = entry.redress else return :nothing
+  penalty = penalty_points(entry)
+  match given.remedy {
+    :points(points) => :award(Award { grounds: :points, points, penalty })
+    :time(seconds) => {
+      :finished(at) = entry.outcome else return :nothing
+      elapsed = (at - race.start).seconds()
+      if elapsed <= seconds { return :nothing }
+
+      // The boat's own real time is slower than this, so it makes no difference to the place.
+      sooner = places.corrected_time(elapsed - seconds, boat.handicap_in(race))
+      points = places.placing(times + [sooner], sooner).points
+      :award(Award { grounds: :time(seconds, sooner), points, penalty })
+    }
+    :average => :nothing
+  }
+}
+
+// This has just the boats that have redress.
+fn offers(race: Race, fleet: Map<BoatId, Boat>, times: [Seconds]) -> Map<BoatId, Offer> {
+  var found = Map<BoatId, Offer>()
+  for id, entry in race.entries {
+    if entry.redress is none { continue }
+    found[id] = offer(entry, fleet.get(id) else panic("a race's boats exist"), race, times)
+  }
+
+  found
+}
+
+// `results` are as sailed.
+pub type ScoredRace {
+  pub readonly race: Race,
+  pub readonly results: Map<BoatId, BoatResult>,
+  pub readonly offers: Map<BoatId, Offer>,
+}
   claim every boat, entry in @race.entries {
     @results.get(boat) is some(scored)
       and scored.is_discardable == entry.penalties.all(penalty => penalty.is_discardable)
@@ -236,7 +274,7 @@ pub fn ScoredRace.new(race: Race, fleet: Map<BoatId, Boat>) -> ScoredRace {
     results[id] = scored
   }
 
-  ScoredRace { race, results }
+  ScoredRace { race, results, offers: offers(race, fleet, times) }
 }
 
 proof fn share_by_places(times: [Seconds], own: Seconds) {

@@ -3,10 +3,18 @@ import ./absences
 import ./discards
 import ./places { Points }
 import ./races { BoatId, Race }
+import ./redress { Improvement, Offer }
 import ./results { ScoredRace, Status }
 import ./scoring { Scoring }
 
-pub data Score { status: Status, boat: BoatId?, points: Points, is_discardable: Bool }
+// `status` is as sailed. A score has `redress` only if that improved its `points`.
+pub data Score {
+  status: Status,
+  boat: BoatId?,
+  points: Points,
+  is_discardable: Bool,
+  redress: Improvement? = none,
+}
 
 // What it costs to miss a race: one point more than the number of boats in the series' largest
 // race, so that staying ashore never beats sailing.
@@ -35,7 +43,8 @@ fn race_score(scored: ScoredRace, sailor: Str, absence: Points) -> Score {
   }
 }
 
-// The sailor's scores before any average, so an excused absence still costs the same as any other.
+// The sailor's scores before any redress or average, so an excused absence still costs the same as
+// any other.
 fn race_scores(sailor: Str, season: [ScoredRace], absence: Points) -> List<Score> {
   claim result.size == season.size
   claim every i, scored in season {
@@ -54,6 +63,13 @@ fn race_scores(sailor: Str, season: [ScoredRace], absence: Points) -> List<Score
   }
 
   season.map(scored => race_score(scored, sailor, absence))
+}
+
+// What the redress of the sailor's boat offers them in a race.
+fn offer_to(sailor: Str, scored: ScoredRace) -> Offer {
+  if scored.offers.is_empty() { return :nothing }
+  boat = scored.race.crews.get(sailor) else return :nothing
+  scored.offers.get(boat) else :nothing
 }
 
 // `scores` and `dropped` have an item for each race of the season, in order. `net` is what's left
@@ -110,7 +126,8 @@ pub fn Scorecard.new(sailor: Str, season: [ScoredRace], scoring: Scoring) -> Sco
   }
 
   absence = absence_points(season)
-  before_averages = race_scores(sailor, season, absence)
+  offers = season.map(scored => offer_to(sailor, scored))
+  before_averages = redress.apply(race_scores(sailor, season, absence), offers)
   prove absences.are_within(before_averages, absence.units / 100)
   scores = absences.award_averages(before_averages, scoring.excused_absences)
   dropped = discards.choose(scores, discards.allowed(scoring.discards_after, season.size))

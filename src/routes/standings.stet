@@ -14,6 +14,7 @@ import ../scoring { Scoring }
 import ../seasons
 import ../state { database, Sailor }
 import ./race_views { Named }
+import ./redress_views { ImprovementView }
 import ./tiebreak_views { TiebreakView }
 
 pub fn add_routes(edit router: http.Router<Text>) {
@@ -27,6 +28,7 @@ data ScoreView is Json {
   boat: Text?,
   is_discardable: Bool,
   is_dropped: Bool,
+  redress: ImprovementView?,
 }
 
 // `scores` has one for each of the standings' `races`.
@@ -116,8 +118,15 @@ fn line_view(line: Line, sailors: Map<SailorId, Sailor>) -> LineView {
   (id, card) = (line.contender.sailor, line.contender.card)
   sailor = Named { id, name: (sailors.get(id) else panic("each line is a sailor's")).name }
   scores = List.filled_by(card.scores.size, i => {
-    Score { points, status, boat, is_discardable } = card.scores[i]
-    ScoreView { points, status, boat, is_discardable, is_dropped: card.dropped[i] }
+    Score { points, status, boat, is_discardable, redress } = card.scores[i]
+    ScoreView {
+      points,
+      status,
+      boat,
+      is_discardable,
+      is_dropped: card.dropped[i],
+      redress: redress.map(redress_views.view),
+    }
   })
 
   LineView { rank: line.rank, sailor, net: card.net, total: card.total, scores }

@@ -1,0 +1,34 @@
+// What redress did to a score, in sentences from which a sailor can check it.
+import json { Json }
+import ../places { Points, Seconds }
+import ../redress { Award, Improvement }
+import ./race_views { RedressKind }
+
+pub data ImprovementView is Json { kind: RedressKind, points_as_sailed: Points, explanation: Text }
+
+pub fn view(improvement: Improvement) -> ImprovementView {
+  Improvement { award, points_as_sailed } = improvement
+  worth = amount(award.points, "point")
+  (kind, reason) = match award.grounds {
+    :points => (RedressKind.points, "The boat was awarded {worth}.")
+    :time(seconds, corrected) => (
+      RedressKind.time,
+      "The boat was allowed {amount(Seconds(seconds), "second")}, which makes a corrected time of "
+        + "{amount(corrected, "second")}. That's worth {worth}.",
+    )
+  }
+
+  ImprovementView { kind, points_as_sailed, explanation: reason + penalty_sentence(award) }
+}
+
+fn penalty_sentence(award: Award) -> Text {
+  if award.penalty == 0 { return "" }
+  " Adding {amount(award.penalty, "penalty point")} makes {plain(award.points + award.penalty)}."
+}
+
+fn plain<D: Decimal>(number: D) -> Text { number.text().without_trailing_zeros().with_commas() }
+
+fn amount<D: Decimal>(number: D, unit: Str) -> Text {
+  shown = plain(number)
+  if shown == "1" { "1 {unit}" } else { "{shown} {unit}s" }
+}
