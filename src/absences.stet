@@ -28,7 +28,7 @@ pub AverageSettings is Json { writes_null = true }
 
 // Whether `average` is the multiple of `step` that's nearest to `sum / count`, with a half rounded
 // up.
-spec fn is_nearest(average: Int, sum: Int, count: Int, step: Int) -> Bool {
+pub spec fn is_nearest(average: Int, sum: Int, count: Int, step: Int) -> Bool {
   average % step == 0 and (2 * average - step) * count <= 2 * sum < (2 * average + step) * count
 }
 
@@ -119,7 +119,7 @@ pub spec fn are_within(scores: [Score], limit: Int) -> Bool {
   every score in scores { 100 <= score.points.units <= 100 * limit }
 }
 
-fn rounded_average(sum: Int, count: Int, step: Int) -> Int {
+pub fn rounded_average(sum: Int, count: Int, step: Int) -> Int {
   require sum >= 0, count >= 1, step >= 1
 
   claim is_nearest(result, sum, count, step)

@@ -2,7 +2,7 @@
 import json
 import tasks
 import time
-import server/scenarios { Reply }
+import server/scenarios { Reply, kill, start }
 import ./club { Club, PostedRace, refusal, sign_up }
 import ./main
 import ./plain { Hundredths, Line, Standings }
@@ -19,8 +19,8 @@ data Regatta {
 
 // `crews` has the names aboard the Sonar, the Martin and the Hansa.
 fn Regatta.sail(edit self, day: Str, crews: [Str]) {
-  start = time.parse("2026-06-{day}T14:00:00Z") else panic("that's a time")
-  race = @club.add_race_at("Race {@races.size + 1}", start)
+  at = time.parse("2026-06-{day}T14:00:00Z") else panic("that's a time")
+  race = @club.add_race_at("Race {@races.size + 1}", at)
   for i, (boat, elapsed) in [("Sonar", 40m), ("Martin", 45m), ("Hansa", 52m)] {
     @club.sail(race, @ids[boat], crews[i].words().map(name => @ids[name]), elapsed)
   }
@@ -153,8 +153,8 @@ test "redress before the start doesn't settle a race or make it count" {
     it.races.push(it.club.add_race("Race 4", day: 40))
     _ = it.club.set_crew(it.races[3], it.ids["Hansa"], [it.ids["Ann"]])
     it.give(4, "Hansa", `{"kind":"points","points":1}`)
-    for start in ["2027-02-01T12:00:00Z", "2027-04-01T12:00:00Z"] {
-      moved = it.club.patch(it.races[3].path, "\{\"start\":\"{start}\"}")
+    for day in ["2027-02-01T12:00:00Z", "2027-04-01T12:00:00Z"] {
+      moved = it.club.patch(it.races[3].path, "\{\"start\":\"{day}\"}")
       expect moved.json_at("counts") == "false"
         and moved.text_at("results.0.redress.kind") == "points"
       expect it.nets() == nets_as_sailed
@@ -234,5 +234,90 @@ test "two boats may both score 1, and tiebreaks use the scores after redress" {
     expect tiebreaks.map(tiebreak => tiebreak.rule) == ["latest_race", "best_results"]
     expect tiebreaks[0].explanation.ends_with("Race 2: 1 against 2.")
     expect refusal(it.club.delete(it.entry(3, "Hansa"))) == "409 has_redress"
+  })
+}
+
+const average = `{"kind":"average"}`
+
+fn Regatta.retire_hansa_with_average(self) {
+  expect @club.put("{@entry(3, "Hansa")}/finish", `{"status":"retired"}`).status() == 200
+  @give(3, "Hansa", average)
+}
+
+test "each of the crew gets their own average, and keeps it through a restart" {
+  with_regatta(it => {
+    it.retire_hansa_with_average()
+    kill()
+    start([])
+    expect it.card("Ann") == "1, 2, 1.5 by average from 4 = 4.5"
+    expect it.card("Cy") == "3, 3, 3 by average from 4 = 9"
+    expect it.line(each("Ann", "Cy")).scores[2].status == "retired"
+    expect it.explanation("Ann", 3)
+      == "The scores that were averaged have a sum of 3 over 2 races. To the nearest tenth, "
+        + "that's an average of 1.5 points."
+
+    expect it.nets() == "Bo 4, Ann 4.5, Di 7, Cy 9"
+    expect it.club.get(it.races[2].path).json_at("results.2.points") == "4.00"
+
+    expect it.take_back(3, "Hansa").status() == 200
+    expect it.card("Ann") == "1, 2, 4 = 7" and it.card("Cy") == "3, 3, 4 = 10"
+  })
+}
+
+test "redress goes into an excused absence's average, and isn't held to its limits" {
+  with_regatta(it => {
+    it.set_scoring(`{"discards_after":[]}`)
+    it.retire_hansa_with_average()
+    it.sail("27", ["Bo", "Di", "Cy"])
+    expect it.club.put("{it.races[3].path}/excused/{it.ids["Ann"]}", "").status() == 200
+    expect it.card("Ann") == "1, 2, 1.5 by average from 4, 1.5 = 6"
+    _ = it.take_back(3, "Hansa")
+    expect it.card("Ann") == "1, 2, 4, 2.3 = 9.3"
+
+    it.give(3, "Hansa", average)
+    it.set_scoring(`{"excused_absences":{"max_averaged":1,"min_races_sailed":3}}`)
+    expect it.card("Ann") == "1, 2, 1.5 by average from 4, 1.5 = 6"
+    it.set_scoring(`{"excused_absences":{"max_averaged":0,"min_races_sailed":3}}`)
+    expect it.card("Ann") == "1, 2, 1.5 by average from 4, 4 = 8.5"
+  })
+}
+
+test "an average leaves out every race with that kind of redress, whether or not it helped" {
+  with_regatta(it => {
+    it.give(2, "Martin", average)
+    it.give(3, "Hansa", average)
+    expect it.card("Ann") == "1, 1 by average from 2, 1 by average from 3 = 3"
+    expect it.nets() == "Ann 3, Bo 4, Di 7, Cy 9"
+    expect it.card("Di") == "3, 2, 2 = 7" and it.card("Cy") == "3, 3, 3 = 9"
+
+    disqualification = `{"kind":"disqualification","is_discardable":true}`
+    _ = it.club.post("{it.entry(2, "Martin")}/penalties", disqualification)
+    expect it.card("Ann") == "1, 4, 1 by average from 3 = 6"
+  })
+}
+
+test "under `earlier_races`, there's nothing to average in the first" {
+  with_regatta(it => {
+    it.give(1, "Hansa", average)
+    expect it.card("Di") == "2 by average from 3, 2, 2 = 6"
+    it.set_scoring(`{"excused_absences":{"average_of":"earlier_races"}}`)
+    expect it.card("Di") == "3, 2, 2 = 7"
+  })
+}
+
+test "an average includes the other kinds of redress, and is rounded before a penalty is added" {
+  with_regatta(it => {
+    it.retire_hansa_with_average()
+    it.give(1, "Hansa", `{"kind":"time","seconds":120}`)
+    it.give(2, "Hansa", `{"kind":"points","points":1.2}`)
+    _ = it.club.post(
+      "{it.entry(3, "Hansa")}/penalties",
+      `{"kind":"points","points":0.25,"is_discardable":true}`,
+    )
+    expect it.card("Cy")
+      == "1.5 by time from 3, 1.2 by points from 3, 1.65 by average from 4 = 4.35"
+    expect it.explanation("Cy", 3)
+      == "The scores that were averaged have a sum of 2.7 over 2 races. To the nearest tenth, "
+        + "that's an average of 1.4 points. Adding 0.25 penalty points makes 1.65."
   })
 }

@@ -186,7 +186,7 @@ fn offer(entry: Entry, boat: Boat, race: Race, times: [Seconds]) -> Offer {
       points = places.placing(times + [sooner], sooner).points
       :award(Award { grounds: :time(seconds, sooner), points, penalty })
     }
-    :average => :nothing
+    :average => :average(penalty)
   }
 }
 

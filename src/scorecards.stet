@@ -127,7 +127,8 @@ pub fn Scorecard.new(sailor: Str, season: [ScoredRace], scoring: Scoring) -> Sco
 
   absence = absence_points(season)
   offers = season.map(scored => offer_to(sailor, scored))
-  before_averages = redress.apply(race_scores(sailor, season, absence), offers)
+  before_averages =
+    redress.apply(race_scores(sailor, season, absence), offers, scoring.excused_absences)
   prove absences.are_within(before_averages, absence.units / 100)
   scores = absences.award_averages(before_averages, scoring.excused_absences)
   dropped = discards.choose(scores, discards.allowed(scoring.discards_after, season.size))

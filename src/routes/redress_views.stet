@@ -1,5 +1,6 @@
 // What redress did to a score, in sentences from which a sailor can check it.
 import json { Json }
+import ../absences { Rounding }
 import ../places { Points, Seconds }
 import ../redress { Award, Improvement }
 import ./race_views { RedressKind }
@@ -16,9 +17,20 @@ pub fn view(improvement: Improvement) -> ImprovementView {
       "The boat was allowed {amount(Seconds(seconds), "second")}, which makes a corrected time of "
         + "{amount(corrected, "second")}. That's worth {worth}.",
     )
+    :average(sum, races, round_to) => (
+      RedressKind.average,
+      "The scores that were averaged have a sum of {plain(sum)} over {races.with_noun("race", "races")}. "
+        + "To the nearest {step_name(round_to)}, that's an average of {worth}.",
+    )
   }
 
   ImprovementView { kind, points_as_sailed, explanation: reason + penalty_sentence(award) }
+}
+
+table step_name(round_to: Rounding) -> Str {
+  :hundredth => "hundredth"
+  :tenth     => "tenth"
+  :whole     => "whole number"
 }
 
 fn penalty_sentence(award: Award) -> Text {
