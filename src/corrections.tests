@@ -5,7 +5,7 @@ import server/scenarios { Reply, kill, start, wait }
 import ./club { Club, PostedRace, log_in, noon }
 import ./main
 import ./model { Day, Pace, Rating }
-import ./plain { Berth, Foul, Heat, Plan, Run, Season, absent, excused }
+import ./plain { Berth, Foul, Heat, Plan, Remedy, Run, Season, absent, excused }
 
 type BoatNumber = Int where 0 <= it <= 2
 type SailorNumber = Int where 0 <= it <= 3
@@ -46,6 +46,8 @@ type RaceEdit =
   | withdraw(BoatNumber)
   | penalize(BoatNumber, Foul)
   | lift(BoatNumber, is_oldest: Bool)
+  | give_redress(BoatNumber, Remedy)
+  | take_back_redress(BoatNumber)
 
 type RaceNumber = Int where 0 <= it <= 5
 
@@ -206,7 +208,7 @@ fn Desk.set_outcome(edit self, race: Int, boat: Int, status: Str, finish: Moment
 fn Desk.withdraw(edit self, race: Int, boat: Int) {
   status = match @season.heats[race].runs.get(boat) {
     none => 404
-    some(run) => if run.fouls.is_empty() { 200 } else { 409 }
+    some(run) => if run.fouls.is_empty() and run.redress is none { 200 } else { 409 }
   }
 
   if not answered(@club.delete(@entry_path(race, boat)), status) { return }
@@ -247,6 +249,23 @@ fn Desk.lift(edit self, race: Int, boat: Int, is_oldest: Bool) {
   @season.heats[race].runs[boat].fouls.remove(at)
 }
 
+fn Desk.give_redress(edit self, race: Int, boat: Int, remedy: Remedy) {
+  reply = @club.put("{@entry_path(race, boat)}/redress", model.redress_json(remedy))
+  if answered(reply, if @season.heats[race].runs.has(boat) { 200 } else { 404 }) {
+    @season.heats[race].runs[boat].redress = remedy
+  }
+}
+
+fn Desk.take_back_redress(edit self, race: Int, boat: Int) {
+  has_redress = @season.heats[race].runs.get(boat) is some(run) and run.redress is not none
+  if answered(
+    @club.delete("{@entry_path(race, boat)}/redress"),
+    if has_redress { 200 } else { 404 },
+  ) {
+    @season.heats[race].runs[boat].redress = none
+  }
+}
+
 fn Desk.edit_race(edit self, race: Int, change: RaceEdit) {
   heat = @season.heats[race]
   match change {
@@ -268,6 +287,8 @@ fn Desk.edit_race(edit self, race: Int, change: RaceEdit) {
     :withdraw(boat) => @withdraw(race, boat)
     :penalize(boat, foul) => @penalize(race, boat, foul)
     :lift(boat, is_oldest) => @lift(race, boat, is_oldest)
+    :give_redress(boat, remedy) => @give_redress(race, boat, remedy)
+    :take_back_redress(boat) => @take_back_redress(race, boat)
   }
 }
 

@@ -3,7 +3,9 @@ import json { Json }
 import server/scenarios
 import ./club { Club, PostedRace, noon }
 import ./main
-import ./plain { Berth, Foul, Heat, Hundredths, Named, Plan, Season, Standings, excused }
+import ./plain {
+  Berth, Foul, Heat, Hundredths, Line, Named, Plan, Remedy, Season, Standings, excused,
+}
 
 // There are few choices of each thing, so that ties are common.
 pub table Pace | minutes: Int {
@@ -19,7 +21,7 @@ pub table Rating | thousandths: Int {
   low            | 500
 }
 
-pub data Run { rating: Rating, pace: Pace, foul: Foul? }
+pub data Run { rating: Rating, pace: Pace, foul: Foul?, redress: Remedy? }
 pub data Day { berths: [Berth; 4], runs: [Run; 3], is_abandoned: Bool, is_abandoned_too: Bool }
 pub type Days = List<Day> where it.size <= 6
 
@@ -48,6 +50,15 @@ pub fn foul_json(foul: Foul) -> Text {
   "\{\"kind\":{kind},\"is_discardable\":{foul.is_discardable}}"
 }
 
+pub fn redress_json(remedy: Remedy) -> Text {
+  body = json.object().put("kind", remedy.kind)
+  match remedy.kind {
+    "points" => body.put("points", Hundredths.units(remedy.amount)).finish()
+    "time" => body.put("seconds", remedy.amount).finish()
+    else => body.finish()
+  }
+}
+
 type Thousandths = Decimal(3)
 
 pub fn handicap_json(rating: Rating, from: Moment) -> Text {
@@ -70,6 +81,11 @@ fn post_run(club: Club, race: PostedRace, boat: Str, crew: List<Text>, run: Run)
   if run.foul is some(foul) {
     expect club.post("{path}/penalties", foul_json(foul)).status() == 200
     posted.fouls.push(foul)
+  }
+
+  if run.redress is some(remedy) {
+    expect club.put("{path}/redress", redress_json(remedy)).status() == 200
+    posted.redress = remedy
   }
 
   posted
@@ -128,6 +144,7 @@ data ShownEntry is Json {
   corrected_seconds: Thousandths?,
   place: Int?,
   points: Hundredths,
+  redress: json.RawJson?,
 }
 
 data ShownRace is Json { start: Moment, results: List<ShownEntry>, excused: List<Named> }
@@ -150,6 +167,7 @@ fn compare_race(club: Club, season: Season, heat: Heat) {
     expect entry.status == run.shown_status() and entry.finish == run.finish
     expect entry.corrected_seconds?.units == heat.corrected(boat)
     expect entry.place == heat.places(boat).first() and entry.points.units == heat.points(boat)
+    expect entry.redress.map(raw => "{raw.text()}") == run.redress.map(redress_json)
   }
 }
 
@@ -162,5 +180,38 @@ test "the standings agree with a plain model" (days: Days, plan: Plan) with scen
   scenarios.run(main.main, () => {
     club = Club("olga")
     compare(club, post_season(club, days, plan))
+  })
+}
+
+fn shown_lines(club: Club, season: Season) -> List<Line> {
+  lines = json.decode<Standings>(club.get("/standings").body).standings
+  season.sailors.filter_map(id => lines.first_where(line => line.sailor.id == id))
+}
+
+// This asks nothing of the model. Each boat's redress is taken back in turn, until there's none.
+test "redress changes no score outside its crew, and makes nobody's net worse" (
+  days: Days,
+  plan: Plan,
+) with scenarios {
+  scenarios.run(main.main, () => {
+    club = Club("olga")
+    season = post_season(club, days, plan)
+    var shown: List<List<Line>> = [shown_lines(club, season)]
+    for heat in season.heats {
+      for boat, run in heat.runs {
+        if run.redress is none { continue }
+        expect club.delete("/races/{heat.id}/boats/{season.fleet[boat]}/redress").status() == 200
+        lines = shown_lines(club, season)
+        for sailor, berth in heat.berths {
+          expect berth == boat or lines[sailor].scores == shown[shown.size - 1][sailor].scores
+        }
+
+        shown.push(lines)
+      }
+    }
+
+    for sailor, without in shown[shown.size - 1] {
+      expect shown.all(lines => lines[sailor].net <= without.net)
+    }
   })
 }

@@ -13,7 +13,22 @@ pub table Foul         | is_disqualification: Bool | is_discardable: Bool {
   lasting_disqualified | true                      | false
 }
 
-pub data Run { status: Text = "racing", finish: Moment? = none, fouls: List<Foul> = [] }
+// `amount` is in hundredths of a point, or in seconds.
+pub table Remedy | kind: Str | amount: Int {
+  a_win          | "points"  | 100
+  midfield       | "points"  | 235
+  a_second       | "time"    | 1
+  ten_minutes    | "time"    | 600
+  forty_minutes  | "time"    | 2_400
+  average        | "average" | 0
+}
+
+pub data Run {
+  status: Text = "racing",
+  finish: Moment? = none,
+  fouls: List<Foul> = [],
+  redress: Remedy? = none,
+}
 
 // `ratings` has each boat's handicap in this race, in thousandths, and `berths` has each sailor's.
 pub data Heat {
@@ -110,13 +125,85 @@ pub fn Heat.points(self, boat: Int) -> Int {
   min(100 * shared.sum() / shared.size + 125 * @runs[boat].fouls.size, last)
 }
 
+// The multiple of the plan's step that's nearest to the mean, or the higher of two.
+fn rounded_mean(points: [Int], plan: Plan) -> Int? {
+  if points.is_empty() { return none }
+  steps = List.filled_by(401 / plan.step.hundredths + 1, i => i * plan.step.hundredths)
+  steps.min_by(step => ((step * points.size - points.sum()).abs(), -step))
+}
+
+fn in_words(hundredths: Int, unit: Str) -> Text {
+  if hundredths == 100 { "1 {unit}" } else { "{spoken(Hundredths.units(hundredths))} {unit}s" }
+}
+
+type Thousandths = Decimal(3)
+
+// The race is sailed again, with the boat finishing that much sooner.
+fn Heat.time_redress(self, boat: Int, seconds: Int) -> (Int, Text)? {
+  finish = (try @runs[boat].finish) - 1s * seconds
+  if finish <= @start { return none }
+  var again = copy self
+  again.runs[boat] = Run { status: "finished", finish }
+  corrected =
+    Thousandths.units(try again.corrected(boat)).text().with_commas().without_trailing_zeros()
+  allowed = if seconds == 1 { "1 second" } else { "{seconds.with_commas()} seconds" }
+  unit = if corrected == "1" { "second" } else { "seconds" }
+  (
+    again.points(boat),
+    "The boat was allowed {allowed}, which makes a corrected time of {corrected} {unit}. "
+      + "That's worth {in_words(again.points(boat), "point")}.",
+  )
+}
+
+fn average_redress(heats: [Heat], sailor: Int, race: Int, plan: Plan) -> (Int, Text)? {
+  var points = List<Int>()
+  for i, heat in heats {
+    if plan.only_earlier and i >= race { break }
+    if heat.runs.get(heat.berths[sailor]) is some(run) and run.redress != :average {
+      points.push(after_redress(heats, sailor, i, plan).0)
+    }
+  }
+
+  mean = try rounded_mean(points, plan)
+  races = if points.size == 1 { "1 race" } else { "{points.size} races" }
+  step = if plan.step is :whole { "whole number" } else { plan.step.name }
+  (
+    mean,
+    "The scores that were averaged have a sum of {spoken(Hundredths.units(points.sum()))} over {races}. "
+      + "To the nearest {step}, that's an average of {in_words(mean, "point")}.",
+  )
+}
+
+// The points of a sailor who was aboard, and how redress improved them.
+fn after_redress(heats: [Heat], sailor: Int, race: Int, plan: Plan) -> (Int, Improvement?) {
+  (heat, boat) = (heats[race], heats[race].berths[sailor])
+  (run, sailed) = (heat.runs[boat], heat.points(boat))
+  remedy = run.redress else return (sailed, none)
+  worth: (Int, Text)? = match remedy.kind {
+    "points" => (remedy.amount, "The boat was awarded {in_words(remedy.amount, "point")}.")
+    "time" => heat.time_redress(boat, remedy.amount)
+    else => average_redress(heats, sailor, race, plan)
+  }
+
+  (awarded, why) = worth else return (sailed, none)
+  penalty = 125 * run.fouls.size
+  points = awarded + penalty
+  if run.shown_status() == "disqualified" or sailed <= points { return (sailed, none) }
+  added = " Adding {in_words(penalty, "penalty point")} makes {spoken(Hundredths.units(points))}."
+  explanation = if penalty == 0 { why } else { why + added }
+  (
+    points,
+    Improvement { kind: remedy.kind, points_as_sailed: Hundredths.units(sailed), explanation },
+  )
+}
+
 fn average(heats: [Heat], sailor: Int, missed: Int, absence: Int, plan: Plan) -> Int? {
   var points = List<Int>(), sailed = 0
   for i, heat in heats {
     if plan.only_earlier and i >= missed { break }
     berth = heat.berths[sailor]
     if berth < excused {
-      points.push(heat.points(berth))
+      points.push(after_redress(heats, sailor, i, plan).0)
       sailed += 1
     }
 
@@ -124,8 +211,7 @@ fn average(heats: [Heat], sailor: Int, missed: Int, absence: Int, plan: Plan) ->
   }
 
   if sailed < 1 + plan.extra_races { return none }
-  steps = List.filled_by(401 / plan.step.hundredths + 1, i => i * plan.step.hundredths)
-  steps.min_by(step => ((step * points.size - points.sum()).abs(), -step))
+  rounded_mean(points, plan)
 }
 
 // The schedule is [], [2] or [2, 3].
@@ -144,11 +230,13 @@ fn Season.scores(self, heats: [Heat], sailor: Int) -> List<Score> {
     }
 
     if heat.runs.get(berth) is some(run) {
+      (points, redress) = after_redress(heats, sailor, i, @plan)
       score = Score {
-        points: Hundredths.units(heat.points(berth)),
+        points: Hundredths.units(points),
         status: run.shown_status(),
         boat: @fleet[berth],
         is_discardable: run.fouls.all(foul => foul.is_discardable),
+        redress,
       }
     } else if berth == excused {
       score.status = "excused_too_few_races"
