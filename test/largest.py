@@ -75,6 +75,19 @@ def post_season():
     return series
 
 
+def give_redress(series):
+    """Gives it to every boat in every race. The first race's win makes the averages worth having."""
+    kinds = [{"kind": "points", "points": 1}, {"kind": "time", "seconds": 2999}, {"kind": "average"}]
+    for i, race in enumerate(call("GET", series + "/races")["races"]):
+        path = f"{series}/races/{race['id']}"
+        for result in call("GET", path)["results"]:
+            redress = f"{path}/boats/{result['boat']['id']}/redress"
+            call("PUT", redress, {**kinds[min(i, 2)], "reason": "x" * 200})
+        if i == 0:
+            call("DELETE", redress)
+            call("PUT", redress, {**kinds[0], "reason": "x" * 200})
+
+
 def move_fullest_race(series):
     """Moves it a day later, which checks every boat's handicap. Its finishes have to go first."""
     race = f"{series}/races/" + call("GET", series + "/races")["races"][0]["id"]
@@ -90,6 +103,13 @@ with tempfile.TemporaryDirectory() as data:
         standings = call("GET", series + "/standings")
         assert len(standings["standings"]) == 500 and len(standings["races"]) == 200
         assert len(standings["tiebreaks"]) >= 399
+
+        as_sailed = {line["sailor"]["id"]: line["net"] for line in standings["standings"]}
+        give_redress(series)
+        standings = call("GET", series + "/standings")
+        lines = standings["standings"]
+        assert all(line["net"] <= as_sailed[line["sailor"]["id"]] for line in lines)
+        assert sum("redress" in score for line in lines for score in line["scores"]) >= 490 * FULL_RACES
 
         server.kill()
         server.wait()

@@ -3,7 +3,7 @@ import tasks
 import server/scenarios { Reply }
 import ../club { Club }
 import ../main
-import ../races { Penalty }
+import ../races { Penalty, Redress, Remedy }
 
 with scenarios
 
@@ -168,6 +168,14 @@ fn fullest_race() -> Race {
   race
 }
 
+fn with_redress(take race: Race, remedy: Remedy) -> Race {
+  for boat in 0..100 {
+    race.give_redress(id(boat), Redress { remedy, reason: "x".repeat(200) })
+  }
+
+  race
+}
+
 // Posting this many penalties takes too long, so the test makes the rows that `show` would read.
 test "the standings of a series that's at every quota fit in a request's memory" {
   set_time_limit(120s)
@@ -182,4 +190,28 @@ test "the standings of a series that's at every quota fit in a request's memory"
   })
 
   expect lines == 500
+}
+
+// The first race has a win for everyone, so that an average improves every score too.
+test "so do they and their JSON, when redress improves every score" {
+  set_time_limit(120s)
+  boat = Boat { name: "Hansa", first_handicap: 1 }
+  (first, later) =
+    (with_redress(fullest_race(), :points(1)), with_redress(fullest_race(), :average))
+  (improved, bytes) = tasks.isolated(limits: tasks.Limits { memory: http.Config {}.memory }, () => {
+    shown = view(
+      Map.of_pairs(List.filled_by(200, i => (id(i), if i == 0 { first } else { later }))),
+      Map.of_pairs(List.filled_by(100, i => (id(i), boat))),
+      Map.of_pairs(List.filled_by(500, i => (id(i), Sailor { name: "Ann" }))),
+      Scoring {},
+    )
+
+    (
+      shown.standings.sum(line => line.scores.count(score => score.redress is not none)),
+      json.encode(shown).size,
+    )
+  })
+
+  // The winning boat's five can't do better.
+  expect improved == 495 * 200 and bytes > 0
 }
