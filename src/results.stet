@@ -37,8 +37,12 @@ spec fn takes_a_place(entry: Entry) -> Bool {
 }
 
 spec fn exact_time(entry: Entry, boat: Boat, race: Race) -> Int {
+  time_allowing(0, entry, boat, race)
+}
+
+spec fn time_allowing(seconds: Int, entry: Entry, boat: Boat, race: Race) -> Int {
   :finished(at) = entry.outcome else return 0
-  (at - race.start).seconds()
+  ((at - race.start).seconds() - seconds)
     * boat.handicap_at(min(race.start, race.first_start else race.start)).units
 }
 
@@ -95,6 +99,41 @@ spec fn is_result(
     } else {
       scored.corrected is none and scored.placing is none and scored.points.units == worst
     }
+}
+
+// Time is worth the middle of the places that the boat would have shared. Its own real time is
+// slower, and so isn't among those that are counted.
+spec fn is_offer(
+  offered: Offer?,
+  entry: Entry,
+  boat: Boat,
+  race: Race,
+  fleet: Map<BoatId, Boat>,
+) -> Bool {
+  opaque
+  given = entry.redress else return offered is none
+  match given.remedy {
+    :points(points) => offered is some(:award(award))
+      and award.grounds is :points
+      and award.points.units == points.units
+      and award.penalty.units == added_points(entry)
+    :time(seconds) => {
+      if entry.outcome is not :finished(at) or (at - race.start).seconds() <= seconds {
+        return offered is some(:nothing)
+      }
+
+      sooner = time_allowing(seconds, entry, boat, race)
+      first = boats_under(sooner, race.entries.entry_list(), race, fleet) + 1
+      last = boats_under(sooner + 1, race.entries.entry_list(), race, fleet) + 1
+      offered is some(:award(award))
+        and award.grounds is :time(allowed, corrected)
+        and allowed == seconds
+        and corrected.units == sooner
+        and award.points.units == 50 * (first + last)
+        and award.penalty.units == added_points(entry)
+    }
+    :average => offered is some(:average(penalty)) and penalty.units == added_points(entry)
+  }
 }
 
 fn is_disqualified(entry: Entry) -> Bool {
@@ -170,8 +209,21 @@ fn boat_result(
   }
 }
 
+spec fn are_the_times(times: [Seconds], race: Race, fleet: Map<BoatId, Boat>) -> Bool {
+  every limit: Int {
+    times.count(time => time.units < limit)
+      == boats_under(limit, race.entries.entry_list(), race, fleet)
+  }
+}
+
 // `times` has the real corrected times of the boats that take a place.
 fn offer(entry: Entry, boat: Boat, race: Race, times: [Seconds]) -> Offer {
+  claim every fleet: Map<BoatId, Boat> {
+    if entry.redress is not none and are_the_times(times, race, fleet) {
+      is_offer(result, entry, boat, race, fleet)
+    }
+  }
+
   given = entry.redress else return :nothing
   penalty = penalty_points(entry)
   match given.remedy {
@@ -184,6 +236,7 @@ fn offer(entry: Entry, boat: Boat, race: Race, times: [Seconds]) -> Offer {
       // The boat's own real time is slower than this, so it makes no difference to the place.
       sooner = places.corrected_time(elapsed - seconds, boat.handicap_in(race))
       points = places.placing(times + [sooner], sooner).points
+      proof share_by_places(times, sooner)
       :award(Award { grounds: :time(seconds, sooner), points, penalty })
     }
     :average => :average(penalty)
@@ -192,6 +245,16 @@ fn offer(entry: Entry, boat: Boat, race: Race, times: [Seconds]) -> Offer {
 
 // This has just the boats that have redress.
 fn offers(race: Race, fleet: Map<BoatId, Boat>, times: [Seconds]) -> Map<BoatId, Offer> {
+  proved require are_the_times(times, race, fleet)
+
+  claim every id, entry in race.entries {
+    if entry.redress is none {
+      not result.has(id)
+    } else {
+      fleet.get(id) is some(boat) and is_offer(result.get(id), entry, boat, race, fleet)
+    }
+  }
+
   var found = Map<BoatId, Offer>()
   for id, entry in race.entries {
     if entry.redress is none { continue }
@@ -244,6 +307,9 @@ pub fn ScoredRace.new(race: Race, fleet: Map<BoatId, Boat>) -> ScoredRace {
   }
 
   claim every id, _ in result.results { race.entries.has(id) }
+  claim every id, entry in race.entries {
+    fleet.get(id) is some(boat) and is_offer(result.offers.get(id), entry, boat, race, fleet)
+  }
 
   // A finisher with no penalty gets the share of the points that its corrected time earns.
   spec all_times = corrected_times(race, fleet)

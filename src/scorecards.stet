@@ -49,6 +49,7 @@ fn race_scores(sailor: Str, season: [ScoredRace], absence: Points) -> List<Score
   claim result.size == season.size
   claim every i, scored in season {
     result[i].boat == scored.race.crews.get(sailor)
+      and result[i].redress is none
       and if result[i].boat is some(boat) {
         scored.results.get(boat) is some(sailed)
           and result[i].points == sailed.points
@@ -70,6 +71,19 @@ fn offer_to(sailor: Str, scored: ScoredRace) -> Offer {
   if scored.offers.is_empty() { return :nothing }
   boat = scored.race.crews.get(sailor) else return :nothing
   scored.offers.get(boat) else :nothing
+}
+
+fn race_offers(sailor: Str, season: [ScoredRace]) -> List<Offer> {
+  claim result.size == season.size
+  claim every i, scored in season {
+    if scored.race.crews.get(sailor) is some(boat) and scored.offers.get(boat) is some(offer) {
+      result[i] == offer
+    } else {
+      result[i] is :nothing
+    }
+  }
+
+  season.map(scored => offer_to(sailor, scored))
 }
 
 // `scores` and `dropped` have an item for each race of the season, in order. `net` is what's left
@@ -106,18 +120,21 @@ pub fn Scorecard.new(sailor: Str, season: [ScoredRace], scoring: Scoring) -> Sco
     }
   }
 
-  // Points follow the sailor.
+  // Points follow the sailor, and only their own boat's redress can improve on them.
   claim every i, scored in season {
     if scored.race.crews.get(sailor) is some(boat) {
-      result.scores[i].points == scored.results.get(boat)?.points
+      scored.results.get(boat) is some(sailed)
+        and result.scores[i].points <= sailed.points
+        and (scored.offers.has(boat) or result.scores[i].points == sailed.points)
     }
   }
 
-  claim absences.are_awarded(
-    result.scores,
+  spec redressed = redress.apply(
     race_scores(sailor, season, absence_points(season)),
+    race_offers(sailor, season),
     scoring.excused_absences,
   )
+  claim absences.are_awarded(result.scores, redressed, scoring.excused_absences)
 
   // No race costs more than an unexcused absence does, or less than a win.
   claim every i, scored in season {
@@ -126,7 +143,7 @@ pub fn Scorecard.new(sailor: Str, season: [ScoredRace], scoring: Scoring) -> Sco
   }
 
   absence = absence_points(season)
-  offers = season.map(scored => offer_to(sailor, scored))
+  offers = race_offers(sailor, season)
   before_averages =
     redress.apply(race_scores(sailor, season, absence), offers, scoring.excused_absences)
   prove absences.are_within(before_averages, absence.units / 100)

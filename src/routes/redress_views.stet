@@ -7,7 +7,18 @@ import ./race_views { RedressKind }
 
 pub data ImprovementView is Json { kind: RedressKind, points_as_sailed: Points, explanation: Text }
 
+pub spec fn reports(shown: ImprovementView?, improvement: Improvement?) -> Bool {
+  made = improvement else return shown is none
+  shown is some(told)
+    and told.points_as_sailed == made.points_as_sailed
+    and (told.kind, made.award.grounds) is (:points, :points)
+      | (:time, :time(_, _))
+      | (:average, :average(_, _, _))
+}
+
 pub fn view(improvement: Improvement) -> ImprovementView {
+  claim reports(result, improvement)
+
   Improvement { award, points_as_sailed } = improvement
   worth = amount(award.points, "point")
   (kind, reason) = match award.grounds {

@@ -108,6 +108,7 @@ spec fn shows(shown: LineView, line: Line, sailors: Map<SailorId, Sailor>) -> Bo
         and shown.scores[i].status == score.status
         and shown.scores[i].boat == score.boat
         and shown.scores[i].is_discardable == score.is_discardable
+        and redress_views.reports(shown.scores[i].redress, score.redress)
         and card.dropped.get(i) == shown.scores[i].is_dropped
     }
 }
