@@ -228,13 +228,42 @@ pub fn Race.lift_penalty(edit self, boat: Str, id: Str) {
   @entries[boat] = Entry { ..entry, penalties: entry.penalties.filter(penalty => penalty.id != id) }
 }
 
+// Whether two versions of a race are the same in all but their boats' redress.
+pub spec fn Race.is_sailed_like(self, other: Race) -> Bool {
+  @start == other.start
+    and @first_start == other.first_start
+    and @is_abandoned == other.is_abandoned
+    and identical(@crews, other.crews)
+    and identical(@excused, other.excused)
+    and are_sailed_alike(@entries.entry_list(), other.entries.entry_list())
+}
+
+pub spec fn are_sailed_alike(
+  one: [MapEntry<BoatId, Entry>],
+  other: [MapEntry<BoatId, Entry>],
+) -> Bool {
+  one.size == other.size and every i, entry in one {
+    entry.key == other[i].key
+      and entry.value.outcome == other[i].value.outcome
+      and entry.value.penalties == other[i].value.penalties
+  }
+}
+
 // This replaces any redress that the boat had.
 pub fn Race.give_redress(edit self, boat: Str, take redress: Redress) {
+  claim succeeds == (@entries.get(boat) is some(entry) and entry.redress == old redress)
+  claim @is_sailed_like(old self)
+  claim every id, entry in old @entries { id == boat or @entries.get(id) == entry }
+
   entry = error.found(@entries.get(boat))
   @entries[boat] = Entry { ..entry, redress }
 }
 
 pub fn Race.take_back_redress(edit self, boat: Str) {
+  claim @entries.get(boat) is not some(entry) or entry.redress is none
+  claim @is_sailed_like(old self)
+  claim every id, entry in old @entries { id == boat or @entries.get(id) == entry }
+
   entry = error.found(@entries.get(boat))
   if entry.redress is none { fail error.not_found() }
   @entries[boat] = Entry { ..entry, redress: none }

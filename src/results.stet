@@ -1,5 +1,7 @@
 // The results of one race: each boat's corrected time, place and points, and what its redress
 // offers.
+part proofs/results
+
 import json { Json }
 import ./boats { Boat }
 import ./places { Placing, Points, Seconds }

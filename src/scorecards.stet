@@ -1,4 +1,6 @@
 // One sailor's season: their score in each race that counts, whichever boat they were in.
+part proofs/scorecards
+
 import ./absences
 import ./discards
 import ./places { Points }
@@ -67,7 +69,7 @@ fn race_scores(sailor: Str, season: [ScoredRace], absence: Points) -> List<Score
 }
 
 // What the redress of the sailor's boat offers them in a race.
-fn offer_to(sailor: Str, scored: ScoredRace) -> Offer {
+pub fn offer_to(sailor: Str, scored: ScoredRace) -> Offer {
   if scored.offers.is_empty() { return :nothing }
   boat = scored.race.crews.get(sailor) else return :nothing
   scored.offers.get(boat) else :nothing
@@ -135,6 +137,11 @@ pub fn Scorecard.new(sailor: Str, season: [ScoredRace], scoring: Scoring) -> Sco
     scoring.excused_absences,
   )
   claim absences.are_awarded(result.scores, redressed, scoring.excused_absences)
+
+  // Nothing else goes into a scorecard.
+  claim result.scores == absences.award_averages(redressed, scoring.excused_absences)
+  claim result.dropped
+    == discards.choose(result.scores, discards.allowed(scoring.discards_after, season.size))
 
   // No race costs more than an unexcused absence does, or less than a win.
   claim every i, scored in season {

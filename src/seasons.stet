@@ -1,6 +1,6 @@
 // A whole season: which races count, and where each sailor stands after them.
 import ./boats { Boat }
-import ./races { BoatId, Race, SailorId }
+import ./races { BoatId, Race, Redress, SailorId }
 import ./ranking { Contender, Line }
 import ./results { ScoredRace }
 import ./scorecards { Scorecard }
@@ -27,6 +27,7 @@ pub fn races_that_count(take calendar: Map<Text, Race>) -> List<ListedRace> {
 pub fn score(counted: [ListedRace], fleet: Map<BoatId, Boat>) -> List<ScoredRace> {
   claim result.size == counted.size
   claim every i, race in counted { identical(result[i], ScoredRace(race.value, fleet)) }
+  claim every race in counted { ScoredRace(race.value, fleet) returns _ }
 
   counted.map(race => ScoredRace(race.value, fleet))
 }
@@ -47,4 +48,44 @@ pub fn rank(sailors: [SailorId], season: [ScoredRace], scoring: Scoring) -> List
   prove lines.map(line => line.contender).map(it => it.sailor)
     == lines.map(line => line.contender.sailor)
   lines
+}
+
+// Whether two versions of a season differ in nothing but redress.
+spec fn are_sailed_alike(one: [ListedRace], other: [ListedRace]) -> Bool {
+  one.size == other.size and every i, race in one { race.value.is_sailed_like(other[i].value) }
+}
+
+spec fn redress_of(sailor: Str, race: Race) -> Redress? {
+  boat = try race.crews.get(sailor)
+  (try race.entries.get(boat)).redress
+}
+
+pub proof fn redress_changes_no_score_outside_its_crew(
+  sailor: Str,
+  before: [ListedRace],
+  after: [ListedRace],
+  fleet: Map<BoatId, Boat>,
+  scoring: Scoring,
+) {
+  require are_sailed_alike(before, after)
+  require every i, race in before {
+    redress_of(sailor, race.value) == redress_of(sailor, after[i].value)
+  }
+
+  require Scorecard(sailor, score(before, fleet), scoring) returns _
+  require Scorecard(sailor, score(after, fleet), scoring) returns _
+
+  claim Scorecard(sailor, score(before, fleet), scoring)
+    == Scorecard(sailor, score(after, fleet), scoring)
+
+  spec one = score(before, fleet)
+  spec other = score(after, fleet)
+  prove every i in 0..one.size {
+    results.are_scored_alike(one[i], other[i])
+      and scorecards.offer_to(sailor, one[i]) == scorecards.offer_to(sailor, other[i])
+  } by {
+    results.redress_moves_no_boat(before[i].value, after[i].value, fleet)
+  }
+
+  scorecards.same_offers_same_card(sailor, one, other, scoring)
 }
