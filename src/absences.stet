@@ -1,8 +1,10 @@
 // What an excused absence earns.
-part proofs/absences
+part proofs/absences, proofs/better_averages
 
 import json { Json }
+import ./discards
 import ./places { Points }
+import ./redress
 import ./scorecards { Score }
 
 pub type Basis = all_races | earlier_races

@@ -1,5 +1,3 @@
-import ./discards
-
 const absence = Points(9)
 
 fn sailed(points: Points) -> Score {

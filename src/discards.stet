@@ -1,4 +1,6 @@
 // Which of a sailor's results are dropped.
+part proofs/discards
+
 import ./scorecards { Score }
 
 // A sailor drops one more result when the number of races reaches each of these. Since they rise

@@ -131,11 +131,8 @@ pub fn Scorecard.new(sailor: Str, season: [ScoredRace], scoring: Scoring) -> Sco
     }
   }
 
-  spec redressed = redress.apply(
-    race_scores(sailor, season, absence_points(season)),
-    race_offers(sailor, season),
-    scoring.excused_absences,
-  )
+  spec as_sailed = race_scores(sailor, season, absence_points(season))
+  spec redressed = redress.apply(as_sailed, race_offers(sailor, season), scoring.excused_absences)
   claim absences.are_awarded(result.scores, redressed, scoring.excused_absences)
 
   // Nothing else goes into a scorecard.

@@ -89,3 +89,29 @@ pub proof fn redress_changes_no_score_outside_its_crew(
 
   scorecards.same_offers_same_card(sailor, one, other, scoring)
 }
+
+pub proof fn redress_makes_no_net_worse(
+  sailor: Str,
+  given: [ListedRace],
+  without: [ListedRace],
+  fleet: Map<BoatId, Boat>,
+  scoring: Scoring,
+) {
+  require are_sailed_alike(given, without)
+  require every race in without { redress_of(sailor, race.value) is none }
+  require Scorecard(sailor, score(given, fleet), scoring) returns _
+  require Scorecard(sailor, score(without, fleet), scoring) returns _
+
+  claim Scorecard(sailor, score(given, fleet), scoring).net
+    <= Scorecard(sailor, score(without, fleet), scoring).net
+
+  spec one = score(given, fleet)
+  spec other = score(without, fleet)
+  prove every i in 0..one.size {
+    results.are_scored_alike(one[i], other[i]) and scorecards.offer_to(sailor, other[i]) is :nothing
+  } by {
+    results.redress_moves_no_boat(given[i].value, without[i].value, fleet)
+  }
+
+  scorecards.offers_never_raise_a_net(sailor, one, other, scoring)
+}

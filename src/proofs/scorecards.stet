@@ -29,3 +29,52 @@ pub proof fn same_offers_same_card(
   same_scores_as_sailed(sailor, one, other)
   prove race_offers(sailor, one) == race_offers(sailor, other)
 }
+
+pub proof fn offers_never_raise_a_net(
+  sailor: Str,
+  one: [ScoredRace],
+  other: [ScoredRace],
+  scoring: Scoring,
+) {
+  require one.size == other.size
+  require every i, scored in one {
+    results.are_scored_alike(scored, other[i]) and offer_to(sailor, other[i]) is :nothing
+  }
+
+  require Scorecard(sailor, one, scoring) returns _, Scorecard(sailor, other, scoring) returns _
+
+  spec ours = Scorecard(sailor, one, scoring)
+  spec theirs = Scorecard(sailor, other, scoring)
+  claim ours.net <= theirs.net
+
+  same_scores_as_sailed(sailor, one, other)
+  spec absence = absence_points(one)
+  spec settings = scoring.excused_absences
+  spec as_sailed = race_scores(sailor, one, absence)
+  spec redressed = redress.apply(as_sailed, race_offers(sailor, one), settings)
+  spec unaided = redress.apply(
+    race_scores(sailor, other, absence_points(other)),
+    race_offers(sailor, other),
+    settings,
+  )
+  prove absences.are_awarded(ours.scores, redressed, settings)
+  prove absences.are_awarded(theirs.scores, unaided, settings)
+  prove unaided.size == as_sailed.size and every i, score in as_sailed { unaided[i] == score }
+  prove redressed.size == as_sailed.size
+    and every i, score in redressed { redress.is_no_worse(score, unaided[i]) }
+  prove every score in theirs.scores { score.points >= 0 }
+  prove every score in as_sailed { score.status is not :excused_over_limit }
+  prove every i, score in as_sailed {
+    score.status is not :excused or (score.boat is none and redressed[i] == score)
+  }
+
+  prove every cap: Int {
+    discards.capped_total(ours.scores, cap) <= discards.capped_total(theirs.scores, cap)
+  } by {
+    absences.better_scores_are_awarded_less(
+      ours.scores, redressed, theirs.scores, unaided, settings, absence, cap,
+    )
+  }
+
+  discards.lower_totals_leave_less(ours.scores, ours.dropped, theirs.scores, theirs.dropped)
+}
