@@ -132,7 +132,5 @@ pub proof fn better_scores_are_awarded_less(
 
   prove our_awards.count(score => score.status is :excused | :excused_over_limit)
     == their_awards.count(score => score.status is :excused | :excused_over_limit)
-  prove our_awards.count(score => score.status is :excused)
-    == their_awards.count(score => score.status is :excused)
   savings_add_up(our_awards, their_awards, cap, saving)
 }

@@ -34,9 +34,6 @@ pub proof fn lower_totals_leave_less(
   spec cap = worst_kept(ours, our_drops, ours.size)
   net_by_cap(ours, our_drops, ours.size, cap)
   net_by_cap(theirs, their_drops, theirs.size, cap)
-  prove capped_total(ours, cap) <= capped_total(theirs, cap)
-  prove cap * their_drops.count(is_dropped => is_dropped)
-    <= cap * our_drops.count(is_dropped => is_dropped)
 }
 
 spec fn could_drop(scores: [Score], dropped: [Bool], race: Int) -> Bool {
