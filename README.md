@@ -1,9 +1,9 @@
 # Adaptive Sailing Series Standings
 
 An HTTP service that turns finish times into season standings for sailors who change boats and
-crews. Race officers post starts, crews, finishes and penalties. The service corrects each time by
-the boat's handicap, awards points by place, drops each sailor's worst results, gives an excused
-absence the sailor's average, and explains every tiebreak.
+crews. Race officers post starts, crews, finishes, penalties and redress. The service corrects each
+time by the boat's handicap, awards points by place, drops each sailor's worst results, gives an
+excused absence the sailor's average, and explains every tiebreak.
 
 ## Running it
 
@@ -92,11 +92,32 @@ A series' `scoring` has these settings. A change applies to the whole season.
 |-|-|-|
 | `discards_after` | `[4, 8]` | Each sailor drops one more result at each of these numbers of races |
 | **In `excused_absences`** | | |
-| `average_of` | `all_races` | Or `earlier_races`. The average includes penalties and dropped results |
+| `average_of` | `all_races` | Or `earlier_races`. The average includes penalties, redress and dropped results |
 | `includes_unexcused` | `false` | Whether unexcused absences go into the average |
 | `min_races_sailed` | `1` | With fewer of those races sailed, it scores as an absence (`excused_too_few_races`) |
 | `max_averaged` | `null` | How many absences may earn the average. The rest score as absences (`excused_over_limit`) |
 | `round_to` | `tenth` | Or `hundredth` or `whole`. A half rounds up |
+
+## Redress
+
+An officer can give redress to a boat that lost a race unfairly. A boat has at most one in a race, so
+a second replaces the first, and it can't be withdrawn while it has one: 409 `has_redress`. Redress
+isn't a result. It may be given before the start, and doesn't settle a race or make it count.
+
+| `kind` | What it's worth to each of the crew |
+|-|-|
+| `points` | `points`, from 1 to 1,000, with up to two decimal places |
+| `time` | The place points for finishing `seconds` sooner (1 to 86,400), against the other boats' real times. Nothing, unless the boat finished with a longer elapsed time than that |
+| `average` | Their own average of the races that they sailed, under `average_of` and `round_to`. It includes penalties, dropped results and the other two kinds. It leaves out absences, and every race in which their boat has `average` redress. Nothing, if that leaves no race |
+
+- The boat's penalty points are added, and each sailor gets that or their score as sailed, whichever
+  is better. Redress does nothing while the boat is disqualified.
+- No other boat moves, so two may both score 1.
+- Discards, totals, tiebreaks and the averages for excused absences use the scores after redress. The
+  race still counts as sailed, and uses up none of `max_averaged`.
+- A race's results stay as sailed, and show the `redress` that was posted. In the standings, a score
+  that it improved has its new `points`, its `status` as sailed, and a `redress` with `kind`,
+  `points_as_sailed` and an `explanation`.
 
 ## Moving a race
 
@@ -127,21 +148,31 @@ so rescheduling it can change its handicaps.
 - A boat takes a place just when it finished and isn't disqualified, and is placed by its exact
   corrected time among the boats that do. Penalty points are added to its own score and move nobody.
   Any other boat scores one more than the boats in the race, and no boat scores more than that.
-- A better time earns better points before penalties, tied boats split their places exactly, and ties
-  make and lose no points.
+- A better time earns better points before penalties and redress, tied boats split their places
+  exactly, and ties make and lose no points.
 - No race is scored under a handicap that took effect after its start.
 - A move is rescheduled, corrected or refused just as "Moving a race" says. Which error a refusal
   gets, and that it drops the rest of the request, are only tested.
 - Nobody is in two boats, or both aboard and excused, in one race.
 
 **A sailor's season**
-- A sailor gets their boat's points and status, and an unexcused absence costs one more than the boats
-  in the largest race that counts. No race, excused or sailed, costs more than that.
-- An excused absence earns the correctly rounded average of the sailor's own scores, if they've sailed
-  enough races. Under `max_averaged`, just that many earn it, or all of them if there are fewer, and
-  the best go first. The rest cost the same as an unexcused absence.
+- A sailor gets their boat's status, and its points unless its redress improves on them. An unexcused
+  absence costs one more than the boats in the largest race that counts. No race, excused or sailed,
+  costs more than that.
+- An excused absence earns the correctly rounded average of the sailor's own scores after redress, if
+  they've sailed enough races. Under `max_averaged`, just that many earn it, or all of them if there
+  are fewer, and the best go first. The rest cost the same as an unexcused absence.
 - A result with a penalty that isn't discardable is never dropped. Of the others the worst are
   dropped, as many as are due. The total is the sum of the scores, and the net of those that are left.
+
+**Redress**
+- Each kind is worth what the table in "Redress" says, plus the boat's penalty points. A sailor gets
+  the better of that and their score as sailed, unless the boat is disqualified. A score has `redress`
+  just when it was improved, with its kind and its points as sailed.
+- Giving, changing or taking back a boat's redress changes no score of anyone outside its crew.
+- No sailor's net is worse than it would be with no redress at all, under any settings.
+- Those last two compare seasons with the same races in the same order. That redress leaves the same
+  races counting, in that order, is only tested.
 
 **The standings**
 - They have just the races that count, in order of start, and each sailor once, with the scores, total
@@ -177,10 +208,12 @@ series, people, sailors, boats and races.
   sailors who share a rank.
 - That being excused never makes a whole season worse, and that a penalty never helps its own boat in
   a race or costs another.
+- That a boat with redress can't be withdrawn, and that redress outlasts other corrections.
 - That an outsider can't list a series' people, or learn anything of it from any other reply. That
   includes the stored reply to a repeated write, which the proofs don't see.
 - That acknowledged writes survive crashes and disk faults.
 
 Generated seasons are posted to the server and then corrected in any order, and after each correction
 the results and standings are compared with a plain model. slow/largest.sh fills a series to its limits,
-with penalties in one race. A test checks that the standings fit in memory with them in every race.
+with penalties in one race and redress on every boat in every race. Tests check that the standings fit
+in memory with both in every race.
