@@ -18,7 +18,7 @@ import ./redress_views { ImprovementView }
 import ./tiebreak_views { TiebreakView }
 
 pub fn add_routes(edit router: http.Router<Text>) {
-  // The largest series takes about 200 ms, which is too close to the default limit.
+  // The largest series takes about 500 ms with redress everywhere, which is over the default limit.
   router.with(http.Options { cpu: 2s }, group => group.read("GET /series/:series/standings", show))
 }
 
