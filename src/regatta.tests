@@ -163,13 +163,16 @@ test "redress before the start doesn't settle a race or make it count" {
 }
 
 test "when one officer gives redress as another withdraws the boat, only one succeeds" {
-  with_regatta(it => {
-    (rob, entry) = (it.club.add_person("rob", "officer").0, it.entry(3, "Hansa"))
+  scenarios.run(main.main, () => {
+    club = Club("olga")
+    (race, boat) = (club.add_race("Race 1", day: 1), club.add_boat("Hansa", "0.8"))
+    _ = club.set_crew(race, boat, [])
+    (rob, entry) = (club.add_person("rob", "officer").0, "{race.path}/boats/{boat}")
     replies = simulate(only: [], () => tasks.map_index(2, i => {
       if i == 0 {
-        rob.put("{it.club.path}{entry}/redress", `{"kind":"average"}`)
+        rob.put("{club.path}{entry}/redress", `{"kind":"average"}`)
       } else {
-        it.club.delete(entry)
+        club.delete(entry)
       }
     }))
 
