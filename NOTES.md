@@ -1,13 +1,7 @@
 # Notes
 
 ## Open questions about the spec
-- **Does a disqualified boat's `average` redress keep that race out of its crew's other redress
-  averages?** Redress "does nothing while the boat is disqualified", but an average leaves out "every
-  race in which their boat has `average` redress, whether or not that helped". The program leaves it
-  out. The disqualification still scores in full, and goes into the average for an excused absence.
-- **Should `average` redress stay fixed once it's given?** Under `all_races` it moves with each later
-  race, as an excused absence does, and those races may have newer handicaps. Rules 4 and 8 are taken
-  to be about a race's own times, places and points, which redress never alters.
+None.
 
 SPEC.md is a brief. Where it's silent, the program follows Appendix A of the Racing Rules of Sailing.
 The owner has decided these:
@@ -24,6 +18,11 @@ The owner has decided these:
 - **Standings aren't public.** They show who was excused, which may hint at someone's health, so only
   the people whom an organizer adds can read them. No reason for an absence is stored.
 - **Anyone may sign up and create series,** though one account can then fill the service's memory.
+- **A race in which a disqualified boat has `average` redress is left out of its crew's other redress
+  averages.** The disqualification still scores in full, and goes into the average for an excused
+  absence.
+- **`average` redress moves with later races under `all_races`,** though they may have newer
+  handicaps. Rules 4 and 8 are about a race's own times, places and points, which redress never alters.
 
 ## What must always hold
 1. My points follow me, whichever boat I sailed and whoever sailed with me.
