@@ -1,7 +1,11 @@
 # Notes
 
 ## Open questions about the spec
-None.
+- **May `added_points` make an excused absence cost more than an unexcused one?** Its ticket says that
+  an absence scores the average plus `added_points`, with no ceiling, but doesn't lift rule 5. So the
+  program stops the sum at what an unexcused absence costs, and the status stays `excused`. With three
+  boats, an average of 3 and 2 added points, it scores 4 and not 5. Otherwise a sailor who's in
+  hospital would do better not to be excused.
 
 SPEC.md is a brief. Where it's silent, the program follows Appendix A of the Racing Rules of Sailing.
 The owner has decided these:
@@ -31,7 +35,8 @@ The owner has decided these:
 3. Only my worst results are dropped, and never one with a penalty that's marked not discardable.
 4. A later handicap change never alters a race that I've already sailed. A race that's rescheduled
    is taken not to have been sailed, even if it has results on paper.
-5. An excused absence earns my average, and never costs me more than staying away unexcused.
+5. An excused absence earns my average plus `added_points`, but never costs me more than staying away
+   unexcused.
 6. Fewer points always rank higher, and every tie is explained.
 7. Only the series' own people can read it, and only its organizers and officers can change it.
 8. Once a boat has had a finish time in a race, no handicap change that's posted afterwards alters
@@ -40,6 +45,8 @@ The owner has decided these:
    was no longer in force by then.
 10. Giving, changing or taking back a boat's redress changes no score of anyone outside its crew.
 11. My net is never worse than it would be if the series had no redress at all.
+12. With `added_points` at 0, every score and rank is as it was before there was such a setting.
+13. `added_points` never changes my points in a race that I sailed, with or without redress.
 
 ## Other rules that a user would notice
 - A race is sailed once its start has passed, or if it's settled (README.md, "Moving a race"). A
@@ -70,7 +77,8 @@ The owner has decided these:
 - A sailor who was in a crew has sailed that race, even if the boat didn't start or finish.
 - Officers and organizers excuse sailors. An excuse has to be withdrawn before its sailor joins a crew.
 - A sailor who joins late is absent from the earlier races, unless they're excused from them.
-- Under `max_averaged`, the absences with the best averages earn them, and then the earliest.
+- Under `max_averaged`, the absences with the best averages earn them, and then the earliest. The
+  averages are compared without `added_points`.
 - Of equally bad results, the earliest is dropped. An absence or an average can be dropped too.
   `discards_after` has to rise, from 2 up, so that a race is always kept.
 - Two sailors, or two boats, can't share a name in any mix of cases, though names that differ only
