@@ -79,6 +79,7 @@ The owner has decided these:
 - A sailor who joins late is absent from the earlier races, unless they're excused from them.
 - Under `max_averaged`, the absences with the best averages earn them, and then the earliest. The
   averages are compared without `added_points`.
+- `added_points` is shown with two decimal places. Like a handicap, it may be posted in quotes.
 - Of equally bad results, the earliest is dropped. An absence or an average can be dropped too.
   `discards_after` has to rise, from 2 up, so that a race is always kept.
 - Two sailors, or two boats, can't share a name in any mix of cases, though names that differ only

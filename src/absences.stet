@@ -17,6 +17,7 @@ pub table Rounding | hundredths: Int {
 
 pub type MinRaces = Int where it >= 1
 pub type MaxAveraged = Int where it >= 0
+pub type AddedPoints = Points where 0 <= it <= 10
 
 pub data AverageSettings {
   average_of: Basis = :all_races,
@@ -24,6 +25,7 @@ pub data AverageSettings {
   min_races_sailed: MinRaces = 1,
   max_averaged: MaxAveraged? = none,  // how many of a sailor's absences may earn it
   round_to: Rounding = :tenth,
+  added_points: AddedPoints = 0,  // what an absence costs on top of the rounded average
 }
 
 pub AverageSettings is Json { writes_null = true }
@@ -167,7 +169,7 @@ fn absences_ahead(averages: [Points?], own: Points, race: Size) -> Int {
 }
 
 // Takes a sailor's scores, in which an excused absence costs the same as any other, and gives
-// their average to those that earn it.
+// their average and the added points to those that earn it.
 pub fn award_averages(scores: [Score], settings: AverageSettings) -> List<Score> {
   proved require every score in scores { score.status is not :excused_over_limit }
 
@@ -191,7 +193,8 @@ pub fn award_averages(scores: [Score], settings: AverageSettings) -> List<Score>
       return Score { ..score, status: :excused_over_limit }
     }
 
-    Score { ..score, points: average }
+    // Being excused never costs more than staying away unexcused.
+    Score { ..score, points: min(average + settings.added_points, score.points) }
   })
 
   proof positions_keep_limit(awarded, averages, settings.max_averaged)

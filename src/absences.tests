@@ -41,6 +41,18 @@ test "under a limit, the absences with the best averages earn them, and then the
     is :excused_over_limit
 }
 
+test "added points stop at what an unexcused absence costs" {
+  season = [sailed(7), excused]
+  expect points(season, AverageSettings { added_points: 1.99 }) == "7 8.99"
+  expect points(season, AverageSettings { added_points: each(2, 2.01, 10) }) == "7 9"
+}
+
+test "the best average earns it, even if added points make two absences cost the same" {
+  settings = AverageSettings { max_averaged: 1, average_of: :earlier_races, added_points: 10 }
+  awarded = award_averages([sailed(7), excused, sailed(1), excused], settings)
+  expect awarded[1].status is :excused_over_limit and awarded[3].status is :excused
+}
+
 type Place = Int where 1 <= it <= 9
 type Day = sailed(Place) | penalized(Place) | excused | absent
 type Days = List<Day> where it.size <= 8

@@ -1,4 +1,4 @@
-// Redress, given through the real server in a series of three races.
+// Redress and added points, through the real server in a series of a few races.
 import json
 import tasks
 import time
@@ -9,33 +9,40 @@ import ./plain { Hundredths, Line, Standings }
 
 with scenarios
 
-// The corrected times are 2,400 seconds for the Sonar, 2,430 for the Martin and 2,496 for the
-// Hansa.
 data Regatta {
   club: Club,
+  hansa_time: Duration,  // The Sonar takes 40 minutes in each race, and the Martin 45.
   ids: Map<Text, Text>,  // of sailors and boats, by name
   races: List<PostedRace> = [],
+}
+
+// `handicaps` has the Sonar's, the Martin's and the Hansa's.
+fn Regatta.new(handicaps: [Str], hansa_time: Duration) -> Regatta {
+  var it = Regatta { club: Club("olga"), hansa_time, ids: Map() }
+  for name in ["Ann", "Bo", "Cy", "Di"] { it.ids[name] = it.club.add_sailor(name) }
+  for i, name in ["Sonar", "Martin", "Hansa"] {
+    it.ids[name] = it.club.add_boat(name, handicaps[i])
+  }
+
+  it
 }
 
 // `crews` has the names aboard the Sonar, the Martin and the Hansa.
 fn Regatta.sail(edit self, day: Str, crews: [Str]) {
   at = time.parse("2026-06-{day}T14:00:00Z") else panic("that's a time")
   race = @club.add_race_at("Race {@races.size + 1}", at)
-  for i, (boat, elapsed) in [("Sonar", 40m), ("Martin", 45m), ("Hansa", 52m)] {
+  for i, (boat, elapsed) in [("Sonar", 40m), ("Martin", 45m), ("Hansa", @hansa_time)] {
     @club.sail(race, @ids[boat], crews[i].words().map(name => @ids[name]), elapsed)
   }
 
   @races.push(race)
 }
 
+// The corrected times are 2,400 seconds for the Sonar, 2,430 for the Martin and 2,496 for the
+// Hansa.
 fn with_regatta(scene: fn(edit Regatta)) {
   scenarios.run(main.main, () => {
-    var it = Regatta { club: Club("olga"), ids: Map() }
-    for name in ["Ann", "Bo", "Cy", "Di"] { it.ids[name] = it.club.add_sailor(name) }
-    for (name, handicap) in [("Sonar", "1"), ("Martin", "0.9"), ("Hansa", "0.8")] {
-      it.ids[name] = it.club.add_boat(name, handicap)
-    }
-
+    var it = Regatta(["1", "0.9", "0.8"], hansa_time: 52m)
     it.sail("06", ["Ann", "Bo", "Cy Di"])
     it.sail("13", ["Bo", "Ann Di", "Cy"])
     it.sail("20", ["Bo", "Di", "Ann Cy"])
@@ -322,5 +329,137 @@ test "an average includes the other kinds of redress, and is rounded before a pe
     expect it.explanation("Cy", 3)
       == "The scores that were averaged have a sum of 2.7 over 2 races. To the nearest tenth, "
         + "that's an average of 1.4 points. Adding 0.25 penalty points makes 1.65."
+  })
+}
+
+// Ann wins the first of four races, and is excused from the rest. Cy is excused from the last.
+fn with_absences(scene: fn(edit Regatta)) {
+  scenarios.run(main.main, () => {
+    var it = Regatta(["1", "1", "1"], hansa_time: 50m)
+    it.set_scoring(`{"discards_after":[]}`)
+    it.sail("06", ["Ann", "Bo", "Cy Di"])
+    it.sail("13", ["Bo", "Cy", "Di"])
+    it.sail("20", ["Bo", "Cy", "Di"])
+    it.sail("27", ["Bo", "Di", ""])
+    for (race, sailor) in [(2, "Ann"), (3, "Ann"), (4, "Ann"), (4, "Cy")] {
+      expect it.club.put("{it.races[race - 1].path}/excused/{it.ids[sailor]}", "").status() == 200
+    }
+
+    scene(edit it)
+  })
+}
+
+const nets_with_nothing_added = "Ann 4, Bo 5, Cy 9.3, Di 11"
+const added_points = "scoring.excused_absences.added_points"
+
+fn absence_setting(name: Str, value: Str) -> Text {
+  "\{\"scoring\":\{\"excused_absences\":\{\"{name}\":{value}}}}"
+}
+
+fn Regatta.set(self, name: Str, value: Str) {
+  expect @club.patch("", absence_setting(name, value)).status() == 200
+}
+
+fn Regatta.statuses(self, sailor: Str) -> Text {
+  @line(sailor).scores.map(score => score.status).join(" ")
+}
+
+test "a new series adds no points to an excused absence" {
+  with_absences(it => {
+    expect it.club.get("").json_at(added_points) == "0.00"
+    expect it.nets() == nets_with_nothing_added
+  })
+}
+
+test "added points apply to the whole season, outlast a restart, and can be taken off again" {
+  with_absences(it => {
+    before = it.standings()
+    it.set("added_points", "1")
+    kill()
+    start([])
+    expect it.card("Ann") == "1, 2, 2, 2 = 7" and it.card("Cy") == "3, 2, 2, 3.3 = 10.3"
+    expect it.statuses("Ann") == "finished excused excused excused"
+    expect it.statuses("Cy") == "finished finished finished excused"
+    expect it.nets() == "Bo 5, Ann 7, Cy 10.3, Di 11"
+
+    it.set("added_points", "0")
+    expect it.standings() == before
+  })
+}
+
+test "points are added after the average is rounded, and the sum isn't rounded" {
+  with_absences(it => {
+    it.set("added_points", "0.25")
+    expect it.nets() == "Ann 4.75, Bo 5, Cy 9.55, Di 11" and it.card("Cy") == "3, 2, 2, 2.55 = 9.55"
+    it.set("round_to", `"whole"`)
+    expect it.club.get("").json_at(added_points) == "0.25"
+    expect it.card("Cy") == "3, 2, 2, 2.25 = 9.25"
+  })
+}
+
+test "discards and tiebreaks use the scores with added points" {
+  with_absences(it => {
+    it.set_scoring(`{"discards_after":[4]}`)
+    expect it.nets() == "Ann 3, Bo 3, Cy 6.3, Di 8" and it.card("Cy") == "(3), 2, 2, 2.3 = 6.3"
+    expect it.standings().tiebreaks.map(tiebreak => tiebreak.rule) == ["latest_race"]
+
+    it.set("added_points", "1")
+    expect it.card("Ann") == "1, (2), 2, 2 = 5" and it.card("Cy") == "3, 2, 2, (3.3) = 7"
+    expect it.nets() == "Bo 3, Ann 5, Cy 7, Di 8" and it.standings().tiebreaks.is_empty()
+  })
+}
+
+test "no points are added to an absence that doesn't earn the average" {
+  with_absences(it => {
+    it.set("added_points", "1")
+    it.set("max_averaged", "1")
+    expect it.card("Ann") == "1, 2, 4, 4 = 11"
+    expect it.statuses("Ann") == "finished excused excused_over_limit excused_over_limit"
+    expect it.nets() == "Bo 5, Cy 10.3, Ann 11, Di 11"
+    expect it.standings().tiebreaks.map(tiebreak => tiebreak.rule) == ["best_results"]
+
+    it.set("min_races_sailed", "2")
+    expect it.card("Ann") == "1, 4, 4, 4 = 13" and it.card("Cy") == "3, 2, 2, 3.3 = 10.3"
+    expect it.statuses("Ann") == "finished" + " excused_too_few_races".repeat(3)
+  })
+}
+
+test "no points are added to `average` redress" {
+  with_absences(it => {
+    it.set("added_points", "1")
+    expect it.club.put("{it.entry(3, "Martin")}/finish", `{"status":"retired"}`).status() == 200
+    it.give(3, "Martin", average)
+    expect it.card("Cy") == "3, 2, 2.5 by average from 4, 3.5 = 11"
+    expect it.nets() == "Bo 5, Ann 7, Di 10, Cy 11"
+  })
+}
+
+test "added points never make an excused absence cost more than an unexcused one" {
+  with_absences(it => {
+    it.set("added_points", "2")
+    expect it.card("Ann") == "1, 3, 3, 3 = 10" and it.card("Cy") == "3, 2, 2, 4 = 11"
+    expect it.statuses("Cy") == "finished finished finished excused"
+
+    expect it.club.delete("{it.races[3].path}/excused/{it.ids["Cy"]}").status() == 200
+    expect it.card("Cy") == "3, 2, 2, 4 = 11"
+  })
+}
+
+fn new_series(points: Str) -> Text {
+  `{"name":"Autumn",` + absence_setting("added_points", points).trim_prefix("\{")
+}
+
+test "only an organizer sets added points, and only from 0 to 10 in hundredths" {
+  with_absences(it => {
+    for bad in ["-0.01", "10.01", "0.125", "null", `"10.01"`, `"one"`, "true"] {
+      expect it.club.patch("", absence_setting("added_points", bad)).status() == 400
+      expect it.club.organizer.post("/series", new_series(bad)).status() == 400
+    }
+
+    officer = it.club.add_person("rob", "officer").0
+    expect officer.patch(it.club.path, absence_setting("added_points", "1")).status() == 403
+    expect it.nets() == nets_with_nothing_added
+    expect it.club.organizer.post("/series", new_series("10")).json_at(added_points) == "10.00"
+    expect it.club.organizer.post("/series", new_series(`"1"`)).json_at(added_points) == "1.00"
   })
 }
