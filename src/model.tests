@@ -35,6 +35,7 @@ pub fn scoring_json(plan: Plan) -> Text {
     .put("min_races_sailed", 1 + plan.extra_races)
     .put("max_averaged", plan.limit else 99)
     .put("round_to", plan.step.name)
+    .put("added_points", Hundredths.units(plan.added.hundredths))
   schedule = List.filled_by(plan.discards, i => i + 2)
   json
     .object()
@@ -212,6 +213,27 @@ test "redress changes no score outside its crew, and makes nobody's net worse" (
 
     for sailor, without in shown[shown.size - 1] {
       expect shown.all(lines => lines[sailor].net <= without.net)
+    }
+  })
+}
+
+// Nor does this. A sailor's only scores that may differ are the absences that earn the average.
+test "added points change no race that was sailed, and no status" (days: Days, plan: Plan)
+    with scenarios {
+  scenarios.run(main.main, () => {
+    club = Club("olga")
+    season = post_season(club, days, plan)
+    added = shown_lines(club, season)
+    expect club.patch("", scoring_json(Plan { ..plan, added: :nothing })).status() == 200
+    for sailor, line in shown_lines(club, season) {
+      for i, without in line.scores {
+        score = added[sailor].scores[i]
+        expect score.status == without.status and score.redress == without.redress
+        expect score.status == "excused" or score.points == without.points
+        expect without.points.units
+          <= score.points.units
+          <= without.points.units + plan.added.hundredths
+      }
     }
   })
 }

@@ -47,6 +47,13 @@ pub table Step | hundredths: Int {
   whole        | 100
 }
 
+pub table Surcharge | hundredths: Int {
+  nothing           | 0
+  a_quarter         | 25
+  a_point           | 100
+  the_most          | 1_000
+}
+
 pub type Few = Int where 0 <= it <= 2
 
 pub data Plan {
@@ -56,6 +63,7 @@ pub data Plan {
   extra_races: Few,
   limit: Few?,
   step: Step,
+  added: Surcharge,
 }
 
 // `sailors` and `fleet` have the server's ids, and `heats` are in the order that they were posted.
@@ -250,7 +258,7 @@ fn Season.scores(self, heats: [Heat], sailor: Int) -> List<Score> {
   }
 
   for (mean, i) in averages.sorted().first_items(@plan.limit else heats.size) {
-    scores[i].points = Hundredths.units(mean)
+    scores[i].points = Hundredths.units(min(mean + @plan.added.hundredths, absence))
     scores[i].status = "excused"
   }
 
