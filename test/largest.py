@@ -49,7 +49,8 @@ def fill(path, count, body):
 def post_season():
     joined = call("POST", "/join", {"name": "olga", "password": "a long password"})
     headers["authorization"] = "Bearer " + joined["token"]
-    scoring = {"discards_after": list(range(2, 201)), "excused_absences": {"max_averaged": 50}}
+    excused_absences = {"max_averaged": 50, "added_points": 0.25}
+    scoring = {"discards_after": list(range(2, 201)), "excused_absences": excused_absences}
     series = "/series/" + call("POST", "/series", {"name": "Big", "scoring": scoring}, 201)["id"]
     sailors = fill(series + "/sailors", 500, lambda i: {})
     boats = fill(series + "/boats", 100, lambda i: {"handicap": (500 + 5 * i) / 1000})
@@ -103,6 +104,10 @@ with tempfile.TemporaryDirectory() as data:
         standings = call("GET", series + "/standings")
         assert len(standings["standings"]) == 500 and len(standings["races"]) == 200
         assert len(standings["tiebreaks"]) >= 399
+        averaged = [score["points"] for line in standings["standings"] for score in line["scores"]
+                    if score["status"] == "excused"]
+        assert len(averaged) == min(50, 200 - FULL_RACES)
+        assert all(round(100 * points) % 10 == 5 for points in averaged), "0.25 is added to a tenth"
 
         as_sailed = {line["sailor"]["id"]: line["net"] for line in standings["standings"]}
         give_redress(series)
