@@ -70,6 +70,11 @@ pub spec fn is_average(
   )
 }
 
+// What an absence that earns `average` scores, in hundredths.
+spec fn points_earned(average: Points, unexcused: Points, settings: AverageSettings) -> Int {
+  min(average.units + settings.added_points.units, unexcused.units)
+}
+
 // Whether `awarded` is what the settings make of `scores`, in which an excused absence costs the
 // same as any other.
 pub spec fn are_awarded(awarded: [Score], scores: [Score], settings: AverageSettings) -> Bool {
@@ -86,8 +91,10 @@ spec fn is_awarded(awarded: Score, scores: [Score], race: Int, settings: Average
   awarded.boat == score.boat
     and awarded.is_discardable == score.is_discardable
     and match awarded.status {
-      :excused => has_sailed_enough(scores, race, settings)
-        and is_average(awarded.points, scores, race, settings)
+      :excused => has_sailed_enough(scores, race, settings) and any average: Points {
+        is_average(average, scores, race, settings)
+          and awarded.points.units == points_earned(average, score.points, settings)
+      }
       :excused_too_few_races =>
         not has_sailed_enough(scores, race, settings) and awarded.points == score.points
       :excused_over_limit =>
@@ -105,14 +112,14 @@ spec fn keeps_limit(awarded: [Score], max_averaged: MaxAveraged?) -> Bool {
 }
 
 // An absence that's over the limit had a worse average than each that earned one, or the same and
-// came later.
+// came later. Added points don't come into it.
 spec fn favors_the_best(awarded: [Score], scores: [Score], settings: AverageSettings) -> Bool {
   every over in 0..awarded.size {
     awarded[over].status is not :excused_over_limit or any missed: Points {
       is_average(missed, scores, over, settings) and every i, score in awarded {
-        score.status is not :excused
-          or score.points < missed
-          or (score.points == missed and i < over)
+        score.status is not :excused or any own: Points {
+          is_average(own, scores, i, settings) and (own < missed or (own == missed and i < over))
+        }
       }
     }
   }
@@ -180,6 +187,9 @@ pub fn award_averages(scores: [Score], settings: AverageSettings) -> List<Score>
   claim every limit: Int {
     if are_within(scores, limit) { are_within(result, limit) }
   }
+
+  // Being excused never costs more than staying away.
+  claim every i, score in scores { result[i].points <= score.points }
 
   averages = List.filled_by(scores.size, i => {
     if scores[i].status is :excused { average_for(scores, i, settings) } else { none }

@@ -40,7 +40,6 @@ spec fn follows_positions(
 ) -> Bool {
   awarded.size == averages.size and every i, score in awarded {
     (score.status is :excused | :excused_over_limit) == (averages[i] is not none)
-      and (score.status is not :excused or averages[i] == score.points)
       and (score.status is :excused)
         == if max_averaged is some(limit) {
           is_among_first(averages, i, limit)
@@ -157,19 +156,17 @@ proof fn positions_favor_the_best(
     if awarded[over].status is :excused_over_limit and averages[over] is some(missed) {
       every i, score in awarded {
         score.status is not :excused
-          or score.points < missed
-          or (score.points == missed and i < over)
+          or (averages[i] is some(own) and (own < missed or (own == missed and i < over)))
       }
     }
   } by {
     if averages[over] is some(missed) {
       prove every i, score in awarded {
         score.status is not :excused
-          or score.points < missed
-          or (score.points == missed and i < over)
+          or (averages[i] is some(own) and (own < missed or (own == missed and i < over)))
       } by {
-        if missed < score.points or (missed == score.points and over < i) {
-          better_comes_first(averages, over, missed, i, score.points)
+        if averages[i] is some(own) and (missed < own or (missed == own and over < i)) {
+          better_comes_first(averages, over, missed, i, own)
         }
       }
     }

@@ -68,7 +68,7 @@ proof fn better_scores_average_less(
   )
 }
 
-// The worst average that was earned, or `floor` if there's none.
+// The worst score that an average earned, or `floor` if there's none.
 spec fn worst_earned(awarded: [Score], floor: Int) -> Int {
   claim every score in awarded { score.status is not :excused or score.points.units <= result }
   claim result == floor
@@ -96,6 +96,29 @@ proof fn savings_add_up(ours: [Score], theirs: [Score], cap: Int, saving: Int) {
   if ours.size > 0 {
     savings_add_up(ours[..ours.size - 1], theirs[..ours.size - 1], cap, saving)
   }
+}
+
+// An absence that's over the limit missed a score no better than any that was earned. The two calls
+// show that a race has only one average.
+proof fn best_scores_are_earned(
+  awarded: [Score],
+  scores: [Score],
+  settings: AverageSettings,
+  over: Int,
+  race: Int,
+) {
+  require are_awarded(awarded, scores, settings), awarded.size == scores.size
+  require 0 <= over < scores.size, awarded[over].status is :excused_over_limit
+  require 0 <= race < scores.size, awarded[race].status is :excused
+
+  claim every missed: Points {
+    if is_average(missed, scores, over, settings) {
+      awarded[race].points.units <= points_earned(missed, scores[race].points, settings)
+    }
+  }
+
+  better_scores_average_less(scores, scores, over, settings)
+  better_scores_average_less(scores, scores, race, settings)
 }
 
 // As many absences earn the average either way. Each of ours that does saves at least what the
@@ -128,6 +151,13 @@ pub proof fn better_scores_are_awarded_less(
         <= discards.capped(their_awards[i], cap) + earned(their_awards[i], saving)
   } by {
     better_scores_average_less(ours, theirs, i, settings)
+    if our_awards[i].status is :excused_over_limit and their_awards[i].status is :excused {
+      prove every race, score in our_awards {
+        if score.status is :excused { score.points <= their_awards[i].points }
+      } by {
+        best_scores_are_earned(our_awards, ours, settings, i, race)
+      }
+    }
   }
 
   prove our_awards.count(score => score.status is :excused | :excused_over_limit)
