@@ -191,6 +191,17 @@ pub fn award_averages(scores: [Score], settings: AverageSettings) -> List<Score>
   // Being excused never costs more than staying away.
   claim every i, score in scores { result[i].points <= score.points }
 
+  // That ceiling holds back only the added points, and never the average.
+  claim every limit: Int {
+    if settings.added_points == 0 and are_within(scores, limit) {
+      every i, score in result {
+        if score.status is :excused and scores[i].points.units == 100 * limit {
+          is_average(score.points, scores, i, settings)
+        }
+      }
+    }
+  }
+
   averages = List.filled_by(scores.size, i => {
     if scores[i].status is :excused { average_for(scores, i, settings) } else { none }
   })

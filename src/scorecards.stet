@@ -135,6 +135,14 @@ pub fn Scorecard.new(sailor: Str, season: [ScoredRace], scoring: Scoring) -> Sco
   spec redressed = redress.apply(as_sailed, race_offers(sailor, season), scoring.excused_absences)
   claim absences.are_awarded(result.scores, redressed, scoring.excused_absences)
 
+  // With no added points, an absence that earns the average scores just that.
+  claim if scoring.excused_absences.added_points == 0 {
+    every i, score in result.scores {
+      score.status is not :excused
+        or absences.is_average(score.points, redressed, i, scoring.excused_absences)
+    }
+  }
+
   // Nothing else goes into a scorecard.
   claim result.scores == absences.award_averages(redressed, scoring.excused_absences)
   claim result.dropped

@@ -1,4 +1,4 @@
-// How a sailor's scorecards compare in two seasons that differ only in redress.
+// How a sailor's scorecards compare in two seasons that differ only in redress, or in added points.
 part of scorecards
 
 proof fn same_scores_as_sailed(sailor: Str, one: [ScoredRace], other: [ScoredRace]) {
@@ -77,4 +77,24 @@ pub proof fn offers_never_raise_a_net(
   }
 
   discards.lower_totals_leave_less(ours.scores, ours.dropped, theirs.scores, theirs.dropped)
+}
+
+pub proof fn added_points_change_no_race_sailed(
+  sailor: Str,
+  season: [ScoredRace],
+  one: Scoring,
+  other: Scoring,
+) {
+  require other.excused_absences == absences.AverageSettings {
+    ..one.excused_absences,
+    added_points: other.excused_absences.added_points,
+  }
+
+  require Scorecard(sailor, season, one) returns _, Scorecard(sailor, season, other) returns _
+
+  claim every i, scored in season {
+    if scored.race.crews.has(sailor) {
+      Scorecard(sailor, season, one).scores[i] == Scorecard(sailor, season, other).scores[i]
+    }
+  }
 }
