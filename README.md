@@ -97,6 +97,11 @@ A series' `scoring` has these settings. A change applies to the whole season.
 | `min_races_sailed` | `1` | With fewer of those races sailed, it scores as an absence (`excused_too_few_races`) |
 | `max_averaged` | `null` | How many absences may earn the average. The rest score as absences (`excused_over_limit`) |
 | `round_to` | `tenth` | Or `hundredth` or `whole`. A half rounds up |
+| `added_points` | `0` | From 0 to 10, with up to two decimal places. It's added to the rounded average, and the sum isn't rounded again |
+
+**An excused absence never costs more than an unexcused one,** so `added_points` stops at that figure,
+and the status is still `excused`. It has no part in which absences earn the average, and isn't added
+to `average` redress.
 
 ## Redress
 
@@ -161,7 +166,11 @@ so rescheduling it can change its handicaps.
   costs more than that.
 - An excused absence earns the correctly rounded average of the sailor's own scores after redress, if
   they've sailed enough races. Under `max_averaged`, just that many earn it, or all of them if there
-  are fewer, and the best go first. The rest cost the same as an unexcused absence.
+  are fewer, and the best averages go first. The rest cost the same as an unexcused absence.
+- One that earns the average scores it plus `added_points`, or what an unexcused absence costs if
+  that's less. With `added_points` at 0, it scores just the average.
+- `added_points` changes no score in a race that the sailor sailed, with or without redress. It may
+  change which scores are dropped.
 - A result with a penalty that isn't discardable is never dropped. Of the others the worst are
   dropped, as many as are due. The total is the sum of the scores, and the net of those that are left.
 
