@@ -1,0 +1,41 @@
+# Reviews
+
+## 2027-01-07, at 540430a
+**No bug found.** All of this was tried on the built server:
+- 500 random seasons of up to 260 edits each, against a new model in exact fractions. They had ties,
+  penalties, each kind of redress, moves, handicap changes and every setting. All scores, ranks,
+  refusals and tiebreaks agreed, as did the scores that the explanations arrive at.
+- The edges of `added_points`, nulls, odd names, leap seconds, the years 0 and 9999, and 120 races
+  that share three starts.
+- A series' routes as a stranger, as a sailor, and with its ids under another series. An officer
+  editing the series, a removed officer, and a deleted account whose name is taken again.
+- Repeats and writes at once, eight kills while busy (none of 1,876 acknowledged writes was lost), two
+  servers on one folder, a linked folder, a data file cut short, and an upgrade from f59c6b2.
+- 500 sailors, 100 boats and 200 races, with redress and ten penalties on every boat in every race.
+  The standings took 0.6 s, and 3.2 s at worst with 20 readers at once.
+
+### For the owner to decide
+1. **More redress can leave a sailor worse off.** With three boats and no discards, Ann scores 1, 3
+   and 3. `average` redress in race 3 makes her net 6. Giving it in race 1 too makes it 7, since her
+   win leaves the average. Rule 11 still holds, as it compares only with no redress at all. Nothing
+   warns the officer. Should a race stay in the average if its own redress didn't help?
+2. **A disqualification in a small race can cost less than an excused absence.** Flo is last of six
+   boats in race 1, and is excused from race 2, which has two boats. She scores 6 there, while a boat
+   that's disqualified from it scores 3. That follows README.md. Should a boat that takes no place
+   be scored by the series' largest race, as an absence is?
+3. **`added_points` stops at what an unexcused absence costs,** which is the open question in
+   NOTES.md. In the ticket's series with `added_points` 2, Cy scores 4 in race 4, where the ticket's
+   words give 4.3. That ties Cy with Di on 11 and wins the tiebreak, so it decides third place.
+4. **Standings can look final while a race is half entered.** If an officer posts each boat's crew and
+   finish in turn, `is_provisional` is false after each finish, and the sailors who aren't entered
+   yet score as absent.
+5. **A copy of the data that's cut short can open without its latest writes.** After a kill, halving
+   the data file left 187 of 300 sailors, and the log reported only 27 torn bytes. After a clean
+   stop, the same cut is refused. That's how Stet's store works (`stet doc wal.open`), but README.md
+   doesn't say how to take a backup.
+6. **Two inputs are accepted that the rules seem to refuse.** "Işık" and "IŞIK" can both be sailors,
+   since Turkish's dotless i isn't matched across cases. `added_points` may be `"1"`, in quotes.
+
+These gaps are decided already, and behave as NOTES.md says: a race with results on paper takes new
+handicaps when it's rescheduled, a sailor who's taken out of a crew sheds its penalty and can be
+excused, and a stranger can make someone a series' only organizer.
