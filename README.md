@@ -150,38 +150,42 @@ so rescheduling it can change its handicaps.
 ## What's proved
 
 **A race**
-- A boat takes a place just when it finished and isn't disqualified, and is placed by its exact
-  corrected time among the boats that do. Penalty points are added to its own score and move nobody.
-  Any other boat scores one more than the boats in the race, and no boat scores more than that.
+- The boats that finished and aren't disqualified are placed by their exact corrected times. Any other
+  boat scores one more than the boats in the race.
+- Penalty points are added to a boat's own score, up to that figure, and move no other boat.
 - A better time earns better points before penalties and redress, tied boats split their places
   exactly, and ties make and lose no points.
 - No race is scored under a handicap that took effect after its start.
-- A move is rescheduled, corrected or refused just as "Moving a race" says. Which error a refusal
-  gets, and that it drops the rest of the request, are only tested.
+- A new start reschedules the race, corrects it or is refused, as "Moving a race" says. Which error a
+  refusal gets, and that the request's other changes aren't saved, are only tested.
 - Nobody is in two boats, or both aboard and excused, in one race.
 
 **A sailor's season**
 - A sailor gets their boat's status, and its points unless its redress improves on them. An unexcused
   absence costs one more than the boats in the largest race that counts. No race, excused or sailed,
   costs more than that.
-- An excused absence earns the correctly rounded average of the sailor's own scores after redress, if
-  they've sailed enough races. Under `max_averaged`, just that many earn it, or all of them if there
-  are fewer, and the best averages go first. The rest cost the same as an unexcused absence.
-- One that earns the average scores it plus `added_points`, or what an unexcused absence costs if
-  that's less. With `added_points` at 0, it scores just the average.
+- An excused absence earns the rounded average of the sailor's own scores after redress, if they've
+  sailed enough races. If more absences qualify than `max_averaged` allows, just that many earn it,
+  and those are the ones with the best averages. Any other costs the same as an unexcused absence.
+- An absence that earns the average scores it plus `added_points`, up to what an unexcused absence
+  costs. With `added_points` at 0, it scores just the average.
 - `added_points` changes no score in a race that the sailor sailed, with or without redress. It may
   change which scores are dropped.
-- A result with a penalty that isn't discardable is never dropped. Of the others the worst are
-  dropped, as many as are due. The total is the sum of the scores, and the net of those that are left.
+- A result with a penalty that isn't discardable is never dropped. That holds while the race counts
+  and the sailor is in that boat's crew, since otherwise the penalty doesn't score for them at all.
+- Of the other results the worst are dropped, as many as are due. The total is the sum of all the
+  scores, and the net is the sum of those that are kept.
 
 **Redress**
 - Each kind is worth what the table in "Redress" says, plus the boat's penalty points. A sailor gets
-  the better of that and their score as sailed, unless the boat is disqualified. A score has `redress`
-  just when it was improved, with its kind and its points as sailed.
+  the better of that and their score as sailed, unless the boat is disqualified.
+- Each score that redress improved shows its kind and the points as sailed, and no other score does.
 - Giving, changing or taking back a boat's redress changes no score of anyone outside its crew.
-- No sailor's net is worse than it would be with no redress at all, under any settings.
-- Those last two compare seasons with the same races in the same order. That redress leaves the same
-  races counting, in that order, is only tested.
+- No sailor's net is worse than it would be with no redress at all, under any settings. But if they
+  already have `average` redress, giving it in another race can make their net worse than it was, by
+  taking a good score out of the average.
+- Those last two proofs assume that redress doesn't change which races count, or their order. That's
+  only tested.
 
 **The standings**
 - They have just the races that count, in order of start, and each sailor once, with the scores, total
@@ -192,23 +196,24 @@ so rescheduling it can change its handicaps.
 
 **Every route**
 - Once a race has started or is settled, no edit to a boat alters its handicap in that race. No edit
-  to the race brings in a change from after its start as sailed, and it can't be deleted unless its
-  series is. The exception is rescheduling a race that isn't settled.
+  to the race gives it a handicap that took effect after its start as sailed, and it can be deleted
+  only with its series. But a race that isn't settled can be rescheduled, as if it were posted anew.
 - A race that has had a finish time stays settled, and keeps its start as sailed. So no handicap change
   that's posted afterwards alters it, whatever is done to it in between.
-- A move that leaves a race 12 hours or more after its start as sailed leaves each of the series' boats
-  the handicap that's in force at the new start. That says nothing of a move by an earlier release.
-- A change is made only by someone whose role allows it, files each row under its own series, and
-  leaves a series an organizer. These and the rules on handicaps are also checked on every change.
+- If a race is moved to 12 hours or more after its start as sailed, each boat has the handicap that's
+  in force at the new start. A race that an earlier release moved may still have older ones.
+- Only someone whose role allows it can change a series. Whatever is stored for a series belongs to
+  that series alone, and it always has an organizer.
 - A series' name, settings, sailors, boats and races can be read only by its own people. The check
   that turns away any other reader gives the same refusal whether or not the series exists.
 
-**Where the proofs stop.** They cover the calls that return, and trust Stet's libraries, such as its
-store and its sign-in. Those about scoring begin at a series' stored races, boats, sailors and settings,
-and end at the record that's sent as the standings' JSON.
+**Where the proofs stop.** They don't show that a request succeeds, since it could still fail or run
+out of time or memory. They trust Stet's libraries, such as its store and its sign-in. The proofs about
+scoring begin at a series' stored races, boats, sailors and settings, and end at the standings, just
+before they're written as JSON.
 
 **Checked at run time,** on every change: that a race's boats and sailors exist, and the quotas on
-series, people, sailors, boats and races.
+series, people, sailors, boats and races. So are the rules under "Every route", apart from the last.
 
 **Only tested**
 - That the routes accept what they should, store what was posted and score it under the series' own
@@ -220,7 +225,8 @@ series, people, sailors, boats and races.
 - That a boat with redress can't be withdrawn, and that redress outlasts other corrections.
 - That an outsider can't list a series' people, or learn anything of it from any other reply. That
   includes the stored reply to a repeated write, which the proofs don't see.
-- That acknowledged writes survive crashes and disk faults.
+- That acknowledged writes survive crashes and simulated disk faults. A data file that's cut short
+  after a crash may still open, without its latest writes.
 
 Generated seasons are posted to the server and then corrected in any order, and after each correction
 the results and standings are compared with a plain model. slow/largest.sh fills a series to its limits,
