@@ -39,3 +39,41 @@
 These gaps are decided already, and behave as NOTES.md says: a race with results on paper takes new
 handicaps when it's rescheduled, a sailor who's taken out of a crew sheds its penalty and can be
 excused, and a stranger can make someone a series' only organizer.
+
+## 2027-01-07, at bb2ac00
+**No bug found.** This looked where the review above didn't, on the built server:
+- 2,000 odd bodies, across every field of the routes that edit a series: nulls, wrong types, huge
+  numbers, control characters and odd times. None got a 5xx, no refusal changed anything, and all
+  229 that were accepted read the same after a kill and after a clean stop.
+- A race in real time, with handicap changes posted every 20 ms as its start passed, and finishes on
+  each side of the five minutes that are allowed.
+- Repeats after a kill, from a new session, after a demotion, and with another body or path. 20,000
+  keys with 126 KB replies from one account, in 300 MB of memory, held up nobody else.
+- Logging out and then a kill. Two organizers deleting their accounts at once, and an account that's
+  deleted while it's being made an organizer. The series always kept one.
+- A data file that can't grow. Writes got 507, reads went on, and nothing acknowledged was lost.
+- Random seasons that were begun on four older releases (7601f7b, 49d9a6e, 4a2213e and 046c530), and
+  upgraded both a release at a time and, from three of them, directly. The only changes were in two
+  races that had been corrected to before a handicap change, which c7246cb rescored on purpose.
+- The largest series with all 500 sailors excused from 199 races, whose standings took 0.2 s. With
+  redress and ten penalties everywhere, the writes that read every race, and deleting the series,
+  each took under 0.4 s. With 60 readers of its standings at once, all got 200, the slowest in 12 s.
+
+### For the owner to decide
+The six points above are still open. These are new:
+1. **A password can't be changed or reset.** If a series' only organizer forgets theirs, then once
+   their sessions end nobody can change its sailors, boats, settings or people, or delete it. If one
+   leaks, the only cure is a new account. README.md doesn't advise having a second organizer.
+2. **A wrong password deletes an account, for ten minutes after logging in.** `DELETE /me` with
+   `{"password": "wrong wrong wrong"}` got 204 from a new session, and 403 from an older one. The
+   code means to need no password then, but neither README.md nor NOTES.md says so. Should one that's
+   sent be checked anyway?
+3. **A tiebreak can name a race that a sailor can't pick out.** Races may share a name. With a "Race 1"
+   on June 6 and another on June 13, the explanation ends "the latest race in which their scores
+   differ, Race 1: 1 against 2", and the standings give neither date. Should they?
+4. **A handicap change that's been overridden still looks due.** Post 1.2 from July 1, and then 1.1
+   from June 1. A race on July 10 has 1.1, as NOTES.md says, but the boat's `changes` list both with
+   no mark, and nothing tells the organizer that July's is canceled.
+5. **A race that's posted by mistake uses up one of the 200 for good.** After an officer posted 198
+   empty ones in a series that had two, its organizer got 409 for a new race. They can be renamed and
+   rescheduled, but not removed. Should a race that nobody was ever entered in be deletable?
