@@ -1,11 +1,7 @@
 # Notes
 
 ## Open questions about the spec
-- **May `added_points` make an excused absence cost more than an unexcused one?** Its ticket says that
-  an absence scores the average plus `added_points`, with no ceiling, but doesn't lift rule 5. So the
-  program stops the sum at what an unexcused absence costs, and the status stays `excused`. With three
-  boats, an average of 3 and 2 added points, it scores 4 and not 5. Otherwise a sailor who's in
-  hospital would do better not to be excused.
+None.
 
 SPEC.md is a brief. Where it's silent, the program follows Appendix A of the Racing Rules of Sailing.
 The owner has decided these:
@@ -27,6 +23,10 @@ The owner has decided these:
   absence.
 - **`average` redress moves with later races under `all_races`,** though they may have newer
   handicaps. Rules 4 and 8 are about a race's own times, places and points, which redress never alters.
+- **`added_points` stops at what an unexcused absence costs,** and the status stays `excused`.
+- **A boat that takes no place is scored by its own race, however small.** So a disqualification in a
+  small race can cost less than an excused absence.
+- **A race can't be deleted,** only abandoned. One that's posted by mistake counts toward the 200.
 
 ## What must always hold
 1. My points follow me, whichever boat I sailed and whoever sailed with me.
@@ -63,8 +63,8 @@ The owner has decided these:
 - A race that an earlier release stored is settled by the results that it holds, and not by a finish
   that was undone back then. One that it left under old handicaps keeps them, until it's rescheduled.
   Sending the start that a race already has isn't a move.
-- A race is abandoned and never deleted. One that doesn't count scores nothing, and nor do its
-  redress and penalties, even those that aren't discardable.
+- A race that doesn't count scores nothing, and nor do its redress and penalties, even those that
+  aren't discardable.
 - Races are in order of start, and then of posting.
 - A penalty falls on the boat's whole crew. A boat that has one can't be withdrawn until it's lifted.
   It may be posted before the start, and stays if the race is postponed.

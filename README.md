@@ -16,6 +16,14 @@ It listens on `HOST` and `PORT` (127.0.0.1:8080), and keeps its data in the fold
 and the quotas let each account store about 8 GB, all of it held in memory. Once that's full, nobody
 can post a result. So control who can reach it, or watch its memory.
 
+It has three other limits to plan for:
+- **A password can't be changed or reset.** Give each series a second organizer, so that it can still
+  be managed if one forgets theirs.
+- **`is_provisional` knows only the boats that are entered.** Enter all of a race's boats before its
+  first finish, or the standings can look final while those crews score as absent.
+- **A copy of the data that's made while the service runs may lack its latest writes,** and still open.
+  Stop the service before copying its data.
+
 This scores a race, using curl and jq:
 
 ```sh
