@@ -27,10 +27,13 @@ fn Regatta.new(handicaps: [Str], hansa_time: Duration) -> Regatta {
   it
 }
 
+fn june(day: Str) -> Moment {
+  time.parse("2026-06-{day}T14:00:00Z") else panic("that's a time")
+}
+
 // `crews` has the names aboard the Sonar, the Martin and the Hansa.
 fn Regatta.sail(edit self, day: Str, crews: [Str]) {
-  at = time.parse("2026-06-{day}T14:00:00Z") else panic("that's a time")
-  race = @club.add_race_at("Race {@races.size + 1}", at)
+  race = @club.add_race_at("Race {@races.size + 1}", june(day))
   for i, (boat, elapsed) in [("Sonar", 40m), ("Martin", 45m), ("Hansa", @hansa_time)] {
     @club.sail(race, @ids[boat], crews[i].words().map(name => @ids[name]), elapsed)
   }
@@ -329,6 +332,55 @@ test "an average includes the other kinds of redress, and is rounded before a pe
     expect it.explanation("Cy", 3)
       == "The scores that were averaged have a sum of 2.7 over 2 races. To the nearest tenth, "
         + "that's an average of 1.4 points. Adding 0.25 penalty points makes 1.65."
+  })
+}
+
+// Ann always sails the Sonar, Bo the Martin and Cy the Hansa. Ann wins the first of three races,
+// and is last in the others.
+fn with_own_boats(scene: fn(edit Regatta)) {
+  scenarios.run(main.main, () => {
+    var it = Regatta(["1", "1", "1"], hansa_time: 50m)
+    expect it.club.delete("/sailors/{it.ids["Di"]}").status() == 204
+    it.set_scoring(`{"discards_after":[]}`)
+    for (day, sonar_time) in [("06", 40m), ("13", 55m), ("20", 55m)] {
+      race = it.club.add_race_at("Race {it.races.size + 1}", june(day))
+      it.club.sail(race, it.ids["Sonar"], [it.ids["Ann"]], sonar_time)
+      it.club.sail(race, it.ids["Martin"], [it.ids["Bo"]], 45m)
+      it.club.sail(race, it.ids["Hansa"], [it.ids["Cy"]], it.hansa_time)
+      it.races.push(race)
+    }
+
+    scene(edit it)
+  })
+}
+
+test "a win stays in an average when it's given `average` redress too" {
+  with_own_boats(it => {
+    it.give(3, "Sonar", average)
+    expect it.card("Ann") == "1, 3, 2 by average from 3 = 6" and it.nets() == "Bo 4, Ann 6, Cy 7"
+    expect it.explanation("Ann", 3).contains("a sum of 4 over 2 races.")
+    before = it.standings()
+
+    it.give(1, "Sonar", average)
+    expect it.nets() == "Bo 4, Ann 6, Cy 7"
+    expect it.standings() == before
+    it.set("average_of", `"earlier_races"`)
+    expect it.standings() == before
+  })
+}
+
+test "with `average` redress in every race, each gets the best of the others" {
+  with_own_boats(it => {
+    for race in [2, 3] { it.give(race, "Sonar", average) }
+    before = it.standings()
+
+    it.give(1, "Sonar", average)
+    expect it.card("Ann") == "1, 1 by average from 3, 1 by average from 3 = 3"
+    for race in [2, 3] {
+      expect it.explanation("Ann", race).contains("a sum of 1 over 1 race.")
+    }
+
+    expect it.standings() == before
   })
 }
 
