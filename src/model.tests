@@ -197,22 +197,19 @@ test "redress changes no score outside its crew, and makes nobody's net worse" (
   scenarios.run(main.main, () => {
     club = Club("olga")
     season = post_season(club, days, plan)
-    var shown: List<List<Line>> = [shown_lines(club, season)]
+    var given = shown_lines(club, season)
     for heat in season.heats {
       for boat, run in heat.runs {
         if run.redress is none { continue }
         expect club.delete("/races/{heat.id}/boats/{season.fleet[boat]}/redress").status() == 200
-        lines = shown_lines(club, season)
+        without = shown_lines(club, season)
         for sailor, berth in heat.berths {
-          expect berth == boat or lines[sailor].scores == shown[shown.size - 1][sailor].scores
+          expect berth == boat or given[sailor].scores == without[sailor].scores
+          expect given[sailor].net <= without[sailor].net
         }
 
-        shown.push(lines)
+        given = without
       }
-    }
-
-    for sailor, without in shown[shown.size - 1] {
-      expect shown.all(lines => lines[sailor].net <= without.net)
     }
   })
 }

@@ -44,6 +44,9 @@ pub spec fn is_no_worse(score: Score, than: Score) -> Bool {
     and score.is_discardable == than.is_discardable
 }
 
+// Whether `offer` is the same as the one before it, if there was one.
+pub spec fn keeps(offer: Offer, before: Offer) -> Bool { before is :nothing or offer == before }
+
 spec fn is_averaged(scores: [Score], offers: [Offer], race: Int) -> Bool {
   scores.get(race) is some(score)
     and score.boat is not none

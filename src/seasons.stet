@@ -2,6 +2,7 @@
 import ./boats { Boat }
 import ./races { BoatId, Race, Redress, SailorId }
 import ./ranking { Contender, Line }
+import ./redress
 import ./results { ScoredRace }
 import ./scorecards { Scorecard }
 import ./scoring { Scoring }
@@ -90,27 +91,33 @@ pub proof fn redress_changes_no_score_outside_its_crew(
   scorecards.same_offers_same_card(sailor, one, other, scoring)
 }
 
+// In each race, the sailor's boat had no redress before, or else has the same as it had.
 pub proof fn redress_makes_no_net_worse(
   sailor: Str,
   given: [ListedRace],
-  without: [ListedRace],
+  before: [ListedRace],
   fleet: Map<BoatId, Boat>,
   scoring: Scoring,
 ) {
-  require are_sailed_alike(given, without)
-  require every race in without { redress_of(sailor, race.value) is none }
+  require are_sailed_alike(given, before)
+  require every i, race in before {
+    redress_of(sailor, race.value) is none
+      or redress_of(sailor, race.value) == redress_of(sailor, given[i].value)
+  }
+
   require Scorecard(sailor, score(given, fleet), scoring) returns _
-  require Scorecard(sailor, score(without, fleet), scoring) returns _
+  require Scorecard(sailor, score(before, fleet), scoring) returns _
 
   claim Scorecard(sailor, score(given, fleet), scoring).net
-    <= Scorecard(sailor, score(without, fleet), scoring).net
+    <= Scorecard(sailor, score(before, fleet), scoring).net
 
   spec one = score(given, fleet)
-  spec other = score(without, fleet)
+  spec other = score(before, fleet)
   prove every i in 0..one.size {
-    results.are_scored_alike(one[i], other[i]) and scorecards.offer_to(sailor, other[i]) is :nothing
+    results.are_scored_alike(one[i], other[i])
+      and redress.keeps(scorecards.offer_to(sailor, one[i]), scorecards.offer_to(sailor, other[i]))
   } by {
-    results.redress_moves_no_boat(given[i].value, without[i].value, fleet)
+    results.redress_moves_no_boat(given[i].value, before[i].value, fleet)
   }
 
   scorecards.offers_never_raise_a_net(sailor, one, other, scoring)

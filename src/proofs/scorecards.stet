@@ -38,7 +38,8 @@ pub proof fn offers_never_raise_a_net(
 ) {
   require one.size == other.size
   require every i, scored in one {
-    results.are_scored_alike(scored, other[i]) and offer_to(sailor, other[i]) is :nothing
+    results.are_scored_alike(scored, other[i])
+      and redress.keeps(offer_to(sailor, scored), offer_to(sailor, other[i]))
   }
 
   require Scorecard(sailor, one, scoring) returns _, Scorecard(sailor, other, scoring) returns _
@@ -52,16 +53,16 @@ pub proof fn offers_never_raise_a_net(
   spec settings = scoring.excused_absences
   spec as_sailed = race_scores(sailor, one, absence)
   spec redressed = redress.apply(as_sailed, race_offers(sailor, one), settings)
-  spec unaided = redress.apply(
+  spec before = redress.apply(
     race_scores(sailor, other, absence_points(other)),
     race_offers(sailor, other),
     settings,
   )
   prove absences.are_awarded(ours.scores, redressed, settings)
-  prove absences.are_awarded(theirs.scores, unaided, settings)
-  prove unaided.size == as_sailed.size and every i, score in as_sailed { unaided[i] == score }
+  prove absences.are_awarded(theirs.scores, before, settings)
+  prove before.size == as_sailed.size
   prove redressed.size == as_sailed.size
-    and every i, score in redressed { redress.is_no_worse(score, unaided[i]) }
+    and every i, score in redressed { redress.is_no_worse(score, before[i]) }
   prove every score in theirs.scores { score.points >= 0 }
   prove every score in as_sailed { score.status is not :excused_over_limit }
   prove every i, score in as_sailed {
@@ -72,7 +73,7 @@ pub proof fn offers_never_raise_a_net(
     discards.capped_total(ours.scores, cap) <= discards.capped_total(theirs.scores, cap)
   } by {
     absences.better_scores_are_awarded_less(
-      ours.scores, redressed, theirs.scores, unaided, settings, absence, cap,
+      ours.scores, redressed, theirs.scores, before, settings, absence, cap,
     )
   }
 
