@@ -18,9 +18,9 @@ The owner has decided these:
 - **Standings aren't public.** They show who was excused, which may hint at someone's health, so only
   the people whom an organizer adds can read them. No reason for an absence is stored.
 - **Anyone may sign up and create series,** though one account can then fill the service's memory.
-- **A race in which a disqualified boat has `average` redress is left out of its crew's other redress
-  averages.** The disqualification still scores in full, and goes into the average for an excused
-  absence.
+- **A disqualification in a race with `average` redress goes into its crew's other redress averages
+  if it helps them,** as any such race does. It still scores in full, and goes into the average for an
+  excused absence.
 - **`average` redress moves with later races under `all_races`,** though they may have newer
   handicaps. Rules 4 and 8 are about a race's own times, places and points, which redress never alters.
 - **`added_points` stops at what an unexcused absence costs,** and the status stays `excused`.
@@ -44,7 +44,8 @@ The owner has decided these:
 9. No move leaves a race starting 12 hours or more after its start as sailed, under a handicap that
    was no longer in force by then.
 10. Giving, changing or taking back a boat's redress changes no score of anyone outside its crew.
-11. My net is never worse than it would be if the series had no redress at all.
+11. Giving redress to a boat that has none in that race never makes my net worse than it was. So it's
+    never worse than it would be if the series had no redress at all.
 12. With `added_points` at 0, every score and rank is as it was before there was such a setting.
 13. `added_points` never changes my points in a race that I sailed, with or without redress.
 

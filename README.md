@@ -121,8 +121,11 @@ isn't a result. It may be given before the start, and doesn't settle a race or m
 |-|-|
 | `points` | `points`, from 1 to 1,000, with up to two decimal places |
 | `time` | The place points for finishing `seconds` sooner (1 to 86,400), against the other boats' real times. Nothing, unless the boat finished with a longer elapsed time than that |
-| `average` | Their own average of the races that they sailed, under `average_of` and `round_to`. It includes penalties, dropped results and the other two kinds. It leaves out absences, and every race in which their boat has `average` redress. Nothing, if that leaves no race |
+| `average` | Their own average of the races that they sailed, under `average_of` and `round_to`. It includes penalties, dropped results and the other two kinds. It leaves out absences and the race itself. Nothing, if that leaves no race |
 
+- An average begins with the races in which the sailor's boat has no `average` redress. Their other
+  races that have it are then taken at their scores as sailed, best first, even a disqualification.
+  Each is added while it's lower than the unrounded average so far, or there's no race so far.
 - The boat's penalty points are added, and each sailor gets that or their score as sailed, whichever
   is better. Redress does nothing while the boat is disqualified.
 - No other boat moves, so two may both score 1.

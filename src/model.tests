@@ -184,6 +184,19 @@ test "the standings agree with a plain model" (days: Days, plan: Plan) with scen
   })
 }
 
+test "so do they when most boats have `average` redress" (days: [Day; 5], plan: Plan)
+    with scenarios {
+  var averaged = copy days
+  for edit day in averaged {
+    for edit run in day.runs { run.redress = run.redress else :average }
+  }
+
+  scenarios.run(main.main, () => {
+    club = Club("olga")
+    compare(club, post_season(club, averaged, plan))
+  })
+}
+
 fn shown_lines(club: Club, season: Season) -> List<Line> {
   lines = json.decode<Standings>(club.get("/standings").body).standings
   season.sailors.filter_map(id => lines.first_where(line => line.sailor.id == id))

@@ -164,12 +164,19 @@ fn Heat.time_redress(self, boat: Int, seconds: Int) -> (Int, Text)? {
 }
 
 fn average_redress(heats: [Heat], sailor: Int, race: Int, plan: Plan) -> (Int, Text)? {
-  var points = List<Int>()
+  var points = List<Int>(), others = List<Int>()
   for i, heat in heats {
     if plan.only_earlier and i >= race { break }
-    if heat.runs.get(heat.berths[sailor]) is some(run) and run.redress != :average {
+    run = heat.runs.get(heat.berths[sailor]) else continue
+    if run.redress != :average {
       points.push(after_redress(heats, sailor, i, plan).0)
+    } else if i != race {
+      others.push(heat.points(heat.berths[sailor]))
     }
+  }
+
+  for other in others.sorted() {
+    if points.is_empty() or other * points.size < points.sum() { points.push(other) }
   }
 
   mean = try rounded_mean(points, plan)

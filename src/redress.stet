@@ -1,5 +1,5 @@
 // What redress is worth to a sailor. It's kept apart from a race's results, and so moves no boat.
-import ./absences { AverageSettings, Rounding }
+import ./absences { AverageSettings, Basis, Rounding }
 import ./places { Points, Seconds }
 import ./scorecards { Score }
 
@@ -47,28 +47,73 @@ pub spec fn is_no_worse(score: Score, than: Score) -> Bool {
 // Whether `offer` is the same as the one before it, if there was one.
 pub spec fn keeps(offer: Offer, before: Offer) -> Bool { before is :nothing or offer == before }
 
-spec fn is_averaged(scores: [Score], offers: [Offer], race: Int) -> Bool {
-  scores.get(race) is some(score)
+spec fn is_always_averaged(scores: [Score], offers: [Offer], other: Int) -> Bool {
+  scores.get(other) is some(score)
     and score.boat is not none
-    and offers.get(race) is not some(:average(_))
+    and offers.get(other) is not some(:average(_))
 }
 
-spec fn points_averaged(scores: [Score], offers: [Offer], race: Int) -> Int {
-  sailed = scores.get(race) else return 0
-  if not is_averaged(scores, offers, race) { return 0 }
-  if offers.get(race) is some(:award(award)) {
+// The sailor's other races with `average` redress go into the average for `race` only if they help.
+spec fn may_be_averaged(scores: [Score], offers: [Offer], race: Int, other: Int) -> Bool {
+  other != race
+    and scores.get(other) is some(score)
+    and score.boat is not none
+    and offers.get(other) is some(:average(_))
+}
+
+spec fn points_averaged(scores: [Score], offers: [Offer], other: Int) -> Int {
+  sailed = scores.get(other) else return 0
+  if offers.get(other) is some(:award(award)) {
     best_points(sailed, award.points.units + award.penalty.units)
   } else {
     sailed.points.units
   }
 }
 
-spec fn is_average(award: Award, sum: Int, races: Int, round_to: Rounding) -> Bool {
+// Adding scores best first, while each is lower than the average so far, adds just those that are
+// lower than the final average.
+spec fn is_averaged(tally: Tally, scores: [Score], offers: [Offer], race: Int, other: Int) -> Bool {
+  is_always_averaged(scores, offers, other)
+    or (may_be_averaged(scores, offers, race, other)
+      and is_below(points_averaged(scores, offers, other), tally))
+}
+
+spec fn is_below(points: Int, tally: Tally) -> Bool { points * tally.races < tally.sum }
+
+// Whether `tally` is what's averaged for `race`, out of the races before `end`. If there's no race
+// to begin with, it's the best of those that may be averaged.
+spec fn is_tally(tally: Tally, scores: [Score], offers: [Offer], race: Int, end: Int) -> Bool {
+  basis = range_list(0, end)
+  if basis.any(i => is_always_averaged(scores, offers, i)) {
+    tally.races == basis.count(i => is_averaged(tally, scores, offers, race, i))
+      and tally.sum == basis.sum(i => {
+        if is_averaged(tally, scores, offers, race, i) {
+          points_averaged(scores, offers, i)
+        } else {
+          0
+        }
+      })
+  } else if basis.any(i => may_be_averaged(scores, offers, race, i)) {
+    tally.races == 1
+      and any i in 0..end {
+        may_be_averaged(scores, offers, race, i) and tally.sum == points_averaged(scores, offers, i)
+      }
+      and every i in 0..end {
+        if may_be_averaged(scores, offers, race, i) {
+          tally.sum <= points_averaged(scores, offers, i)
+        }
+      }
+  } else {
+    tally.races == 0
+  }
+}
+
+spec fn is_average(award: Award, tally: Tally, round_to: Rounding) -> Bool {
   award.grounds is :average(shown_sum, shown_races, shown_rounding)
-    and shown_sum.units == sum
-    and shown_races == races
+    and shown_sum.units == tally.sum
+    and shown_races == tally.races
     and shown_rounding == round_to
-    and absences.is_nearest(award.points.units, sum, races, round_to.hundredths)
+    and absences.is_nearest(award.points.units, tally.sum, tally.races, round_to.hundredths)
 }
 
 // Whether `score` is what redress makes of the sailor's score in the race at index `race`.
@@ -86,14 +131,18 @@ pub spec fn is_redressed(
     :nothing => score == sailed
     :award(award) => is_better_of(score, sailed, award)
     :average(penalty) => {
-      basis = range_list(0, if settings.average_of is :earlier_races { race } else { scores.size })
-      races = basis.count(i => is_averaged(scores, offers, i))
-      sum = basis.sum(i => points_averaged(scores, offers, i))
-      if races == 0 { return score == sailed }
-      any award: Award {
-        is_average(award, sum, races, settings.round_to)
-          and award.penalty == penalty
-          and is_better_of(score, sailed, award)
+      end = if settings.average_of is :earlier_races { race } else { scores.size }
+      any tally: Tally {
+        is_tally(tally, scores, offers, race, end)
+          and if tally.races == 0 {
+            score == sailed
+          } else {
+            any award: Award {
+              is_average(award, tally, settings.round_to)
+                and award.penalty == penalty
+                and is_better_of(score, sailed, award)
+            }
+          }
       }
     }
   }
@@ -107,33 +156,58 @@ fn better_of(sailed: Score, award: Award) -> Score {
   Score { ..sailed, points, redress: Improvement { award, points_as_sailed: sailed.points } }
 }
 
-// `points` has what each of the sailor's races adds to their average, or none if it's left out.
-fn average_for(
-  points: [Points?],
-  race: Size,
-  penalty: Points,
-  settings: AverageSettings,
-) -> Award? {
-  require race <= points.size
+// The scores that go into an average. `sum` is in hundredths.
+data Tally { sum: Int, races: Int }
 
-  spec due = points[..if settings.average_of is :earlier_races { race } else { points.size }]
-  spec count = due.count(score => score is not none)
-  claim (result is none) == (count == 0)
-  claim if result is some(award) {
-    is_average(award, due.sum(score => score?.units else 0), count, settings.round_to)
-      and award.penalty == penalty
+// Begins with `always`, and adds each of `best_first` while it's lower than the average so far.
+fn lowest_tally(always: [Points?], best_first: [Points]) -> Tally {
+  var tally = Tally {
+    sum: always.sum(points => points?.units else 0),
+    races: always.count(points => points is not none),
   }
 
-  basis = if settings.average_of is :earlier_races { points[..race] } else { points }
-  races = basis.count(score => score is not none)
-  if races == 0 { return none }
-  sum = basis.sum(score => score?.units else 0)
-  average = Points.units(absences.rounded_average(sum, races, settings.round_to.hundredths))
-  Award { grounds: :average(Points.units(sum), races, settings.round_to), points: average, penalty }
+  for points in best_first {
+    if tally.races > 0 and points.units * tally.races >= tally.sum { break }
+    tally = Tally { sum: tally.sum + points.units, races: tally.races + 1 }
+  }
+
+  tally
 }
 
-// Takes a sailor's scores as sailed, and what they're offered in each of those races. An average
-// includes the other kinds of redress, so those go first.
+// Has a tally for each race with `average` redress.
+fn tallies(scores: [Score], offers: [Offer], average_of: Basis) -> List<Tally?> {
+  require offers.size == scores.size
+
+  always: List<Points?> = List.filled_by(scores.size, i => {
+    if scores[i].boat is none { return none }
+    match offers[i] {
+      :nothing => scores[i].points
+      :award(award) => better_of(scores[i], award).points
+      :average(_) => none
+    }
+  })
+
+  best_first = List
+    .filled_by(scores.size, i => i)
+    .filter(i => scores[i].boat is not none and offers[i] is :average(_))
+    .sorted_by(i => scores[i].points)
+
+  List.filled_by(scores.size, race => {
+    if offers[race] is not :average(_) { return none }
+    end = if average_of is :earlier_races { race } else { scores.size }
+    others = best_first.filter(i => i < end and i != race).map(i => scores[i].points)
+    lowest_tally(always[..end], others)
+  })
+}
+
+fn average_award(tally: Tally, penalty: Points, round_to: Rounding) -> Award {
+  claim is_average(result, tally, round_to) and result.penalty == penalty
+
+  points = Points.units(absences.rounded_average(tally.sum, tally.races, round_to.hundredths))
+  Award { grounds: :average(Points.units(tally.sum), tally.races, round_to), points, penalty }
+}
+
+// Takes a sailor's scores as sailed, and what they're offered in each of those races.
 pub fn apply(scores: [Score], offers: [Offer], settings: AverageSettings) -> List<Score> {
   require offers.size == scores.size
 
@@ -146,20 +220,11 @@ pub fn apply(scores: [Score], offers: [Offer], settings: AverageSettings) -> Lis
       and (result[i] == sailed or (offers[i] is not :nothing and result[i].points >= 1))
   }
 
-  awarded = List.filled_by(scores.size, i => {
-    if offers[i] is :award(award) { better_of(scores[i], award) } else { scores[i] }
-  })
-
-  averaged: List<Points?> = List.filled_by(scores.size, i => {
-    if scores[i].boat is none or offers[i] is :average(_) { none } else { awarded[i].points }
-  })
-
-  List.filled_by(scores.size, i => {
-    if offers[i] is :average(penalty)
-        and average_for(averaged, i, penalty, settings) is some(award) {
-      better_of(scores[i], award)
-    } else {
-      awarded[i]
-    }
+  averaged = tallies(scores, offers, settings.average_of)
+  List.filled_by(scores.size, i => match offers[i] {
+    :award(award) => better_of(scores[i], award)
+    :average(penalty) if averaged[i] is some(tally) and tally.races > 0 =>
+      better_of(scores[i], average_award(tally, penalty, settings.round_to))
+    :average(_) | :nothing => scores[i]
   })
 }

@@ -295,7 +295,7 @@ test "redress goes into an excused absence's average, and isn't held to its limi
   })
 }
 
-test "an average leaves out every race with that kind of redress, whether or not it helped" {
+test "an average leaves out another race with that kind of redress, if it wouldn't help" {
   with_regatta(it => {
     it.give(2, "Martin", average)
     it.give(3, "Hansa", average)
