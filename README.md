@@ -188,13 +188,13 @@ so rescheduling it can change its handicaps.
   scores, and the net is the sum of those that are kept.
 
 **Redress**
-- Each kind is worth what the table in "Redress" says, plus the boat's penalty points. A sailor gets
+- Each kind is worth what "Redress" says above, plus the boat's penalty points. A sailor gets
   the better of that and their score as sailed, unless the boat is disqualified.
 - Each score that redress improved shows its kind and the points as sailed, and no other score does.
 - Giving, changing or taking back a boat's redress changes no score of anyone outside its crew.
-- No sailor's net is worse than it would be with no redress at all, under any settings. But if they
-  already have `average` redress, giving it in another race can make their net worse than it was, by
-  taking a good score out of the average.
+- Giving redress to a boat that has none in that race makes no sailor's net worse than it was, under
+  any settings. So no net is worse than it would be with no redress at all. Replacing a boat's redress
+  can make one worse, since the new one may be worth less.
 - Those last two proofs assume that redress doesn't change which races count, or their order. That's
   only tested.
 

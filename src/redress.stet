@@ -1,4 +1,6 @@
 // What redress is worth to a sailor. It's kept apart from a race's results, and so moves no boat.
+part proofs/redress
+
 import ./absences { AverageSettings, Basis, Rounding }
 import ./places { Points, Seconds }
 import ./scorecards { Score }
@@ -53,12 +55,15 @@ spec fn is_always_averaged(scores: [Score], offers: [Offer], other: Int) -> Bool
     and offers.get(other) is not some(:average(_))
 }
 
-// The sailor's other races with `average` redress go into the average for `race` only if they help.
-spec fn may_be_averaged(scores: [Score], offers: [Offer], race: Int, other: Int) -> Bool {
-  other != race
-    and scores.get(other) is some(score)
+spec fn has_average(scores: [Score], offers: [Offer], other: Int) -> Bool {
+  scores.get(other) is some(score)
     and score.boat is not none
     and offers.get(other) is some(:average(_))
+}
+
+// The sailor's other races with `average` redress go into the average for `race` only if they help.
+spec fn may_be_averaged(scores: [Score], offers: [Offer], race: Int, other: Int) -> Bool {
+  other != race and has_average(scores, offers, other)
 }
 
 spec fn points_averaged(scores: [Score], offers: [Offer], other: Int) -> Int {
@@ -161,22 +166,44 @@ data Tally { sum: Int, races: Int }
 
 // Begins with `always`, and adds each of `best_first` while it's lower than the average so far.
 fn lowest_tally(always: [Points?], best_first: [Points]) -> Tally {
+  proved require is_best_first(best_first)
+
+  claim is_lowest(result, always, best_first)
+
   var tally = Tally {
     sum: always.sum(points => points?.units else 0),
     races: always.count(points => points is not none),
   }
 
-  for points in best_first {
+  spec begun = tally
+  for at, points in best_first {
+    invariant has_added(tally, begun, best_first, at)
+
     if tally.races > 0 and points.units * tally.races >= tally.sum { break }
     tally = Tally { sum: tally.sum + points.units, races: tally.races + 1 }
   }
 
+  proof stops_at_the_lowest(tally, begun, always, best_first)
   tally
 }
 
 // Has a tally for each race with `average` redress.
 fn tallies(scores: [Score], offers: [Offer], average_of: Basis) -> List<Tally?> {
   require offers.size == scores.size
+
+  claim result.size == scores.size
+  claim every race, offer in offers {
+    if offer is :average(_) {
+      result[race] is some(tally)
+        and is_tally(
+          tally,
+          scores,
+          offers,
+          race,
+          if average_of is :earlier_races { race } else { scores.size },
+        )
+    }
+  }
 
   always: List<Points?> = List.filled_by(scores.size, i => {
     if scores[i].boat is none { return none }
@@ -196,7 +223,9 @@ fn tallies(scores: [Score], offers: [Offer], average_of: Basis) -> List<Tally?> 
     if offers[race] is not :average(_) { return none }
     end = if average_of is :earlier_races { race } else { scores.size }
     others = best_first.filter(i => i < end and i != race).map(i => scores[i].points)
-    lowest_tally(always[..end], others)
+    tally = lowest_tally(always[..end], others)
+    proof lowest_is_the_tally(tally, always, best_first, others, scores, offers, race, end)
+    tally
   })
 }
 

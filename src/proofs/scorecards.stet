@@ -62,11 +62,23 @@ pub proof fn offers_never_raise_a_net(
   prove absences.are_awarded(theirs.scores, before, settings)
   prove before.size == as_sailed.size
   prove redressed.size == as_sailed.size
-    and every i, score in redressed { redress.is_no_worse(score, before[i]) }
+  prove every i, score in redressed { redress.is_no_worse(score, before[i]) } by {
+    redress.more_offers_never_raise_a_score(
+      score,
+      before[i],
+      as_sailed,
+      race_offers(sailor, one),
+      race_offers(sailor, other),
+      i,
+      settings,
+    )
+  }
+
   prove every score in theirs.scores { score.points >= 0 }
   prove every score in as_sailed { score.status is not :excused_over_limit }
   prove every i, score in as_sailed {
-    score.status is not :excused or (score.boat is none and redressed[i] == score)
+    score.status is not :excused
+      or (score.boat is none and redressed[i] == score and before[i] == score)
   }
 
   prove every cap: Int {
