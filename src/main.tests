@@ -26,6 +26,21 @@ test "an old session needs the password to delete the account" with scenarios {
   })
 }
 
+test "so does a new session" with scenarios {
+  with_server(() => {
+    ann = sign_up("ann")
+    for body in [`{"password":"wrong wrong wrong"}`, `{"password":""}`, "\{}"] {
+      reply = ann.call("DELETE", "/me", body)
+      expect reply.status() == 403 and reply.text_at("error") == "bad_password"
+    }
+
+    expect refusal(ann.delete("/me")) == "403 bad_password"
+    expect ann.get("/series").status() == 200
+    expect ann.call("DELETE", "/me", `{"password":"ann password"}`).status() == 204
+    expect ann.get("/series").status() == 401
+  })
+}
+
 test "a series is seen by its people, and changed by its organizers" with scenarios {
   with_server(() => {
     club = Club("olga")
