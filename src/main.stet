@@ -28,6 +28,11 @@ claim never uses private_rows.read_as except [
   state.State.rules,
 ]
 
+// No account is deleted unless that same request has given its password.
+claim before members.remove_account(_, id, _, _) inside accounts.leave {
+  any members.confirm_password(_, caller, _, _) returned _ { caller.id == id }
+}
+
 fn add_routes(edit router: http.Router<Text>) {
   accounts.add_routes(edit router)
   series.add_routes(edit router)
