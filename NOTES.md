@@ -48,6 +48,7 @@ The owner has decided these:
     never worse than it would be if the series had no redress at all.
 12. With `added_points` at 0, every score and rank is as it was before there was such a setting.
 13. `added_points` never changes my points in a race that I sailed, with or without redress.
+14. No account is deleted without its password.
 
 ## Other rules that a user would notice
 - A race is sailed once its start has passed, or if it's settled (README.md, "Moving a race"). A
@@ -87,6 +88,8 @@ The owner has decided these:
   in inner spaces or invisible characters count as different. Neither can be deleted while a race
   names them.
 - Anyone may leave a series, but its only organizer can't leave, step down or delete their account.
+- Deleting an account with a wrong or missing password gets 403 `bad_password`, however new the
+  session is. After five wrong ones it can be tried once in 30 seconds, and sooner may get 429.
 - Quotas: 100 series created by an account; 1,000 people, 500 sailors, 100 boats and 200 races in a
   series; 500 changes to a handicap; 10 penalties for a boat in a race; 200 bytes in a name or reason.
   A handicap is 0.001 to 100, and a penalty is 0.01 to 1,000 points.

@@ -57,7 +57,7 @@ and organizers change anything. The sailors who are scored are a separate list, 
 | Route | Body, with `?` on optional fields |
 |-|-|
 | `POST /join`, `POST /login` | `name`, `password`. The reply has the bearer `token` |
-| `POST /logout`, `DELETE /me`, `GET /healthz` | `password?`, to delete an account |
+| `POST /logout`, `DELETE /me`, `GET /healthz` | `password`, to delete an account |
 | `GET`, `POST /series` | `name`, `scoring?` |
 | `GET`, `PATCH`, `DELETE /series/ID` | `name?`, `scoring?` |
 | **Under /series/ID** | |
@@ -215,6 +215,7 @@ so rescheduling it can change its handicaps.
   in force at the new start. A race that an earlier release moved may still have older ones.
 - Only someone whose role allows it can change a series. Whatever is stored for a series belongs to
   that series alone, and it always has an organizer.
+- No account is deleted unless the same request has passed the check of its password.
 - A series' name, settings, sailors, boats and races can be read only by its own people. The check
   that turns away any other reader gives the same refusal whether or not the series exists.
 
@@ -224,7 +225,7 @@ scoring begin at a series' stored races, boats, sailors and settings, and end at
 before they're written as JSON.
 
 **Checked at run time,** on every change: that a race's boats and sailors exist, and the quotas on
-series, people, sailors, boats and races. So are the rules under "Every route", apart from the last.
+series, people, sailors, boats and races. So are the rules under "Every route", apart from the last two.
 
 **Only tested**
 - That the routes accept what they should, store what was posted and score it under the series' own

@@ -3,13 +3,18 @@ import json
 import time
 import server/scenarios { Reply, TestClient, anonymous, as_user }
 
+// Everyone has the same password, so that a search can replay one member's `leave` as another.
 pub fn sign_up(name: Str) -> TestClient {
-  as_user(name).with_login(anonymous().post("/join", "name={name}&password={name}+password", :form))
+  as_user(name).with_login(anonymous().post("/join", "name={name}&password=a+long+password", :form))
 }
 
 pub fn log_in(name: Str) -> TestClient {
   as_user(name)
-    .with_login(anonymous().post("/login", "name={name}&password={name}+password", :form))
+    .with_login(anonymous().post("/login", "name={name}&password=a+long+password", :form))
+}
+
+pub fn leave(member: TestClient) -> Reply {
+  member.call("DELETE", "/me", `{"password":"a long password"}`)
 }
 
 // A new series, with its organizer. `path` is the series' own.

@@ -4,7 +4,7 @@ import server/access_test { Customer }
 import server/request_search
 import server/scenarios { Reply, anonymous, day, kill, start, wait }
 import server/two_worlds
-import ./club { Club, PostedRace, noon, refusal, sign_up }
+import ./club { Club, PostedRace, leave, noon, refusal, sign_up }
 
 fn with_server(scenario: fn()) { scenarios.run(main, scenario) }
 
@@ -22,7 +22,7 @@ test "an old session needs the password to delete the account" with scenarios {
     ann = sign_up("ann")
     wait(day)
     expect ann.delete("/me").status() == 403
-    expect ann.call("DELETE", "/me", `{"password":"ann password"}`).status() == 204
+    expect leave(ann).status() == 204
   })
 }
 
@@ -36,7 +36,7 @@ test "so does a new session" with scenarios {
 
     expect refusal(ann.delete("/me")) == "403 bad_password"
     expect ann.get("/series").status() == 200
-    expect ann.call("DELETE", "/me", `{"password":"ann password"}`).status() == 204
+    expect leave(ann).status() == 204
     expect ann.get("/series").status() == 401
   })
 }
@@ -100,10 +100,10 @@ test "the only organizer has to hand over before leaving" with scenarios {
   with_server(() => {
     club = Club("olga")
     expect refusal(club.set_role("olga", "sailor")) == "409 last_organizer"
-    expect refusal(club.organizer.delete("/me")) == "409 last_organizer"
+    expect refusal(leave(club.organizer)) == "409 last_organizer"
 
     (pat, _) = club.add_person("pat", "organizer")
-    expect club.organizer.delete("/me").status() == 204
+    expect leave(club.organizer).status() == 204
     expect pat.get("{club.path}/people").int_at("people.size") == 1
   })
 }
@@ -112,8 +112,7 @@ test "when both organizers leave at once, one has to stay" with scenarios {
   with_server(() => {
     club = Club("olga")
     organizers = [club.organizer, club.add_person("pat", "organizer").0]
-    statuses =
-      simulate(only: [], () => tasks.map_index(2, i => organizers[i].delete("/me").status()))
+    statuses = simulate(only: [], () => tasks.map_index(2, i => leave(organizers[i]).status()))
     expect statuses.sorted() == [204, 409]
   })
 }
@@ -393,6 +392,7 @@ fn set_up_customer(name: Str) -> Customer {
     `{"kind":"time","seconds":60,"reason":"Rule 62"}`,
   )
   _ = club.put("{race.path}/excused/{club.add_sailor("{name} absentee")}", "")
+  _ = leave(club.add_person("{name}-gone", "sailor").0)
   Customer {
     people: [club.organizer, officer, sailor],
     refused: [

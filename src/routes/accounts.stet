@@ -1,4 +1,5 @@
 // Signing up, logging in and leaving.
+import error
 import server/account
 import server/http { Anyone, NoLimit, Request, Response, SignedIn }
 import server/members
@@ -30,10 +31,11 @@ fn log_out(caller: SignedIn<Text>, request: Request) -> Response {
   members.log_out(request, caller, database)
 }
 
-// Ten minutes after logging in, a member has to send their password to do this. A series' only
-// organizer can't, since that would leave a season with nobody to run it.
+// A series' only organizer can't do this, since that would leave a season with nobody to run it.
 fn leave(caller: SignedIn<Text>, request: Request) -> Response {
-  members.confirm_caller(request, caller, account.password_if_sent(request), database, grace: 10m)
+  password = account.password_if_sent(request)
+    else fail error.forbidden("deleting an account needs its password", code: "bad_password")
+  members.confirm_password(request, caller, password, database)
   database.write(request, caller, (state, tx) => {
     joined = state.series_of(tx.user_id)
     for series in joined { state.seats.remove((series, tx.user_id)) }
