@@ -44,8 +44,13 @@ pub fn rank(sailors: [SailorId], season: [ScoredRace], scoring: Scoring) -> List
   claim result.size == 0 or (result[0].rank == 1 and result[0].tiebreak is none)
 
   contenders = sailors.map(id => Contender(id, Scorecard(id, season, scoring)))
-  lines = ranking.rank(contenders)
+  prove every i, id in sailors {
+    contenders[i].sailor == id and contenders[i].card == Scorecard(id, season, scoring)
+  }
+
   prove contenders.map(it => it.sailor) == sailors
+  lines = ranking.rank(contenders)
+  proof permutation_map(lines.map(line => line.contender), contenders, it => it.sailor)
   prove lines.map(line => line.contender).map(it => it.sailor)
     == lines.map(line => line.contender.sailor)
   lines
