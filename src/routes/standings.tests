@@ -1,5 +1,6 @@
 // Whole seasons, posted to the real server and read back.
 import tasks
+import unicode
 import server/scenarios { Reply }
 import ../club { Club }
 import ../main
@@ -151,6 +152,65 @@ test "an explanation quotes a dropped result if it's the latest race that differ
 }
 
 fn id(n: Int) -> Text { n.zero_pad(32) }
+
+table Title        | text: Str {
+  first            | "Race 1"
+  shouted          | " RACE 1"
+  accented         | "Étape"
+  decomposed       | "e\u{301}tape"
+  opener           | "Opener"
+  imitation        | "Race 1 (number 2 in the standings)"
+  second_imitation | "Race 1 (number 2 in the standings) (Number 3 in the standings)"
+}
+
+// Ann wins the first race and Bo wins the one at `deciding`. They tie in the others.
+fn tie_settled_by(deciding: Int, titles: [Title]) -> StandingsView {
+  calendar = List.filled_by(titles.size, i => {
+    var race = Race(titles[i].text, Moment.from_seconds(i))
+    for (sailor, is_beaten) in [("Ann", i == deciding), ("Bo", i == 0)] {
+      finish = race.start + if is_beaten { 41m } else { 40m }
+      race.set_crew(sailor, [sailor])
+      race.set_outcome(sailor, :finished(finish), now: finish)
+    }
+
+    (id(i), race)
+  })
+
+  pair: List<Text> = ["Ann", "Bo"]
+  view(
+    Map.of_pairs(calendar),
+    Map.of(pair, name => (name, Boat { name, first_handicap: 1 })),
+    Map.of(pair, name => (name, Sailor { name })),
+    Scoring { discards_after: [] },
+  )
+}
+
+// The races that a reader could take these words to mean.
+fn races_meant(words: Str, shown: StandingsView) -> List<Int> {
+  (key, all) = (unicode.name_key(words), List.filled_by(shown.races.size, i => i))
+  by_number = all.filter(
+    i => unicode.name_key("{shown.races[i].name} (number {i + 1} in the standings)") == key
+  )
+  if by_number.is_empty() {
+    all.filter(i => unicode.name_key(shown.races[i].name) == key)
+  } else {
+    by_number
+  }
+}
+
+test "whatever the races are called, a tiebreak picks out just the one that settled it" (
+  titles: [Title; 4],
+) {
+  for deciding in 1..titles.size {
+    (shown, name) = (tie_settled_by(deciding, titles), titles[deciding].text)
+    (_, rest) = shown.tiebreaks[0].explanation.cut_text("their scores differ, ")
+    words = (rest else "").trim_suffix(": 1 against 2.")
+    expect races_meant(words, shown) == [deciding]
+
+    // It gives a number only where the name wouldn't do.
+    expect (words == name) == (races_meant(name, shown) == [deciding])
+  }
+}
 
 // It has 100 boats, each with five sailors and ten penalties that have the longest reason.
 fn fullest_race() -> Race {
