@@ -1,7 +1,10 @@
 # Notes
 
 ## Open questions about the spec
-None.
+- **May a tiebreak number a race whose name is its own, but imitates another's with its number?** If
+  the second race is "Race 1" and the third is named "Race 1 (number 2 in the standings)", the third's
+  bare name would point to the second. Its ticket says that such an explanation stays as it is, but
+  that would break rule 15. So the program adds "(number 3 in the standings)".
 
 SPEC.md is a brief. Where it's silent, the program follows Appendix A of the Racing Rules of Sailing.
 The owner has decided these:
@@ -49,6 +52,7 @@ The owner has decided these:
 12. With `added_points` at 0, every score and rank is as it was before there was such a setting.
 13. `added_points` never changes my points in a race that I sailed, with or without redress.
 14. No account is deleted without its password.
+15. A tiebreak that names a race identifies just one of the standings' races.
 
 ## Other rules that a user would notice
 - A race is sailed once its start has passed, or if it's settled (README.md, "Moving a race"). A

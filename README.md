@@ -93,6 +93,9 @@ reply, or else 409 `already_done`, as when the caller has since lost their place
 - **Ties** go to the better scores, compared from best to worst without the dropped ones, and then to
   the latest race in which the scores differ, dropped or not. Otherwise the rank is shared.
   `tiebreaks` has an explanation for each two tied neighbors.
+- **Races may share a name.** Each of the standings' `races` has its `id`, `name` and `start`. If another
+  of them has the same name, in any mix of cases, an explanation adds the race's position in that
+  list: "Race 1 (number 2 in the standings)".
 
 A series' `scoring` has these settings. A change applies to the whole season.
 
@@ -203,7 +206,8 @@ so rescheduling it can change its handicaps.
   and net that are described above.
 - Fewer points rank higher. A tie goes to the better sailor by the first rule that separates the two,
   and a rank is shared only by sailors with the same score in every race. Each two tied neighbors get
-  one tiebreak, with their ids and that rule. Its sentences are only tested.
+  one tiebreak, with their ids and that rule. Its sentences, and that they pick out just one race, are
+  only tested.
 
 **Every route**
 - Once a race has started or is settled, no edit to a boat alters its handicap in that race. No edit

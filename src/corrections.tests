@@ -122,7 +122,7 @@ fn Desk.change_handicap(edit self, boat: Int, rating: Rating, shift: Shift) {
 }
 
 fn Desk.add_race(edit self, date: Date) {
-  name = "Race {@season.heats.size}"
+  name = "RACE {@season.heats.size % 4}"  // so that later races share a name with earlier ones
   race = @club.add_race(name, date.day)
   id = race.path.trim_prefix("/races/")
   @season.heats.push(Heat { id, name, start: race.start, ratings: @ratings_at(race.start) })

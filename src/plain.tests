@@ -72,6 +72,7 @@ pub data Season { plan: Plan, sailors: List<Text>, fleet: List<Text>, heats: Lis
 // What the API shows.
 pub type Hundredths = Decimal(2)
 pub data Named is Json { id: Text, name: Text }
+pub data Dated is Json { id: Text, name: Text, start: Moment }
 
 pub data Improvement is Json { kind: Text, points_as_sailed: Hundredths, explanation: Text }
 
@@ -95,7 +96,7 @@ pub data Line is Json {
 pub data Tiebreak is Json { sailors: List<Text>, rule: Text, explanation: Text }
 
 pub data Standings is Json {
-  races: List<Named>,
+  races: List<Dated>,
   discards: Int,
   is_provisional: Bool,
   standings: List<Line>,
@@ -301,10 +302,12 @@ fn reason(ahead: Line, behind: Line, heats: [Heat]) -> (Text, Text) {
   for i, heat in reverse heats {
     (own, other) = (ahead.scores[i].points, behind.scores[i].points)
     if own == other { continue }
+    is_shared = heats.count(it => it.name.lower_ascii() == heat.name.lower_ascii()) > 1
+    number = if is_shared { " (number {i + 1} in the standings)" } else { "" }
     return (
       "latest_race",
       "Their best results are the same too. {winner} is ahead on the latest race in which their "
-        + "scores differ, {heat.name}: {spoken(own)} against {spoken(other)}.",
+        + "scores differ, {heat.name}{number}: {spoken(own)} against {spoken(other)}.",
     )
   }
 
@@ -334,7 +337,7 @@ pub fn Season.standings(self) -> Standings {
     .map(line => Line { ..line, rank: 1 + unranked.count(other => other.merit() < line.merit()) })
 
   Standings {
-    races: heats.map(heat => Named { id: heat.id, name: heat.name }),
+    races: heats.map(heat => Dated { id: heat.id, name: heat.name, start: heat.start }),
     discards: discards(heats, @plan),
     is_provisional: heats.any(heat => heat.runs.any((_, run) => run.shown_status() == "racing")),
     tiebreaks: List

@@ -22,6 +22,8 @@ pub fn add_routes(edit router: http.Router<Text>) {
   router.with(http.Options { cpu: 2s }, group => group.read("GET /series/:series/standings", show))
 }
 
+data CountedRace is Json { id: Text, name: Text, start: Moment }
+
 data ScoreView is Json {
   points: Points,
   status: Status,
@@ -42,7 +44,7 @@ data LineView is Json {
 
 // Standings are provisional while a boat in a race that counts has no result.
 data StandingsView is Json {
-  races: List<Named>,
+  races: List<CountedRace>,
   discards: Int,
   is_provisional: Bool,
   standings: List<LineView>,
@@ -70,7 +72,9 @@ fn view(
   spec due = seasons.races_that_count(old calendar)
   spec ranked = seasons.rank(sailors.keys(), seasons.score(due, fleet), scoring)
   claim result.races.size == due.size and every i, race in due {
-    result.races[i].id == race.key and result.races[i].name == race.value.name
+    result.races[i].id == race.key
+      and result.races[i].name == race.value.name
+      and result.races[i].start == race.value.start
   }
 
   claim result.discards == scoring.discards_after.count(races => races <= due.size)
@@ -80,7 +84,12 @@ fn view(
   counted = seasons.races_that_count(calendar)
   season = seasons.score(counted, fleet)
   lines = seasons.rank(sailors.keys(), season, scoring)
-  races = counted.map(race => Named { id: race.key, name: race.value.name })
+  races = counted.map(race => CountedRace {
+    id: race.key,
+    name: race.value.name,
+    start: race.value.start,
+  })
+
   standings = lines.map(line => line_view(line, sailors))
   StandingsView {
     tiebreaks: tiebreaks(lines, standings, races),
@@ -136,7 +145,7 @@ fn line_view(line: Line, sailors: Map<SailorId, Sailor>) -> LineView {
 spec fn ties_among(lines: [Line]) -> Int { lines.count(line => line.tiebreak is not none) }
 
 // Each tie is reported once, in order, with its own two sailors and the rule that settled it.
-fn tiebreaks(lines: [Line], standings: [LineView], races: [Named]) -> List<TiebreakView> {
+fn tiebreaks(lines: [Line], standings: [LineView], races: [CountedRace]) -> List<TiebreakView> {
   claim result.size == ties_among(lines)
   claim every i, line in lines {
     if line.tiebreak is some(tiebreak) {
@@ -147,11 +156,12 @@ fn tiebreaks(lines: [Line], standings: [LineView], races: [Named]) -> List<Tiebr
     }
   }
 
+  labels = tiebreak_views.race_labels(races.map(race => race.name))
   var views = List<TiebreakView>()
   for i, line in lines {
     tiebreak = line.tiebreak else continue
     (ahead, behind) = (standings[i - 1], standings[i])
-    views.push(tiebreak_views.view(tiebreak, ahead.sailor, behind.sailor, behind.net, races))
+    views.push(tiebreak_views.view(tiebreak, ahead.sailor, behind.sailor, behind.net, labels))
   }
 
   views

@@ -1,5 +1,6 @@
 // A tiebreak as the API shows it, with sentences that a sailor can read or have read aloud.
 import json { Json }
+import ../names
 import ../places { Points }
 import ../ranking { Difference, Tiebreak }
 import ./race_views { Named }
@@ -16,13 +17,30 @@ pub spec fn reports(shown: TiebreakView, tiebreak: Tiebreak, ahead: Named, behin
       | (:unbroken, :unbroken)
 }
 
-// `races` has the races that count, in order.
+// What an explanation calls each of the races that count, given their names in order. A race gets
+// its number if its name could be taken for another's, with or without that one's number.
+pub fn race_labels(race_names: [Text]) -> List<Text> {
+  var readings = Map<Text, Int>()
+  for i, name in race_names {
+    readings.increment(names.key(name))
+    readings.increment(names.key(numbered(name, i)))
+  }
+
+  List.filled_by(race_names.size, i => {
+    name = race_names[i]
+    if readings.get(names.key(name)) == 1 { name } else { numbered(name, i) }
+  })
+}
+
+fn numbered(name: Str, at: Size) -> Text { "{name} (number {at + 1} in the standings)" }
+
+// `races` is from `race_labels`.
 pub fn view(
   tiebreak: Tiebreak,
   ahead: Named,
   behind: Named,
   net: Points,
-  races: [Named],
+  races: [Text],
 ) -> TiebreakView {
   claim reports(result, tiebreak, ahead, behind)
 
@@ -42,10 +60,10 @@ fn best_results_reason(winner: Str, found: Difference) -> Text {
     + "their {nth_best(found.at + 1)} scores: {against(found)}."
 }
 
-fn latest_race_reason(winner: Str, found: Difference, races: [Named]) -> Text {
+fn latest_race_reason(winner: Str, found: Difference, races: [Text]) -> Text {
   race = races[races.size - 1 - found.at]
   "Their best results are the same too. {winner} is ahead on the latest race in which their "
-    + "scores differ, {race.name}: {against(found)}."
+    + "scores differ, {race}: {against(found)}."
 }
 
 fn against(found: Difference) -> Text { "{plain(found.ahead)} against {plain(found.behind)}" }

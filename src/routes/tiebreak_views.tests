@@ -41,8 +41,13 @@ fn plain_line(contender: Contender) -> plain.Line {
   plain.Line { rank: 0, sailor: plain.Named { id, name: "Sailor {id}" }, net, total: 0, scores }
 }
 
-test "an explanation names the right sailors, race and scores" (cards: [Card; 12]) {
-  races = List.filled_by(5, i => Named { id: "{i}", name: "Race {i + 1}" })
+type RaceNumber = Int where 1 <= it <= 5
+
+test "an explanation names the right sailors, race and scores" (
+  cards: [Card; 12],
+  numbers: [RaceNumber; 5],
+) {
+  races = List.filled_by(5, i => Named { id: "{i}", name: "Race {numbers[i]}" })
   heats = races.map(race => plain.Heat {
     id: race.id,
     name: race.name,
@@ -59,7 +64,7 @@ test "an explanation names the right sailors, race and scores" (cards: [Card; 12
       Named { id: ahead.sailor.id, name: ahead.sailor.name },
       Named { id: behind.sailor.id, name: behind.sailor.name },
       line.contender.card.net,
-      races,
+      race_labels(races.map(race => race.name)),
     )
     expect json.decode<plain.Tiebreak>(json.encode(shown)) == plain.tiebreak(ahead, behind, heats)
   }
