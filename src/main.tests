@@ -1,5 +1,7 @@
 // These tests run the real server on a simulated network, disk and clock.
+import json { Json }
 import tasks
+import time
 import server/access_test { Customer }
 import server/request_search
 import server/scenarios { Reply, anonymous, day, kill, start, wait }
@@ -145,6 +147,38 @@ test "a handicap changes at once, or on the day that's announced" with scenarios
     expect club.patch("/boats/{boat}", `{"name":"Liberty"}`).json_at("handicap") == "0.700"
     expect club.delete("/boats/{boat}").status() == 204
     expect club.get("/boats").int_at("boats.size") == 0
+  })
+}
+
+data ShownChange is Json { is_overridden: Bool }
+
+fn overrides(club: Club) -> List<Bool> {
+  changes = json.decode<List<ShownChange>>(club.get("/boats").json_at("boats.0.changes"))
+  changes.map(change => change.is_overridden)
+}
+
+fn announce(club: Club, boat: Str, handicap: Str, date: Str) {
+  change = "\{\"handicap\":{handicap},\"from\":\"{date}T00:00:00Z\"}"
+  expect club.post("/boats/{boat}/handicaps", change).status() == 201
+}
+
+test "a handicap change that's been overridden says so" with scenarios {
+  with_server(() => {
+    club = Club("olga")
+    boat = club.add_boat("Hansa", "1")
+    announce(club, boat, "1.2", "2026-07-01")
+    announce(club, boat, "1.1", "2026-06-01")
+    expect overrides(club) == [true, false]
+
+    announce(club, boat, "1.3", "2026-08-01")
+    announce(club, boat, "1.4", "2026-08-01")
+    kill()
+    start([])
+    expect overrides(club) == [true, false, true, false]
+    for (date, handicap) in [("2026-07-10", "1.100"), ("2026-08-10", "1.400")] {
+      race = club.add_race_at("Race 1", time.parse("{date}T14:00:00Z") else panic("that's a time"))
+      expect club.set_crew(race, boat, []).json_at("results.0.handicap") == handicap
+    }
   })
 }
 
