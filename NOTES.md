@@ -58,8 +58,7 @@ The owner has decided these:
 - A race is sailed once its start has passed, or if it's settled (README.md, "Moving a race"). A
   handicap change whose `from` isn't after every sailed race's start, both as it was sailed and as
   it's been corrected, gets 409. So to enter a past season, post races and changes in order.
-- A handicap change overrides any that was announced for later. A boat's first handicap covers all
-  earlier races.
+- A boat's first handicap covers all earlier races.
 - A finish has to be after the start, and at most five minutes ahead of the server's clock. No result
   can be posted before the start.
 - A penalty or redress isn't a result, so it doesn't settle a race. Nor does abandoning it.

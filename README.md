@@ -83,6 +83,8 @@ reply, or else 409 `already_done`, as when the caller has since lost their place
 
 - **Corrected time** is elapsed time times the handicap that the boat had at the race's start. A
   handicap has up to three decimal places, and a faster boat has a larger one.
+- **A handicap change** is overridden by one that's posted after it with the same or an earlier `from`.
+  A boat lists its `changes` in the order that they were posted, each with `is_overridden`.
 - **Points** are the boat's place, and go to each of its crew. The fewest win. Boats with equal
   corrected times split their places, so two that tie for first get 1.5 each.
 - **A boat that doesn't finish, or is disqualified,** scores one more than the boats in that race,
@@ -170,6 +172,8 @@ so rescheduling it can change its handicaps.
 - A better time earns better points before penalties and redress, tied boats split their places
   exactly, and ties make and lose no points.
 - No race is scored under a handicap that took effect after its start.
+- A handicap change that isn't overridden takes effect at its `from`, and one that is alters no race.
+  That a boat's `changes` show which is which is only tested.
 - A new start reschedules the race, corrects it or is refused, as "Moving a race" says. Which error a
   refusal gets, and that the request's other changes aren't saved, are only tested.
 - Nobody is in two boats, or both aboard and excused, in one race.

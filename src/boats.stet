@@ -1,6 +1,5 @@
 // A boat, and the history of its handicap.
 import error
-import json { Json }
 import ./names { Name }
 import ./races { Race }
 
@@ -8,7 +7,6 @@ import ./races { Race }
 pub type Handicap = Decimal(3) where 0.001 <= it <= 100
 
 pub data HandicapChange { from: Moment, handicap: Handicap }
-pub HandicapChange is Json
 
 // Changes are only ever added, so what a past race was sailed under can always be looked up.
 pub data Boat { name: Name, first_handicap: Handicap, changes: List<HandicapChange> = [] }
@@ -17,6 +15,23 @@ pub fn Boat.handicap_at(self, start: Moment) -> Handicap {
   claim if @changes.is_empty() { result == @first_handicap }
 
   @changes.last_where(change => change.from <= start)?.handicap else @first_handicap
+}
+
+// Whether a change that was posted after the one at index `at` has the same or an earlier `from`.
+pub fn Boat.is_overridden(self, at: Size) -> Bool {
+  require at < @changes.size
+
+  claim result == any later in at + 1..@changes.size { @changes[later].from <= @changes[at].from }
+
+  // A change that looks due takes effect on time, and one that doesn't alters no race.
+  claim result or @handicap_at(@changes[at].from) == @changes[at].handicap
+  claim if result {
+    every start: Moment {
+      @handicap_at(start) == Boat { ..self, changes: @changes.without(at) }.handicap_at(start)
+    }
+  }
+
+  @changes[at + 1..].any(later => later.from <= @changes[at].from)
 }
 
 pub fn Boat.handicap_in(self, race: Race) -> Handicap {

@@ -426,6 +426,7 @@ fn set_up_customer(name: Str) -> Customer {
     `{"kind":"time","seconds":60,"reason":"Rule 62"}`,
   )
   _ = club.put("{race.path}/excused/{club.add_sailor("{name} absentee")}", "")
+  _ = club.delete("/boats/{club.add_boat("{name} wreck", "1")}")
   _ = leave(club.add_person("{name}-gone", "sailor").0)
   Customer {
     people: [club.organizer, officer, sailor],

@@ -4,7 +4,7 @@ import json { Json }
 import server/http { Created, Reply, Request, Response, SignedIn }
 import server/verbs { Verbs }
 import ../access { Viewer }
-import ../boats { Boat, Handicap, HandicapChange }
+import ../boats { Boat, Handicap }
 import ../names { Name }
 import ../state { database, State }
 
@@ -18,17 +18,28 @@ pub fn add_routes(edit router: http.Router<Text>) {
   router.write("POST /series/:series/boats/:boat/handicaps", change_handicap)
 }
 
+data ChangeView is Json { from: Moment, handicap: Handicap, is_overridden: Bool }
+
 // `handicap` is the one for a race that starts now.
 data BoatView is Json {
   id: Text,
   name: Text,
   handicap: Handicap,
   first_handicap: Handicap,
-  changes: List<HandicapChange>,
+  changes: List<ChangeView>,
 }
 
 fn view(id: Str, boat: Boat, now: Moment) -> BoatView {
-  Boat { name, first_handicap, changes } = boat
+  Boat { name, first_handicap, .. } = boat
+  changes = List.filled_by(boat.changes.size, i => {
+    change = boat.changes[i]
+    ChangeView {
+      from: change.from,
+      handicap: change.handicap,
+      is_overridden: boat.is_overridden(i),
+    }
+  })
+
   BoatView { id, name, handicap: boat.handicap_at(now), first_handicap, changes }
 }
 
