@@ -1,0 +1,103 @@
+// Which names and times the real server accepts, at every route that takes one.
+import json
+import server/scenarios { Reply }
+import ./club { Club, PostedRace }
+import ./main
+
+with scenarios
+
+// A series with one of everything. The boat is entered in the race, which is still to come.
+data Form { club: Club, sailor: Text, boat: Text, race: PostedRace }
+
+fn Form.new() -> Form {
+  club = Club("olga")
+  (boat, race) = (club.add_boat("Hansa", "1"), club.add_race("Race 1", day: 40))
+  expect club.set_crew(race, boat, []).status() == 200
+  Form { sailor: club.add_sailor("Cy"), boat, race, club }
+}
+
+fn Form.contents(self) -> List<Text> {
+  [@club.organizer.get("/series").body]
+    + ["/sailors", "/boats", "/races"].map(path => @club.get(path).body)
+}
+
+// Posts and patches the name for a series, a sailor, a boat and a race.
+fn Form.send_name(self, name: Str) -> List<Reply> {
+  body = json.object().put("name", name).finish()
+  sailor = @club.post("/sailors", body)
+  boat = @club.post("/boats", json.object().put("name", name).put("handicap", 1).finish())
+  race =
+    @club.post("/races", json.object().put("name", name).put("start", "{@race.start}").finish())
+
+  // Two sailors, or two boats, can't share a name.
+  for (path, posted) in [("/sailors", sailor), ("/boats", boat)] {
+    if posted.status() == 201 {
+      expect @club.delete("{path}/{posted.text_at("id")}").status() == 204
+    }
+  }
+
+  paths: List<Text> = ["", "/sailors/{@sailor}", "/boats/{@boat}", @race.path]
+  paths.map(path => @club.patch(path, body))
+    + [@club.organizer.post("/series", body), sailor, boat, race]
+}
+
+fn Form.expect_name_refused(self, name: Str) {
+  before = @contents()
+  for reply in @send_name(name) { expect reply.status() == 400 }
+  expect @contents() == before
+}
+
+fn Form.expect_name_accepted(self, name: Str) {
+  for reply in @send_name(name) {
+    expect reply.status() < 300 and reply.text_at("name") == name
+  }
+}
+
+test "a name can't hold a control character or turn the text around" {
+  scenarios.run(main.main, () => {
+    form = Form()
+    for name in ["Ann\u{202e}", "Bo\u{1b}[2J", "\u{0}", "Ann\nLee"] {
+      form.expect_name_refused(name)
+    }
+
+    for name in ["Zoë", "علی\u{200c}رضا", "Ann 👨\u{200d}🦽"] { form.expect_name_accepted(name) }
+  })
+}
+
+fn Form.post_start(self, start: Str) -> Reply {
+  @club.post("/races", json.object().put("name", "Race 2").put("start", start).finish())
+}
+
+fn Form.patch_start(self, start: Str) -> Reply {
+  @club.patch(@race.path, json.object().put("start", start).finish())
+}
+
+fn Form.post_change(self, from: Str) -> Reply {
+  @club.post(
+    "/boats/{@boat}/handicaps",
+    json.object().put("handicap", 2).put("from", from).finish(),
+  )
+}
+
+fn Form.put_finish(self, at: Str) -> Reply {
+  @club.put("{@race.path}/boats/{@boat}/finish", json.object().put("at", at).finish())
+}
+
+fn Form.expect_time_refused(self, sent: Str) {
+  before = @contents()
+  for reply in [@post_change(sent), @post_start(sent), @patch_start(sent), @put_finish(sent)] {
+    expect reply.status() == 400
+  }
+
+  expect @contents() == before
+}
+
+test "a time has to be in the years 0000 to 9999 in UTC" {
+  scenarios.run(main.main, () => {
+    form = Form()
+    form.expect_time_refused("9999-12-31T23:59:59-23:00")
+    form.expect_time_refused("0000-01-01T00:00:00+01:00")
+    expect form.post_start("9999-12-31T23:59:59Z").text_at("start") == "9999-12-31T23:59:59.000Z"
+    expect form.post_start("0000-01-01T00:00:00Z").text_at("start") == "0000-01-01T00:00:00.000Z"
+  })
+}
