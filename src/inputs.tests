@@ -1,5 +1,6 @@
 // Which names and times the real server accepts, at every route that takes one.
 import json
+import time
 import server/scenarios { Reply }
 import ./club { Club, PostedRace }
 import ./main
@@ -64,6 +65,22 @@ test "a name can't hold a control character or turn the text around" {
   })
 }
 
+test "every route refuses each of those characters wherever it is, and accepts their neighbors" {
+  (first, last) = each((0x00, 0x1f), (0x7f, 0x9f), (0x2028, 0x202e), (0x2066, 0x2069))
+  (before, after) = each(("", "Ann"), ("Ann", "Lee"), ("Ann", ""))
+  scenarios.run(main.main, () => {
+    form = Form()
+    for code in max(first - 1, 0)..=last + 1 {
+      name = "{before}{Char.of(u32(code)) else panic("that's a character")}{after}"
+      if first <= code <= last {
+        form.expect_name_refused(name)
+      } else {
+        form.expect_name_accepted(name)
+      }
+    }
+  })
+}
+
 fn Form.post_start(self, start: Str) -> Reply {
   @club.post("/races", json.object().put("name", "Race 2").put("start", start).finish())
 }
@@ -99,5 +116,27 @@ test "a time has to be in the years 0000 to 9999 in UTC" {
     form.expect_time_refused("0000-01-01T00:00:00+01:00")
     expect form.post_start("9999-12-31T23:59:59Z").text_at("start") == "9999-12-31T23:59:59.000Z"
     expect form.post_start("0000-01-01T00:00:00Z").text_at("start") == "0000-01-01T00:00:00.000Z"
+  })
+}
+
+// It's the first second of an hour on the calendar's first day, or the last of one on its last day.
+test "every route shows a time as the same moment in RFC 3339, or refuses it if it can't" {
+  (is_last_day, hour, offset) = (each(false, true), each(0, 1, 22, 23), each(-23, -1, 0, 1, 23))
+  local = if is_last_day {
+    "9999-12-31T{hour.zero_pad(2)}:59:59"
+  } else {
+    "0000-01-01T{hour.zero_pad(2)}:00:00"
+  }
+
+  sent = "{local}{if offset < 0 { "-" } else { "+" }}{offset.abs().zero_pad(2)}:00"
+  is_outside = if is_last_day { hour - offset > 23 } else { hour - offset < 0 }
+  scenarios.run(main.main, () => {
+    form = Form()
+    if is_outside { return form.expect_time_refused(sent) }
+    moment = time.parse(sent) else panic("that's a time")
+    expect form.put_finish(sent).status() == 409  // It's too early or too late for this race.
+    expect time.parse(form.post_change(sent).text_at("changes.0.from")) == moment
+    expect time.parse(form.post_start(sent).text_at("start")) == moment
+    expect time.parse(form.patch_start(sent).text_at("start")) == moment
   })
 }
