@@ -90,6 +90,8 @@ The owner has decided these:
 - Two sailors, or two boats, can't share a name in any mix of cases, though names that differ only
   in inner spaces or invisible characters count as different. Neither can be deleted while a race
   names them.
+- A name or a time that an earlier release stored reads as it did, even if it would now get 400, and
+  blocks no other edit. Sending it back gets 400 like any other, so a patch has to leave it out.
 - Anyone may leave a series, but its only organizer can't leave, step down or delete their account.
 - Deleting an account with a wrong or missing password gets 403 `bad_password`, however new the
   session is. After five wrong ones it can be tried once in 30 seconds, and sooner may get 429.

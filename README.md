@@ -75,9 +75,14 @@ and organizers change anything. The sailors who are scored are a separate list, 
 | `PUT`, `DELETE /boats/BOAT/redress` | `kind`: `points` with `points`, `time` with `seconds`, or `average`; `reason?` |
 | `PUT`, `DELETE /excused/SAILOR` | |
 
-Times are RFC 3339, and starts and finishes are whole seconds. An error is `{"error", "message"}`.
-A write that repeats an `idempotency-key` header within a day is done only once. It gets the first
-reply, or else 409 `already_done`, as when the caller has since lost their place in any series.
+Times are RFC 3339, in the years 0000 to 9999 in UTC, and starts and finishes are whole seconds. The
+name of a series, sailor, boat or race can't have a control character, a line break or a change of
+direction: U+0000 to U+001F, U+007F to U+009F, U+2028 to U+202E, or U+2066 to U+2069. A request that
+breaks one of these rules gets 400.
+
+An error is `{"error", "message"}`. A write that repeats an `idempotency-key` header within a day is
+done only once. It gets the first reply, or else 409 `already_done`, as when the caller has since lost
+their place in any series.
 
 ## Scoring
 

@@ -81,6 +81,27 @@ test "every route refuses each of those characters wherever it is, and accepts t
   })
 }
 
+test "a patch may leave a field out, but can't make it null, and a name still has 1 to 200 bytes" {
+  scenarios.run(main.main, () => {
+    form = Form()
+    before = form.contents()
+    for field in ["name", "scoring"] {
+      expect form.club.patch("", "\{\"{field}\":null}").status() == 400
+    }
+
+    for field in ["name", "start", "is_abandoned"] {
+      expect form.club.patch(form.race.path, "\{\"{field}\":null}").status() == 400
+    }
+
+    expect form.club.patch("", "\{}").status() == 200
+    expect form.club.patch(form.race.path, "\{}").status() == 200
+    expect form.contents() == before
+    for name in ["", " "] { form.expect_name_refused(name) }
+    form.expect_name_refused("x".repeat(201))
+    form.expect_name_accepted("x".repeat(200))
+  })
+}
+
 fn Form.post_start(self, start: Str) -> Reply {
   @club.post("/races", json.object().put("name", "Race 2").put("start", start).finish())
 }

@@ -4,6 +4,15 @@ import unicode
 
 pub type Name = Text where not it.is_blank() and it.size <= 200, "must have 1 to 200 bytes of text"
 
+// What a request may send. A stored `Name` may be from before this rule, and still has to open.
+pub type PostedName = Name
+  where not it.chars.any(garbles_text),
+    "can't have a control character, a line break or a change of direction"
+
+fn garbles_text(c: Char) -> Bool {
+  Int(c) is 0x00..=0x1f | 0x7f..=0x9f | 0x2028..=0x202e | 0x2066..=0x2069
+}
+
 // Two names are the same if their keys are.
 pub fn key(name: Str) -> Text { unicode.name_key(name) }
 

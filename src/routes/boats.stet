@@ -5,7 +5,8 @@ import server/http { Created, Reply, Request, Response, SignedIn }
 import server/verbs { Verbs }
 import ../access { Viewer }
 import ../boats { Boat, Handicap }
-import ../names { Name }
+import ../names { PostedName }
+import ../races { PostedTime }
 import ../state { database, State }
 
 const max_changes = 500
@@ -60,7 +61,7 @@ fn save(edit state: State, viewer: Viewer, id: Str, boat: Boat) {
   state.boats.put(viewer.key(id), viewer.seal(boat))
 }
 
-data NewBoat is Json { name: Name, handicap: Handicap }
+data NewBoat is Json { name: PostedName, handicap: Handicap }
 
 fn create(caller: SignedIn<Text>, request: Request, series: Str, new: NewBoat) -> Response {
   database.write(request, caller, (state, tx) => {
@@ -72,7 +73,7 @@ fn create(caller: SignedIn<Text>, request: Request, series: Str, new: NewBoat) -
   })
 }
 
-data NewName is Json { name: Name }
+data NewName is Json { name: PostedName }
 
 fn rename(
   caller: SignedIn<Text>,
@@ -102,7 +103,7 @@ fn delete(caller: SignedIn<Text>, request: Request, series: Str, boat: Str) -> R
   })
 }
 
-data NewHandicap is Json { handicap: Handicap, from: Moment? }
+data NewHandicap is Json { handicap: Handicap, from: PostedTime? }
 
 fn NewHandicap.applied_to(self, boat: Boat, state: State, viewer: Viewer, now: Moment) -> Boat {
   claim if succeeds {

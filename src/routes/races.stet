@@ -5,10 +5,10 @@ import json { Json }
 import server/http { Request, Response, SignedIn }
 import server/verbs { Verbs }
 import ../access { Viewer }
-import ../names { Name }
+import ../names { PostedName }
 import ../races {
-  Outcome, Penalty, PenaltyPoints, Race, RaceTime, Reason, Redress, RedressPoints, Remedy, SailorId,
-  Sanction, SecondsAllowed,
+  Outcome, Penalty, PenaltyPoints, PostedRaceTime, Race, RaceTime, Reason, Redress, RedressPoints,
+  Remedy, SailorId, Sanction, SecondsAllowed,
 }
 import ../state { database, State }
 import ./race_views { PenaltyKind, RaceSummary, RaceView, RedressKind }
@@ -47,7 +47,7 @@ fn show(caller: SignedIn<Text>, request: Request, series: Str, race: Str) -> Rac
   )
 }
 
-data NewRace is Json { name: Name, start: RaceTime }
+data NewRace is Json { name: PostedName, start: PostedRaceTime }
 
 fn create(caller: SignedIn<Text>, request: Request, series: Str, new: NewRace) -> Response {
   database.write(request, caller, (state, tx) => {
@@ -64,7 +64,14 @@ fn save(edit state: State, viewer: Viewer, id: Str, take race: Race) -> Response
   http.json_of(200, race_views.view(state, viewer, id))
 }
 
-data RaceFields is Json { name: Name, start: RaceTime, is_abandoned: Bool }
+// A field that isn't sent is none, so that a stored name or start isn't judged as a posted one.
+data RaceChanges {
+  name: PostedName? = none,
+  start: PostedRaceTime? = none,
+  is_abandoned: Bool? = none,
+}
+
+RaceChanges is Json { null_is_none = false }
 
 // The claim carries what `move_start` checks of the fleet over to the stored boats.
 fn move(edit race: Race, start: RaceTime, state: State, viewer: Viewer, now: Moment) {
@@ -84,16 +91,15 @@ fn change(
   request: Request,
   series: Str,
   race: Str,
-  patch: http.Patch<RaceFields>,
+  patch: http.Patch<RaceChanges>,
 ) -> Response {
   database.write(request, caller, (state, tx) => {
     viewer = access.writer_for(state, tx, series, :officiate)
     var edited = viewer.row(state.races, race)
-    Race { name, start, is_abandoned, .. } = edited
-    fields = patch.applied_to(RaceFields { name, start, is_abandoned })
-    move(edit edited, fields.start, state, viewer, tx.now)
-    edited.name = fields.name
-    edited.is_abandoned = fields.is_abandoned
+    changes = patch.applied_to(RaceChanges {})
+    if changes.start is some(start) { move(edit edited, start, state, viewer, tx.now) }
+    if changes.name is some(name) { edited.name = name }
+    if changes.is_abandoned is some(is_abandoned) { edited.is_abandoned = is_abandoned }
     save(edit state, viewer, race, edited)
   })
 }
@@ -137,7 +143,7 @@ fn withdraw(
 }
 
 type Ending = racing | finished | did_not_start | did_not_finish | retired
-data NewFinish is Json { status: Ending = :finished, at: RaceTime? }
+data NewFinish is Json { status: Ending = :finished, at: PostedRaceTime? }
 
 fn NewFinish.outcome(self) -> Outcome {
   if @status is not :finished and @at is not none {

@@ -4,7 +4,7 @@ import json { Json }
 import server/http { Created, Reply, Request, Response, SignedIn }
 import server/verbs { Verbs }
 import ../access { Viewer }
-import ../names { Name }
+import ../names { PostedName }
 import ../state { database, Sailor, State }
 
 pub fn add_routes(edit router: http.Router<Text>) {
@@ -14,7 +14,7 @@ pub fn add_routes(edit router: http.Router<Text>) {
   router.write("DELETE /series/:series/sailors/:sailor", delete)
 }
 
-data SailorFields is Json { name: Name }
+data SailorFields is Json { name: PostedName }
 data SailorView is Json { id: Text, name: Text }
 data SailorList is Json { sailors: List<SailorView> }
 
@@ -25,7 +25,7 @@ fn list(caller: SignedIn<Text>, request: Request, series: Str) -> SailorList {
   })
 }
 
-fn save(edit state: State, viewer: Viewer, id: Str, name: Name) -> SailorView {
+fn save(edit state: State, viewer: Viewer, id: Str, name: PostedName) -> SailorView {
   others = viewer.rows(state.sailors)
     .filter_map((other_id, other) => if other_id != id { other.name } else { none })
   names.check_unused(name, others)

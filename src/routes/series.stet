@@ -4,7 +4,7 @@ import server/http { Created, Reply, Request, Response, SignedIn }
 import server/private_rows { Private }
 import server/verbs { Verbs }
 import ../access
-import ../names { Name }
+import ../names { PostedName }
 import ../scoring { Scoring }
 import ../state { database, Role, Series, SeriesId, State }
 
@@ -16,14 +16,14 @@ pub fn add_routes(edit router: http.Router<Text>) {
   router.write("DELETE /series/:series", delete)
 }
 
-data SeriesFields is Json { name: Name, scoring: Scoring = Scoring {} }
+data NewSeries is Json { name: PostedName, scoring: Scoring = Scoring {} }
 data SeriesView is Json { id: SeriesId, name: Text, scoring: Scoring, your_role: Role }
 
 fn view(id: Str, series: Series, your_role: Role) -> SeriesView {
   SeriesView { id, name: series.name, scoring: series.scoring, your_role }
 }
 
-fn create(caller: SignedIn<Text>, request: Request, new: SeriesFields) -> Response {
+fn create(caller: SignedIn<Text>, request: Request, new: NewSeries) -> Response {
   database.write(request, caller, (state, tx) => {
     (id, series) =
       (tx.new_id(), Series { name: new.name, creator: tx.user_id, scoring: new.scoring })
@@ -50,17 +50,21 @@ fn show(caller: SignedIn<Text>, request: Request, series: Str) -> SeriesView {
   database.read(request, state => view_for(state, caller, series))
 }
 
+// A name that isn't sent is none, so that a stored one isn't judged as a posted one.
+data SeriesChanges { name: PostedName?, scoring: Scoring }
+SeriesChanges is Json { null_is_none = false }
+
 fn change(
   caller: SignedIn<Text>,
   request: Request,
   series: Str,
-  patch: http.Patch<SeriesFields>,
+  patch: http.Patch<SeriesChanges>,
 ) -> Response {
   database.write(request, caller, (state, tx) => {
     viewer = access.writer_for(state, tx, series, :organize)
     current = viewer.open(state.series.get(series))
-    fields = patch.applied_to(SeriesFields { name: current.name, scoring: current.scoring })
-    changed = Series { ..current, name: fields.name, scoring: fields.scoring }
+    fields = patch.applied_to(SeriesChanges { name: none, scoring: current.scoring })
+    changed = Series { ..current, name: fields.name else current.name, scoring: fields.scoring }
     state.series.put(series, viewer.seal(changed))
     http.json_of(200, view(series, changed, viewer.role))
   })
