@@ -57,6 +57,8 @@ def post_season():
     races = fill(series + "/races", 200, lambda i: {"start": (FIRST_START + timedelta(i)).isoformat()})
     for i in range(501):
         call("POST", f"{series}/boats/{boats[0]}/handicaps", {"handicap": 1}, 201 if i < 500 else 409)
+    changes = call("GET", series + "/boats")["boats"][0]["changes"]
+    assert len(changes) == 500 and not changes[-1]["is_overridden"]
 
     for i, race in enumerate(races):
         for j in range(100 if i < FULL_RACES else 1):
@@ -87,6 +89,24 @@ def give_redress(series):
         if i == 0:
             call("DELETE", redress)
             call("PUT", redress, {**kinds[0], "reason": "x" * 200})
+
+
+def average_everything(series):
+    """Leaves no race to begin an average with, and gives all the races one name."""
+    for i, race in enumerate(call("GET", series + "/races")["races"]):
+        path = f"{series}/races/{race['id']}"
+        results = call("PATCH", path, {"name": "\u00c9" * 100})["results"]
+        for result in results if i < 2 else []:
+            call("PUT", f"{path}/boats/{result['boat']['id']}/redress", {"kind": "average"})
+
+    for line in call("GET", series + "/standings")["standings"]:
+        sailed = [score for score in line["scores"] if "boat" in score]
+        as_sailed = [round(100 * score.get("redress", {}).get("points_as_sailed", score["points"]))
+                     for score in sailed]
+        for i, score in enumerate(sailed):
+            best_to_a_tenth = (min(as_sailed[:i] + as_sailed[i + 1:]) + 5) // 10 * 10
+            penalties = 10 if i == 0 else 0
+            assert round(100 * score["points"]) == min(as_sailed[i], best_to_a_tenth + penalties)
 
 
 def move_fullest_race(series):
@@ -120,6 +140,7 @@ with tempfile.TemporaryDirectory() as data:
         server.wait()
         server = start(data)
         assert call("GET", series + "/standings") == standings, "the standings changed in a crash"
+        average_everything(series)
         move_fullest_race(series)
         call("DELETE", series, status=204)
     finally:
