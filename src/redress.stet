@@ -177,6 +177,7 @@ fn lowest_tally(always: [Points?], best_first: [Points]) -> Tally {
 
   spec begun = tally
   for at, points in best_first {
+    // A score that lowered the average is still below it.
     invariant has_added(tally, begun, best_first, at)
 
     if tally.races > 0 and points.units * tally.races >= tally.sum { break }

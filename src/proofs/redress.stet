@@ -7,6 +7,7 @@ spec fn is_best_first(others: [Points]) -> Bool {
   }
 }
 
+// This is `is_tally`, said of the two lists that `lowest_tally` is given.
 spec fn is_lowest(tally: Tally, always: [Points?], others: [Points]) -> Bool {
   if always.count(points => points is not none) > 0 {
     tally.races
@@ -24,6 +25,7 @@ spec fn is_lowest(tally: Tally, always: [Points?], others: [Points]) -> Bool {
   }
 }
 
+// Whether `tally` is `begun` with the first `added` of `others`, each of which was due.
 spec fn has_added(tally: Tally, begun: Tally, others: [Points], added: Int) -> Bool {
   0 <= added <= others.size
     and tally.races == begun.races + added
@@ -45,10 +47,7 @@ proof fn stops_at_the_lowest(tally: Tally, begun: Tally, always: [Points?], othe
 
   claim is_lowest(tally, always, others)
 
-  if begun.races > 0 {
-    prove every i, points in others { is_below(points.units, tally) == (i < added) }
-    first_are_below(tally, others, added)
-  }
+  if begun.races > 0 { first_are_below(tally, others, added) }
 }
 
 proof fn first_are_below(tally: Tally, others: [Points], added: Int) {
@@ -267,7 +266,6 @@ proof fn lower_averages_round_lower(ours: Tally, theirs: Tally, round_to: Roundi
   } by {
     prove (2 * low.points.units - step) * ours.races * theirs.races <= 2 * ours.sum * theirs.races
     prove 2 * theirs.sum * ours.races < (2 * high.points.units + step) * theirs.races * ours.races
-    prove 2 * low.points.units - step < 2 * high.points.units + step
   }
 }
 
