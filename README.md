@@ -243,6 +243,7 @@ series, people, sailors, boats and races. So are the rules under "Every route", 
 **Only tested**
 - That the routes accept what they should, store what was posted and score it under the series' own
   settings, and all of their JSON, including a race's results.
+- Which names and times are refused, and that those from an earlier release still open.
 - The words of each explanation, `is_provisional`, and the order of races that start together and of
   sailors who share a rank.
 - That being excused never makes a whole season worse, and that a penalty never helps its own boat in
