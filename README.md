@@ -102,7 +102,7 @@ their place in any series.
   `tiebreaks` has an explanation for each two tied neighbors.
 - **Races may share a name.** Each of the standings' `races` has its `id`, `name` and `start`. If another
   of them has the same name, in any mix of cases, an explanation adds the race's position in that
-  list: "Race 1 (number 2 in the standings)".
+  list, from 1: "Race 1 (number 2 in the standings)".
 
 A series' `scoring` has these settings. A change applies to the whole season.
 
