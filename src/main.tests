@@ -6,9 +6,7 @@ import server/access_test { Customer }
 import server/request_search
 import server/scenarios { Reply, anonymous, day, kill, start, wait }
 import server/two_worlds
-import ./club { Club, PostedRace, leave, noon, refusal, sign_up }
-
-fn with_server(scenario: fn()) { scenarios.run(main, scenario) }
+import ./scenes/club { Club, PostedRace, leave, noon, refusal, sign_up, with_server }
 
 test "a member creates a series, which needs a name" with scenarios {
   with_server(() => {

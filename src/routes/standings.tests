@@ -2,13 +2,10 @@
 import tasks
 import unicode
 import server/scenarios { Reply }
-import ../club { Club }
-import ../main
+import ../scenes/club { Club, with_server }
 import ../races { Penalty, Redress, Remedy }
 
 with scenarios
-
-fn with_server(scenario: fn()) { scenarios.run(main.main, scenario) }
 
 // One line for each sailor, as on a notice board, with dropped scores in parentheses.
 fn board(club: Club) -> List<Text> {

@@ -2,10 +2,9 @@
 // the server has to agree with the model on whether it was accepted, and on all that it shows.
 import json
 import server/scenarios { Reply, kill, start, wait }
-import ./club { Club, PostedRace, log_in, noon }
-import ./main
+import ./club { Club, PostedRace, log_in, noon, with_server }
 import ./model { Day, Pace, Rating }
-import ./plain { Berth, Foul, Heat, Plan, Remedy, Run, Season, absent, excused }
+import ../plain { Berth, Foul, Heat, Plan, Remedy, Run, Season, absent, excused }
 
 type BoatNumber = Int where 0 <= it <= 2
 type SailorNumber = Int where 0 <= it <= 3
@@ -321,7 +320,7 @@ test "a season that's corrected in any order agrees with the model" (
   rounds: [Round; 6],
 ) with scenarios {
   set_time_limit(5m)
-  scenarios.run(main.main, () => {
+  with_server(() => {
     var desk = Desk(days, plan)
     if days.is_empty() { desk.add_race(:opening) }
     for round in rounds {

@@ -2,6 +2,10 @@
 import json
 import time
 import server/scenarios { Reply, TestClient, anonymous, as_user }
+import ../main
+
+// Runs the real server on a simulated network, disk and clock. A scene begins on March 1, 2027.
+pub fn with_server(scene: fn()) { scenarios.run(main.main, scene) }
 
 // Everyone has the same password, so that a search can replay one member's `leave` as another.
 pub fn sign_up(name: Str) -> TestClient {
@@ -58,6 +62,11 @@ pub data PostedRace { path: Text, start: Moment }
 // Noon on this day of February 2027. A scene begins on March 1.
 pub fn noon(day: Int) -> Moment {
   (time.parse("2027-02-01T12:00:00Z") else panic("that's a time")) + 24h * (day - 1)
+}
+
+// A day of June 2026, at a time in UTC.
+pub fn june(day: Int, at: Str = "14:00:00") -> Moment {
+  time.parse("2026-06-{day.zero_pad(2)}T{at}Z") else panic("that's a time")
 }
 
 pub fn Club.add_race(self, name: Str, day: Int) -> PostedRace { @add_race_at(name, noon(day)) }

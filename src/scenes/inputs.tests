@@ -2,8 +2,7 @@
 import json
 import time
 import server/scenarios { Reply }
-import ./club { Club, PostedRace }
-import ./main
+import ./club { Club, PostedRace, with_server }
 
 with scenarios
 
@@ -55,7 +54,7 @@ fn Form.expect_name_accepted(self, name: Str) {
 }
 
 test "a name can't hold a control character or turn the text around" {
-  scenarios.run(main.main, () => {
+  with_server(() => {
     form = Form()
     for name in ["Ann\u{202e}", "Bo\u{1b}[2J", "\u{0}", "Ann\nLee"] {
       form.expect_name_refused(name)
@@ -68,7 +67,7 @@ test "a name can't hold a control character or turn the text around" {
 test "every route refuses each of those characters wherever it is, and accepts their neighbors" {
   (first, last) = each((0x00, 0x1f), (0x7f, 0x9f), (0x2028, 0x202e), (0x2066, 0x2069))
   (before, after) = each(("", "Ann"), ("Ann", "Lee"), ("Ann", ""))
-  scenarios.run(main.main, () => {
+  with_server(() => {
     form = Form()
     for code in max(first - 1, 0)..=last + 1 {
       name = "{before}{Char.of(u32(code)) else panic("that's a character")}{after}"
@@ -82,7 +81,7 @@ test "every route refuses each of those characters wherever it is, and accepts t
 }
 
 test "a patch may leave a field out, but can't make it null, and a name still has 1 to 200 bytes" {
-  scenarios.run(main.main, () => {
+  with_server(() => {
     form = Form()
     before = form.contents()
     for field in ["name", "scoring"] {
@@ -131,7 +130,7 @@ fn Form.expect_time_refused(self, sent: Str) {
 }
 
 test "a time has to be in the years 0000 to 9999 in UTC" {
-  scenarios.run(main.main, () => {
+  with_server(() => {
     form = Form()
     form.expect_time_refused("9999-12-31T23:59:59-23:00")
     form.expect_time_refused("0000-01-01T00:00:00+01:00")
@@ -151,7 +150,7 @@ test "every route shows a time as the same moment in RFC 3339, or refuses it if 
 
   sent = "{local}{if offset < 0 { "-" } else { "+" }}{offset.abs().zero_pad(2)}:00"
   is_outside = if is_last_day { hour - offset > 23 } else { hour - offset < 0 }
-  scenarios.run(main.main, () => {
+  with_server(() => {
     form = Form()
     if is_outside { return form.expect_time_refused(sent) }
     moment = time.parse(sent) else panic("that's a time")

@@ -1,20 +1,15 @@
 // What becomes of a race's handicaps when its start is moved. A scene begins on March 1, 2027.
 import json
-import time
 import server/scenarios { Reply, kill, start }
-import ./club { Club, PostedRace, noon, refusal }
-import ./main
+import ./club { Club, PostedRace, june, noon, refusal, with_server }
 
 // A Hansa (0.8) and a Sonar (1) in one race. The Hansa wins at 0.8, and would lose at 0.95.
 data Duel { club: Club, race: PostedRace, hansa: Text, sonar: Text }
 
-// Takes a day and a time, such as "06T14:00:00".
-fn june(when: Str) -> Moment { time.parse("2026-06-{when}Z") else panic("that's a time") }
-
 fn tomorrow() -> Moment { noon(30) }
 
-fn with_duel(at: Moment = june("06T14:00:00"), scene: fn(Duel)) {
-  scenarios.run(main.main, () => {
+fn with_duel(at: Moment = june(6), scene: fn(Duel)) {
+  with_server(() => {
     club = Club("olga")
     (hansa, sonar) = (club.add_boat("Hansa", "0.8"), club.add_boat("Sonar", "1"))
     race = club.add_race_at("Race 1", at)
@@ -29,12 +24,12 @@ fn Duel.move(self, to: Moment) -> Reply {
   @club.patch(@race.path, json.object().put("start", "{to}").finish())
 }
 
-fn Duel.raise_hansa(self, from: Moment = june("10T00:00:00")) -> Reply {
+fn Duel.raise_hansa(self, from: Moment = june(10, "00:00:00")) -> Reply {
   @club.post("/boats/{@hansa}/handicaps", "\{\"handicap\":0.95,\"from\":\"{from}\"}")
 }
 
-fn Duel.finish(self, day: Str) {
-  for (boat, at) in [(@sonar, june("{day}T14:40:00")), (@hansa, june("{day}T14:48:00"))] {
+fn Duel.finish(self, day: Int) {
+  for (boat, at) in [(@sonar, june(day, "14:40:00")), (@hansa, june(day, "14:48:00"))] {
     finish = json.object().put("at", "{at}").finish()
     expect @club.put("{@race.path}/boats/{boat}/finish", finish).status() == 200
   }
@@ -70,13 +65,13 @@ fn Duel.results(self) -> List<Text> {
 
 test "a race whose finishes are undone can't be postponed and rescored" with scenarios {
   with_duel(duel => {
-    duel.finish("06")
+    duel.finish(6)
     duel.undo_finishes()
     kill()
     start([])
     expect refusal(duel.move(tomorrow())) == "409 in_the_future"
-    expect refusal(duel.raise_hansa(from: june("01T00:00:00"))) == "409 already_sailed"
-    duel.finish("06")
+    expect refusal(duel.raise_hansa(from: june(1, "00:00:00"))) == "409 already_sailed"
+    duel.finish(6)
     expect duel.results() == ["Hansa 0.8 2304 1", "Sonar 1 2400 2"]
   })
 }
@@ -84,25 +79,25 @@ test "a race whose finishes are undone can't be postponed and rescored" with sce
 test "a race that's sailed a week later takes that day's handicaps" with scenarios {
   with_duel(duel => {
     expect duel.raise_hansa().status() == 201
-    expect duel.move(june("13T14:00:00")).status() == 200
-    duel.finish("13")
+    expect duel.move(june(13)).status() == 200
+    duel.finish(13)
     expect duel.results() == ["Sonar 1 2400 1", "Hansa 0.95 2736 2"]
   })
 }
 
 test "small moves add up to 12 hours" with scenarios {
-  with_duel(june("09T13:00:00"), duel => {
+  with_duel(june(9, "13:00:00"), duel => {
     expect duel.raise_hansa().status() == 201
-    for (to, handicap) in [("10T00:59:59", "0.800"), ("10T01:00:00", "0.950")] {
-      expect duel.move(june(to)).status() == 200
+    for (to, handicap) in [("00:59:59", "0.800"), ("01:00:00", "0.950")] {
+      expect duel.move(june(10, to)).status() == 200
       expect duel.hansa_handicap() == handicap
     }
   })
 }
 
 test "a race that's moved to an earlier day stops holding back a handicap change" with scenarios {
-  with_duel(june("13T14:00:00"), duel => {
-    expect duel.move(june("06T14:00:00")).status() == 200
+  with_duel(june(13), duel => {
+    expect duel.move(june(6)).status() == 200
     expect duel.raise_hansa().status() == 201
     expect duel.hansa_handicap() == "0.800"
   })
@@ -112,7 +107,7 @@ test "a race with finishes can't be moved past a handicap change, and the refusa
     with scenarios {
   with_duel(duel => {
     expect duel.raise_hansa().status() == 201
-    duel.finish("13")
+    duel.finish(13)
     before = duel.shown().body
     refused = duel.club.patch(
       duel.race.path,
@@ -127,8 +122,8 @@ test "a race with finishes can't be moved past a handicap change, and the refusa
 
 test "it can be moved as far if no handicap has changed" with scenarios {
   with_duel(duel => {
-    duel.finish("13")
-    expect duel.move(june("13T14:00:00")).status() == 200
+    duel.finish(13)
+    expect duel.move(june(13)).status() == 200
     expect duel.results() == ["Hansa 0.8 2304 1", "Sonar 1 2400 2"]
   })
 }
@@ -136,13 +131,13 @@ test "it can be moved as far if no handicap has changed" with scenarios {
 test "a race stays settled when its finishes are undone and its boats withdrawn" with scenarios {
   with_duel(duel => {
     expect duel.raise_hansa().status() == 201
-    duel.finish("06")
+    duel.finish(6)
     duel.undo_finishes()
     for boat in [duel.hansa, duel.sonar] {
       expect duel.club.delete("{duel.race.path}/boats/{boat}").status() == 200
     }
 
-    expect refusal(duel.move(june("13T14:00:00"))) == "409 handicaps_changed"
+    expect refusal(duel.move(june(13))) == "409 handicaps_changed"
   })
 }
 
@@ -150,7 +145,7 @@ test "a result that isn't a finish settles a race until it's undone" with scenar
   with_duel(duel => {
     expect duel.raise_hansa().status() == 201
     duel.mark(duel.sonar, "did_not_start")
-    expect refusal(duel.move(june("13T14:00:00"))) == "409 handicaps_changed"
+    expect refusal(duel.move(june(13))) == "409 handicaps_changed"
     duel.mark(duel.sonar, "racing")
     expect duel.move(tomorrow()).status() == 200
     expect duel.hansa_handicap() == "0.950"
@@ -159,9 +154,9 @@ test "a result that isn't a finish settles a race until it's undone" with scenar
 
 test "a small correction keeps the handicaps that the race was sailed under" with scenarios {
   with_duel(duel => {
-    duel.finish("06")
-    expect duel.raise_hansa(from: june("06T14:03:00")).status() == 201
-    expect duel.move(june("06T14:05:00")).status() == 200
+    duel.finish(6)
+    expect duel.raise_hansa(from: june(6, "14:03:00")).status() == 201
+    expect duel.move(june(6, "14:05:00")).status() == 200
     expect duel.results() == ["Hansa 0.8 2064 1", "Sonar 1 2100 2"]
   })
 }
@@ -169,10 +164,8 @@ test "a small correction keeps the handicaps that the race was sailed under" wit
 test "a move that's refused for another reason too gets that one" with scenarios {
   with_duel(duel => {
     expect duel.raise_hansa().status() == 201
-    duel.finish("06")
-    for to in [june("13T14:00:00"), tomorrow()] {
-      expect refusal(duel.move(to)) == "409 finish_before_start"
-    }
+    duel.finish(6)
+    for to in [june(13), tomorrow()] { expect refusal(duel.move(to)) == "409 finish_before_start" }
 
     duel.undo_finishes()
     expect refusal(duel.move(tomorrow())) == "409 in_the_future"

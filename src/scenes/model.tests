@@ -1,9 +1,8 @@
 // Posts generated seasons to the real server, and compares all that it shows with plain.tests.
 import json { Json }
 import server/scenarios
-import ./club { Club, PostedRace, noon }
-import ./main
-import ./plain {
+import ./club { Club, PostedRace, noon, with_server }
+import ../plain {
   Berth, Foul, Heat, Hundredths, Line, Named, Plan, Remedy, Season, Standings, excused,
 }
 
@@ -178,7 +177,7 @@ pub fn compare(club: Club, season: Season) {
 }
 
 test "the standings agree with a plain model" (days: Days, plan: Plan) with scenarios {
-  scenarios.run(main.main, () => {
+  with_server(() => {
     club = Club("olga")
     compare(club, post_season(club, days, plan))
   })
@@ -191,7 +190,7 @@ test "so do they when most boats have `average` redress" (days: [Day; 5], plan: 
     for edit run in day.runs { run.redress = run.redress else :average }
   }
 
-  scenarios.run(main.main, () => {
+  with_server(() => {
     club = Club("olga")
     compare(club, post_season(club, averaged, plan))
   })
@@ -207,7 +206,7 @@ test "redress changes no score outside its crew, and makes nobody's net worse" (
   days: Days,
   plan: Plan,
 ) with scenarios {
-  scenarios.run(main.main, () => {
+  with_server(() => {
     club = Club("olga")
     season = post_season(club, days, plan)
     var given = shown_lines(club, season)
@@ -230,7 +229,7 @@ test "redress changes no score outside its crew, and makes nobody's net worse" (
 // Nor does this. A sailor's only scores that may differ are the absences that earn the average.
 test "added points change no race that was sailed, and no status" (days: Days, plan: Plan)
     with scenarios {
-  scenarios.run(main.main, () => {
+  with_server(() => {
     club = Club("olga")
     season = post_season(club, days, plan)
     added = shown_lines(club, season)

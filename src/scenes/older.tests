@@ -5,12 +5,12 @@ import server/members
 import server/saved_state
 import server/scenarios { kill, start }
 import server/verbs { Verbs }
-import ./access
-import ./boats { Boat, HandicapChange }
+import ../access
+import ../boats { Boat, HandicapChange }
 import ./club { Club }
-import ./main
-import ./races { Race }
-import ./state { database, Sailor, Series }
+import ../main
+import ../races { Race }
+import ../state { database, Sailor, Series }
 
 const odd_name = "Ann\u{202e}"
 const odd_time = "+010000-01-01T22:59:59.000Z"

@@ -1,11 +1,9 @@
 // Redress and added points, through the real server in a series of a few races.
 import json
 import tasks
-import time
 import server/scenarios { Reply, kill, start }
-import ./club { Club, PostedRace, refusal, sign_up }
-import ./main
-import ./plain { Hundredths, Line, Standings }
+import ./club { Club, PostedRace, june, refusal, sign_up, with_server }
+import ../plain { Hundredths, Line, Standings }
 
 with scenarios
 
@@ -27,12 +25,8 @@ fn Regatta.new(handicaps: [Str], hansa_time: Duration) -> Regatta {
   it
 }
 
-fn june(day: Str) -> Moment {
-  time.parse("2026-06-{day}T14:00:00Z") else panic("that's a time")
-}
-
 // `crews` has the names aboard the Sonar, the Martin and the Hansa.
-fn Regatta.sail(edit self, day: Str, crews: [Str]) {
+fn Regatta.sail(edit self, day: Int, crews: [Str]) {
   race = @club.add_race_at("Race {@races.size + 1}", june(day))
   for i, (boat, elapsed) in [("Sonar", 40m), ("Martin", 45m), ("Hansa", @hansa_time)] {
     @club.sail(race, @ids[boat], crews[i].words().map(name => @ids[name]), elapsed)
@@ -44,11 +38,11 @@ fn Regatta.sail(edit self, day: Str, crews: [Str]) {
 // The corrected times are 2,400 seconds for the Sonar, 2,430 for the Martin and 2,496 for the
 // Hansa.
 fn with_regatta(scene: fn(edit Regatta)) {
-  scenarios.run(main.main, () => {
+  with_server(() => {
     var it = Regatta(["1", "0.9", "0.8"], hansa_time: 52m)
-    it.sail("06", ["Ann", "Bo", "Cy Di"])
-    it.sail("13", ["Bo", "Ann Di", "Cy"])
-    it.sail("20", ["Bo", "Di", "Ann Cy"])
+    it.sail(6, ["Ann", "Bo", "Cy Di"])
+    it.sail(13, ["Bo", "Ann Di", "Cy"])
+    it.sail(20, ["Bo", "Di", "Ann Cy"])
     expect it.nets() == nets_as_sailed
     scene(edit it)
   })
@@ -173,7 +167,7 @@ test "redress before the start doesn't settle a race or make it count" {
 }
 
 test "when one officer gives redress as another withdraws the boat, only one succeeds" {
-  scenarios.run(main.main, () => {
+  with_server(() => {
     club = Club("olga")
     (race, boat) = (club.add_race("Race 1", day: 1), club.add_boat("Hansa", "0.8"))
     _ = club.set_crew(race, boat, [])
@@ -281,7 +275,7 @@ test "redress goes into an excused absence's average, and isn't held to its limi
   with_regatta(it => {
     it.set_scoring(`{"discards_after":[]}`)
     it.retire_hansa_with_average()
-    it.sail("27", ["Bo", "Di", "Cy"])
+    it.sail(27, ["Bo", "Di", "Cy"])
     expect it.club.put("{it.races[3].path}/excused/{it.ids["Ann"]}", "").status() == 200
     expect it.card("Ann") == "1, 2, 1.5 by average from 4, 1.5 = 6"
     _ = it.take_back(3, "Hansa")
@@ -338,11 +332,11 @@ test "an average includes the other kinds of redress, and is rounded before a pe
 // Ann always sails the Sonar, Bo the Martin and Cy the Hansa. Ann wins the first of three races,
 // and is last in the others.
 fn with_own_boats(scene: fn(edit Regatta)) {
-  scenarios.run(main.main, () => {
+  with_server(() => {
     var it = Regatta(["1", "1", "1"], hansa_time: 50m)
     expect it.club.delete("/sailors/{it.ids["Di"]}").status() == 204
     it.set_scoring(`{"discards_after":[]}`)
-    for (day, sonar_time) in [("06", 40m), ("13", 55m), ("20", 55m)] {
+    for (day, sonar_time) in [(6, 40m), (13, 55m), (20, 55m)] {
       race = it.club.add_race_at("Race {it.races.size + 1}", june(day))
       it.club.sail(race, it.ids["Sonar"], [it.ids["Ann"]], sonar_time)
       it.club.sail(race, it.ids["Martin"], [it.ids["Bo"]], 45m)
@@ -413,13 +407,13 @@ test "a tiebreak says which race it means, if another that counts has the same n
 
 // Ann wins the first of four races, and is excused from the rest. Cy is excused from the last.
 fn with_absences(scene: fn(edit Regatta)) {
-  scenarios.run(main.main, () => {
+  with_server(() => {
     var it = Regatta(["1", "1", "1"], hansa_time: 50m)
     it.set_scoring(`{"discards_after":[]}`)
-    it.sail("06", ["Ann", "Bo", "Cy Di"])
-    it.sail("13", ["Bo", "Cy", "Di"])
-    it.sail("20", ["Bo", "Cy", "Di"])
-    it.sail("27", ["Bo", "Di", ""])
+    it.sail(6, ["Ann", "Bo", "Cy Di"])
+    it.sail(13, ["Bo", "Cy", "Di"])
+    it.sail(20, ["Bo", "Cy", "Di"])
+    it.sail(27, ["Bo", "Di", ""])
     for (race, sailor) in [(2, "Ann"), (3, "Ann"), (4, "Ann"), (4, "Cy")] {
       expect it.club.put("{it.races[race - 1].path}/excused/{it.ids[sailor]}", "").status() == 200
     }
