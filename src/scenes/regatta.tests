@@ -7,29 +7,22 @@ import ../plain { Hundredths, Line, Standings }
 
 with scenarios
 
-data Regatta {
-  club: Club,
-  hansa_time: Duration,  // The Sonar takes 40 minutes in each race, and the Martin 45.
-  ids: Map<Text, Text>,  // of sailors and boats, by name
-  races: List<PostedRace> = [],
-}
+// `ids` has those of the sailors and the boats, by name.
+data Regatta { club: Club, ids: Map<Text, Text> = Map(), races: List<PostedRace> = [] }
 
-// `handicaps` has the Sonar's, the Martin's and the Hansa's.
-fn Regatta.new(handicaps: [Str], hansa_time: Duration) -> Regatta {
-  var it = Regatta { club: Club("olga"), hansa_time, ids: Map() }
-  for name in ["Ann", "Bo", "Cy", "Di"] { it.ids[name] = it.club.add_sailor(name) }
-  for i, name in ["Sonar", "Martin", "Hansa"] {
-    it.ids[name] = it.club.add_boat(name, handicaps[i])
-  }
-
+// Each boat has a name and a handicap.
+fn Regatta.new(sailors: [Str], boats: [(Str, Str)]) -> Regatta {
+  var it = Regatta { club: Club("olga") }
+  for name in sailors { it.ids[name] = it.club.add_sailor(name) }
+  for (name, handicap) in boats { it.ids[name] = it.club.add_boat(name, handicap) }
   it
 }
 
-// `crews` has the names aboard the Sonar, the Martin and the Hansa.
-fn Regatta.sail(edit self, day: Int, crews: [Str]) {
+// Posts the next race, on this day of June. A run is a boat, its crew's names and its elapsed time.
+fn Regatta.sail(edit self, day: Int, runs: [(Str, Str, Duration)]) {
   race = @club.add_race_at("Race {@races.size + 1}", june(day))
-  for i, (boat, elapsed) in [("Sonar", 40m), ("Martin", 45m), ("Hansa", @hansa_time)] {
-    @club.sail(race, @ids[boat], crews[i].words().map(name => @ids[name]), elapsed)
+  for (boat, crew, elapsed) in runs {
+    @club.sail(race, @ids[boat], crew.words().map(name => @ids[name]), elapsed)
   }
 
   @races.push(race)
@@ -37,12 +30,13 @@ fn Regatta.sail(edit self, day: Int, crews: [Str]) {
 
 // The corrected times are 2,400 seconds for the Sonar, 2,430 for the Martin and 2,496 for the
 // Hansa.
-fn with_regatta(scene: fn(edit Regatta)) {
+fn with_mixed_fleet(scene: fn(edit Regatta)) {
   with_server(() => {
-    var it = Regatta(["1", "0.9", "0.8"], hansa_time: 52m)
-    it.sail(6, ["Ann", "Bo", "Cy Di"])
-    it.sail(13, ["Bo", "Ann Di", "Cy"])
-    it.sail(20, ["Bo", "Di", "Ann Cy"])
+    var it =
+      Regatta(["Ann", "Bo", "Cy", "Di"], [("Sonar", "1"), ("Martin", "0.9"), ("Hansa", "0.8")])
+    it.sail(6, [("Sonar", "Ann", 40m), ("Martin", "Bo", 45m), ("Hansa", "Cy Di", 52m)])
+    it.sail(13, [("Sonar", "Bo", 40m), ("Martin", "Ann Di", 45m), ("Hansa", "Cy", 52m)])
+    it.sail(20, [("Sonar", "Bo", 40m), ("Martin", "Di", 45m), ("Hansa", "Ann Cy", 52m)])
     expect it.nets() == nets_as_sailed
     scene(edit it)
   })
@@ -55,11 +49,11 @@ fn Regatta.entry(self, race: Int, boat: Str) -> Text {
   "{@races[race - 1].path}/boats/{@ids[boat]}"
 }
 
-fn Regatta.give(self, race: Int, boat: Str, body: Str) {
+fn Regatta.give_redress(self, race: Int, boat: Str, body: Str) {
   expect @club.put("{@entry(race, boat)}/redress", body).status() == 200
 }
 
-fn Regatta.take_back(self, race: Int, boat: Str) -> Reply {
+fn Regatta.take_back_redress(self, race: Int, boat: Str) -> Reply {
   @club.delete("{@entry(race, boat)}/redress")
 }
 
@@ -90,7 +84,7 @@ fn Regatta.card(self, sailor: Str) -> Text {
   "{scores.join(", ")} = {spoken(line.net)}"
 }
 
-fn Regatta.explanation(self, sailor: Str, race: Int) -> Text {
+fn Regatta.redress_explanation(self, sailor: Str, race: Int) -> Text {
   @line(sailor).scores[race - 1].redress?.explanation else "none"
 }
 
@@ -99,7 +93,7 @@ fn Regatta.set_scoring(self, scoring: Str) {
 }
 
 test "a race shows the latest redress as it was posted, and is otherwise as sailed" {
-  with_regatta(it => {
+  with_mixed_fleet(it => {
     as_sailed = it.club.get(it.races[2].path).body
     expect not as_sailed.contains("redress")
     for body in [
@@ -112,12 +106,12 @@ test "a race shows the latest redress as it was posted, and is otherwise as sail
       expect given.body.replace(",\"redress\":{body}", "") == as_sailed
     }
 
-    expect it.take_back(3, "Hansa").body == as_sailed
+    expect it.take_back_redress(3, "Hansa").body == as_sailed
   })
 }
 
 test "bad redress is refused, and so is anyone but an officer or an organizer" {
-  with_regatta(it => {
+  with_mixed_fleet(it => {
     path = "{it.entry(3, "Hansa")}/redress"
     for bad in [
       `{"kind":"points","points":0.99}`,
@@ -147,16 +141,16 @@ test "bad redress is refused, and so is anyone but an officer or an organizer" {
     unentered = "{it.races[2].path}/boats/{it.club.add_boat("Liberty", "1")}/redress"
     expect it.club.put(unentered, good).status() == 404
       and it.club.delete(unentered).status() == 404
-    expect it.take_back(3, "Hansa").status() == 404
+    expect it.take_back_redress(3, "Hansa").status() == 404
     expect it.nets() == nets_as_sailed
   })
 }
 
 test "redress before the start doesn't settle a race or make it count" {
-  with_regatta(it => {
+  with_mixed_fleet(it => {
     it.races.push(it.club.add_race("Race 4", day: 40))
     _ = it.club.set_crew(it.races[3], it.ids["Hansa"], [it.ids["Ann"]])
-    it.give(4, "Hansa", `{"kind":"points","points":1}`)
+    it.give_redress(4, "Hansa", `{"kind":"points","points":1}`)
     for day in ["2027-02-01T12:00:00Z", "2027-04-01T12:00:00Z"] {
       moved = it.club.patch(it.races[3].path, "\{\"start\":\"{day}\"}")
       expect moved.json_at("counts") == "false"
@@ -189,7 +183,7 @@ test "when one officer gives redress as another withdraws the boat, only one suc
 }
 
 test "time is worth the place that finishing sooner would have earned, and moves nobody else" {
-  with_regatta(it => {
+  with_mixed_fleet(it => {
     for (seconds, score) in [
       (82, "3"),
       (83, "2 by time from 3"),
@@ -198,14 +192,18 @@ test "time is worth the place that finishing sooner would have earned, and moves
       (3_119, "1 by time from 3"),
       (3_120, "3"),
     ] {
-      it.give(1, "Hansa", json.object().put("kind", "time").put("seconds", seconds).finish())
+      it.give_redress(
+        1,
+        "Hansa",
+        json.object().put("kind", "time").put("seconds", seconds).finish(),
+      )
       expect it.card("Cy").starts_with("{score}, 3, 3 =")
         and it.card("Di").starts_with("{score}, 2, 2 =")
       expect it.card("Ann") == "1, 2, 3 = 6" and it.card("Bo") == "2, 1, 1 = 4"
     }
 
-    it.give(1, "Hansa", `{"kind":"time","seconds":83}`)
-    expect it.explanation("Cy", 1)
+    it.give_redress(1, "Hansa", `{"kind":"time","seconds":83}`)
+    expect it.redress_explanation("Cy", 1)
       == "The boat was allowed 83 seconds, which makes a corrected time of 2,429.6 seconds. That's worth 2 points."
 
     expect it.club.put("{it.entry(1, "Hansa")}/finish", `{"status":"retired"}`).status() == 200
@@ -214,13 +212,13 @@ test "time is worth the place that finishing sooner would have earned, and moves
 }
 
 test "penalty points are added to redress, and it does nothing while the boat is disqualified" {
-  with_regatta(it => {
+  with_mixed_fleet(it => {
     it.set_scoring(`{"discards_after":[3]}`)
-    it.give(3, "Hansa", `{"kind":"points","points":2}`)
+    it.give_redress(3, "Hansa", `{"kind":"points","points":2}`)
     penalties = "{it.entry(3, "Hansa")}/penalties"
     _ = it.club.post(penalties, `{"kind":"points","points":0.5,"is_discardable":false}`)
     expect it.card("Ann") == "1, (2), 2.5 by points from 3.5 = 3.5"
-    expect it.explanation("Ann", 3)
+    expect it.redress_explanation("Ann", 3)
       == "The boat was awarded 2 points. Adding 0.5 penalty points makes 2.5."
 
     posted = it.club.post(penalties, `{"kind":"disqualification","is_discardable":true}`)
@@ -231,10 +229,10 @@ test "penalty points are added to redress, and it does nothing while the boat is
 }
 
 test "two boats may both score 1, and tiebreaks use the scores after redress" {
-  with_regatta(it => {
-    it.give(3, "Hansa", `{"kind":"points","points":1}`)
+  with_mixed_fleet(it => {
+    it.give_redress(3, "Hansa", `{"kind":"points","points":1}`)
     expect it.card("Bo") == "2, 1, 1 = 4" and it.card("Ann") == "1, 2, 1 by points from 3 = 4"
-    expect it.explanation("Ann", 3) == "The boat was awarded 1 point."
+    expect it.redress_explanation("Ann", 3) == "The boat was awarded 1 point."
     expect it.nets() == "Bo 4, Ann 4, Cy 7, Di 7"
 
     tiebreaks = it.standings().tiebreaks
@@ -248,40 +246,40 @@ const average = `{"kind":"average"}`
 
 fn Regatta.retire_hansa_with_average(self) {
   expect @club.put("{@entry(3, "Hansa")}/finish", `{"status":"retired"}`).status() == 200
-  @give(3, "Hansa", average)
+  @give_redress(3, "Hansa", average)
 }
 
 test "each of the crew gets their own average, and keeps it through a restart" {
-  with_regatta(it => {
+  with_mixed_fleet(it => {
     it.retire_hansa_with_average()
     kill()
     start([])
     expect it.card("Ann") == "1, 2, 1.5 by average from 4 = 4.5"
     expect it.card("Cy") == "3, 3, 3 by average from 4 = 9"
     expect it.line(each("Ann", "Cy")).scores[2].status == "retired"
-    expect it.explanation("Ann", 3)
+    expect it.redress_explanation("Ann", 3)
       == "The scores that were averaged have a sum of 3 over 2 races. To the nearest tenth, "
         + "that's an average of 1.5 points."
 
     expect it.nets() == "Bo 4, Ann 4.5, Di 7, Cy 9"
     expect it.club.get(it.races[2].path).json_at("results.2.points") == "4.00"
 
-    expect it.take_back(3, "Hansa").status() == 200
+    expect it.take_back_redress(3, "Hansa").status() == 200
     expect it.card("Ann") == "1, 2, 4 = 7" and it.card("Cy") == "3, 3, 4 = 10"
   })
 }
 
 test "redress goes into an excused absence's average, and isn't held to its limits" {
-  with_regatta(it => {
+  with_mixed_fleet(it => {
     it.set_scoring(`{"discards_after":[]}`)
     it.retire_hansa_with_average()
-    it.sail(27, ["Bo", "Di", "Cy"])
+    it.sail(27, [("Sonar", "Bo", 40m), ("Martin", "Di", 45m), ("Hansa", "Cy", 52m)])
     expect it.club.put("{it.races[3].path}/excused/{it.ids["Ann"]}", "").status() == 200
     expect it.card("Ann") == "1, 2, 1.5 by average from 4, 1.5 = 6"
-    _ = it.take_back(3, "Hansa")
+    _ = it.take_back_redress(3, "Hansa")
     expect it.card("Ann") == "1, 2, 4, 2.3 = 9.3"
 
-    it.give(3, "Hansa", average)
+    it.give_redress(3, "Hansa", average)
     it.set_scoring(`{"excused_absences":{"max_averaged":1,"min_races_sailed":3}}`)
     expect it.card("Ann") == "1, 2, 1.5 by average from 4, 1.5 = 6"
     it.set_scoring(`{"excused_absences":{"max_averaged":0,"min_races_sailed":3}}`)
@@ -290,9 +288,9 @@ test "redress goes into an excused absence's average, and isn't held to its limi
 }
 
 test "an average leaves out another race with that kind of redress, if it wouldn't help" {
-  with_regatta(it => {
-    it.give(2, "Martin", average)
-    it.give(3, "Hansa", average)
+  with_mixed_fleet(it => {
+    it.give_redress(2, "Martin", average)
+    it.give_redress(3, "Hansa", average)
     expect it.card("Ann") == "1, 1 by average from 2, 1 by average from 3 = 3"
     expect it.nets() == "Ann 3, Bo 4, Di 7, Cy 9"
     expect it.card("Di") == "3, 2, 2 = 7" and it.card("Cy") == "3, 3, 3 = 9"
@@ -304,8 +302,8 @@ test "an average leaves out another race with that kind of redress, if it wouldn
 }
 
 test "under `earlier_races`, there's nothing to average in the first" {
-  with_regatta(it => {
-    it.give(1, "Hansa", average)
+  with_mixed_fleet(it => {
+    it.give_redress(1, "Hansa", average)
     expect it.card("Di") == "2 by average from 3, 2, 2 = 6"
     it.set_scoring(`{"excused_absences":{"average_of":"earlier_races"}}`)
     expect it.card("Di") == "3, 2, 2 = 7"
@@ -313,17 +311,17 @@ test "under `earlier_races`, there's nothing to average in the first" {
 }
 
 test "an average includes the other kinds of redress, and is rounded before a penalty is added" {
-  with_regatta(it => {
+  with_mixed_fleet(it => {
     it.retire_hansa_with_average()
-    it.give(1, "Hansa", `{"kind":"time","seconds":120}`)
-    it.give(2, "Hansa", `{"kind":"points","points":1.2}`)
+    it.give_redress(1, "Hansa", `{"kind":"time","seconds":120}`)
+    it.give_redress(2, "Hansa", `{"kind":"points","points":1.2}`)
     _ = it.club.post(
       "{it.entry(3, "Hansa")}/penalties",
       `{"kind":"points","points":0.25,"is_discardable":true}`,
     )
     expect it.card("Cy")
       == "1.5 by time from 3, 1.2 by points from 3, 1.65 by average from 4 = 4.35"
-    expect it.explanation("Cy", 3)
+    expect it.redress_explanation("Cy", 3)
       == "The scores that were averaged have a sum of 2.7 over 2 races. To the nearest tenth, "
         + "that's an average of 1.4 points. Adding 0.25 penalty points makes 1.65."
   })
@@ -333,15 +331,10 @@ test "an average includes the other kinds of redress, and is rounded before a pe
 // and is last in the others.
 fn with_own_boats(scene: fn(edit Regatta)) {
   with_server(() => {
-    var it = Regatta(["1", "1", "1"], hansa_time: 50m)
-    expect it.club.delete("/sailors/{it.ids["Di"]}").status() == 204
+    var it = Regatta(["Ann", "Bo", "Cy"], [("Sonar", "1"), ("Martin", "1"), ("Hansa", "1")])
     it.set_scoring(`{"discards_after":[]}`)
     for (day, sonar_time) in [(6, 40m), (13, 55m), (20, 55m)] {
-      race = it.club.add_race_at("Race {it.races.size + 1}", june(day))
-      it.club.sail(race, it.ids["Sonar"], [it.ids["Ann"]], sonar_time)
-      it.club.sail(race, it.ids["Martin"], [it.ids["Bo"]], 45m)
-      it.club.sail(race, it.ids["Hansa"], [it.ids["Cy"]], it.hansa_time)
-      it.races.push(race)
+      it.sail(day, [("Sonar", "Ann", sonar_time), ("Martin", "Bo", 45m), ("Hansa", "Cy", 50m)])
     }
 
     scene(edit it)
@@ -350,12 +343,12 @@ fn with_own_boats(scene: fn(edit Regatta)) {
 
 test "a win stays in an average when it's given `average` redress too" {
   with_own_boats(it => {
-    it.give(3, "Sonar", average)
+    it.give_redress(3, "Sonar", average)
     expect it.card("Ann") == "1, 3, 2 by average from 3 = 6" and it.nets() == "Bo 4, Ann 6, Cy 7"
-    expect it.explanation("Ann", 3).contains("a sum of 4 over 2 races.")
+    expect it.redress_explanation("Ann", 3).contains("a sum of 4 over 2 races.")
     before = it.standings()
 
-    it.give(1, "Sonar", average)
+    it.give_redress(1, "Sonar", average)
     expect it.nets() == "Bo 4, Ann 6, Cy 7"
     expect it.standings() == before
     it.set("average_of", `"earlier_races"`)
@@ -365,13 +358,13 @@ test "a win stays in an average when it's given `average` redress too" {
 
 test "with `average` redress in every race, each gets the best of the others" {
   with_own_boats(it => {
-    for race in [2, 3] { it.give(race, "Sonar", average) }
+    for race in [2, 3] { it.give_redress(race, "Sonar", average) }
     before = it.standings()
 
-    it.give(1, "Sonar", average)
+    it.give_redress(1, "Sonar", average)
     expect it.card("Ann") == "1, 1 by average from 3, 1 by average from 3 = 3"
     for race in [2, 3] {
-      expect it.explanation("Ann", race).contains("a sum of 1 over 1 race.")
+      expect it.redress_explanation("Ann", race).contains("a sum of 1 over 1 race.")
     }
 
     expect it.standings() == before
@@ -408,12 +401,12 @@ test "a tiebreak says which race it means, if another that counts has the same n
 // Ann wins the first of four races, and is excused from the rest. Cy is excused from the last.
 fn with_absences(scene: fn(edit Regatta)) {
   with_server(() => {
-    var it = Regatta(["1", "1", "1"], hansa_time: 50m)
+    var it = Regatta(["Ann", "Bo", "Cy", "Di"], [("Sonar", "1"), ("Martin", "1"), ("Hansa", "1")])
     it.set_scoring(`{"discards_after":[]}`)
-    it.sail(6, ["Ann", "Bo", "Cy Di"])
-    it.sail(13, ["Bo", "Cy", "Di"])
-    it.sail(20, ["Bo", "Cy", "Di"])
-    it.sail(27, ["Bo", "Di", ""])
+    it.sail(6, [("Sonar", "Ann", 40m), ("Martin", "Bo", 45m), ("Hansa", "Cy Di", 50m)])
+    it.sail(13, [("Sonar", "Bo", 40m), ("Martin", "Cy", 45m), ("Hansa", "Di", 50m)])
+    it.sail(20, [("Sonar", "Bo", 40m), ("Martin", "Cy", 45m), ("Hansa", "Di", 50m)])
+    it.sail(27, [("Sonar", "Bo", 40m), ("Martin", "Di", 45m), ("Hansa", "", 50m)])
     for (race, sailor) in [(2, "Ann"), (3, "Ann"), (4, "Ann"), (4, "Cy")] {
       expect it.club.put("{it.races[race - 1].path}/excused/{it.ids[sailor]}", "").status() == 200
     }
@@ -501,7 +494,7 @@ test "no points are added to `average` redress" {
   with_absences(it => {
     it.set("added_points", "1")
     expect it.club.put("{it.entry(3, "Martin")}/finish", `{"status":"retired"}`).status() == 200
-    it.give(3, "Martin", average)
+    it.give_redress(3, "Martin", average)
     expect it.card("Cy") == "3, 2, 2.5 by average from 4, 3.5 = 11"
     expect it.nets() == "Bo 5, Ann 7, Di 10, Cy 11"
   })
