@@ -1,17 +1,13 @@
-// Redress and added points, through the real server in a series of a few races.
+// A series of a few races, in which a scene can call the sailors and the boats by name.
 import json
-import tasks
-import server/scenarios { Reply, kill, start }
-import ./club { Club, PostedRace, june, refusal, sign_up, with_server }
 import ../plain { Hundredths, Line, Standings }
-
-with scenarios
+import ./club { Club, PostedRace, june, with_server }
 
 // `ids` has those of the sailors and the boats, by name.
-data Regatta { club: Club, ids: Map<Text, Text> = Map(), races: List<PostedRace> = [] }
+pub data Regatta { club: Club, ids: Map<Text, Text> = Map(), races: List<PostedRace> = [] }
 
 // Each boat has a name and a handicap.
-fn Regatta.new(sailors: [Str], boats: [(Str, Str)]) -> Regatta {
+pub fn Regatta.new(sailors: [Str], boats: [(Str, Str)]) -> Regatta {
   var it = Regatta { club: Club("olga") }
   for name in sailors { it.ids[name] = it.club.add_sailor(name) }
   for (name, handicap) in boats { it.ids[name] = it.club.add_boat(name, handicap) }
@@ -19,7 +15,7 @@ fn Regatta.new(sailors: [Str], boats: [(Str, Str)]) -> Regatta {
 }
 
 // Posts the next race, on this day of June. A run is a boat, its crew's names and its elapsed time.
-fn Regatta.sail(edit self, day: Int, runs: [(Str, Str, Duration)]) {
+pub fn Regatta.sail(edit self, day: Int, runs: [(Str, Str, Duration)]) {
   race = @club.add_race_at("Race {@races.size + 1}", june(day))
   for (boat, crew, elapsed) in runs {
     @club.sail(race, @ids[boat], crew.words().map(name => @ids[name]), elapsed)
@@ -28,52 +24,32 @@ fn Regatta.sail(edit self, day: Int, runs: [(Str, Str, Duration)]) {
   @races.push(race)
 }
 
-// The corrected times are 2,400 seconds for the Sonar, 2,430 for the Martin and 2,496 for the
-// Hansa.
-fn with_mixed_fleet(scene: fn(edit Regatta)) {
-  with_server(() => {
-    var it =
-      Regatta(["Ann", "Bo", "Cy", "Di"], [("Sonar", "1"), ("Martin", "0.9"), ("Hansa", "0.8")])
-    it.sail(6, [("Sonar", "Ann", 40m), ("Martin", "Bo", 45m), ("Hansa", "Cy Di", 52m)])
-    it.sail(13, [("Sonar", "Bo", 40m), ("Martin", "Ann Di", 45m), ("Hansa", "Cy", 52m)])
-    it.sail(20, [("Sonar", "Bo", 40m), ("Martin", "Di", 45m), ("Hansa", "Ann Cy", 52m)])
-    expect it.nets() == nets_as_sailed
-    scene(edit it)
-  })
-}
-
-const nets_as_sailed = "Bo 4, Ann 6, Di 7, Cy 9"
-
-// Races are numbered from 1.
-fn Regatta.entry(self, race: Int, boat: Str) -> Text {
+// The path of a boat in a race. Races are numbered from 1, in the order that they were posted.
+pub fn Regatta.entry(self, race: Int, boat: Str) -> Text {
   "{@races[race - 1].path}/boats/{@ids[boat]}"
 }
 
-fn Regatta.give_redress(self, race: Int, boat: Str, body: Str) {
+pub fn Regatta.give_redress(self, race: Int, boat: Str, body: Str) {
   expect @club.put("{@entry(race, boat)}/redress", body).status() == 200
 }
 
-fn Regatta.take_back_redress(self, race: Int, boat: Str) -> Reply {
-  @club.delete("{@entry(race, boat)}/redress")
-}
-
-fn Regatta.standings(self) -> Standings {
+pub fn Regatta.standings(self) -> Standings {
   json.decode_strict<Standings>(@club.get("/standings").body)
 }
 
 fn spoken(points: Hundredths) -> Text { points.text().without_trailing_zeros() }
 
-fn Regatta.nets(self) -> Text {
+pub fn Regatta.nets(self) -> Text {
   @standings().standings.map(line => "{line.sailor.name} {spoken(line.net)}").join(", ")
 }
 
-fn Regatta.line(self, sailor: Str) -> Line {
+pub fn Regatta.line(self, sailor: Str) -> Line {
   @standings().standings.first_where(line => line.sailor.name == sailor)
     else panic("no such sailor")
 }
 
 // A dropped score is in parentheses, and one that redress improved reads like "2 by time from 3".
-fn Regatta.card(self, sailor: Str) -> Text {
+pub fn Regatta.card(self, sailor: Str) -> Text {
   line = @line(sailor)
   scores = line.scores.map(score => {
     points = if score.is_dropped { "({spoken(score.points)})" } else { spoken(score.points) }
@@ -84,252 +60,13 @@ fn Regatta.card(self, sailor: Str) -> Text {
   "{scores.join(", ")} = {spoken(line.net)}"
 }
 
-fn Regatta.redress_explanation(self, sailor: Str, race: Int) -> Text {
-  @line(sailor).scores[race - 1].redress?.explanation else "none"
-}
-
-fn Regatta.set_scoring(self, scoring: Str) {
+pub fn Regatta.set_scoring(self, scoring: Str) {
   expect @club.patch("", "\{\"scoring\":{scoring}}").status() == 200
-}
-
-test "a race shows the latest redress as it was posted, and is otherwise as sailed" {
-  with_mixed_fleet(it => {
-    as_sailed = it.club.get(it.races[2].path).body
-    expect not as_sailed.contains("redress")
-    for body in [
-      `{"kind":"points","points":1000.00,"reason":"Stood by a capsized boat"}`,
-      `{"kind":"time","seconds":86400}`,
-      `{"kind":"average","reason":""}`,
-    ] {
-      given = it.club.put("{it.entry(3, "Hansa")}/redress", body)
-      expect given.json_at("results.2.redress") == body
-      expect given.body.replace(",\"redress\":{body}", "") == as_sailed
-    }
-
-    expect it.take_back_redress(3, "Hansa").body == as_sailed
-  })
-}
-
-test "bad redress is refused, and so is anyone but an officer or an organizer" {
-  with_mixed_fleet(it => {
-    path = "{it.entry(3, "Hansa")}/redress"
-    for bad in [
-      `{"kind":"points","points":0.99}`,
-      `{"kind":"points","points":1000.01}`,
-      `{"kind":"points","points":1.001}`,
-      `{"kind":"points"}`,
-      `{"kind":"points","points":1,"seconds":1}`,
-      `{"kind":"time","seconds":0}`,
-      `{"kind":"time","seconds":1.5}`,
-      `{"kind":"time","seconds":86401}`,
-      `{"kind":"time"}`,
-      `{"kind":"time","seconds":1,"points":1}`,
-      `{"kind":"average","points":1}`,
-      `{"kind":"average","seconds":1}`,
-      `{"kind":"average","reason":null}`,
-      "\{\"kind\":\"average\",\"reason\":\"{"x".repeat(201)}\"}",
-      `{"kind":"pity"}`,
-      `{"points":1}`,
-    ] {
-      expect it.club.put(path, bad).status() == 400
-    }
-
-    good = `{"kind":"points","points":1}`
-    expect it.club.add_person("sam", "sailor").0.put(it.club.path + path, good).status() == 403
-    expect sign_up("pat").put(it.club.path + path, good).status() == 404
-
-    unentered = "{it.races[2].path}/boats/{it.club.add_boat("Liberty", "1")}/redress"
-    expect it.club.put(unentered, good).status() == 404
-      and it.club.delete(unentered).status() == 404
-    expect it.take_back_redress(3, "Hansa").status() == 404
-    expect it.nets() == nets_as_sailed
-  })
-}
-
-test "redress before the start doesn't settle a race or make it count" {
-  with_mixed_fleet(it => {
-    it.races.push(it.club.add_race("Race 4", day: 40))
-    _ = it.club.set_crew(it.races[3], it.ids["Hansa"], [it.ids["Ann"]])
-    it.give_redress(4, "Hansa", `{"kind":"points","points":1}`)
-    for day in ["2027-02-01T12:00:00Z", "2027-04-01T12:00:00Z"] {
-      moved = it.club.patch(it.races[3].path, "\{\"start\":\"{day}\"}")
-      expect moved.json_at("counts") == "false"
-        and moved.text_at("results.0.redress.kind") == "points"
-      expect it.nets() == nets_as_sailed
-    }
-  })
-}
-
-test "when one officer gives redress as another withdraws the boat, only one succeeds" {
-  with_server(() => {
-    club = Club("olga")
-    (race, boat) = (club.add_race("Race 1", day: 1), club.add_boat("Hansa", "0.8"))
-    _ = club.set_crew(race, boat, [])
-    (rob, entry) = (club.add_person("rob", "officer").0, "{race.path}/boats/{boat}")
-    replies = simulate(only: [], () => tasks.map_index(2, i => {
-      if i == 0 {
-        rob.put("{club.path}{entry}/redress", `{"kind":"average"}`)
-      } else {
-        club.delete(entry)
-      }
-    }))
-
-    if replies[0].status() == 200 {
-      expect refusal(replies[1]) == "409 has_redress"
-    } else {
-      expect replies.map(reply => reply.status()) == [404, 200]
-    }
-  })
-}
-
-test "time is worth the place that finishing sooner would have earned, and moves nobody else" {
-  with_mixed_fleet(it => {
-    for (seconds, score) in [
-      (82, "3"),
-      (83, "2 by time from 3"),
-      (120, "1.5 by time from 3"),
-      (121, "1 by time from 3"),
-      (3_119, "1 by time from 3"),
-      (3_120, "3"),
-    ] {
-      it.give_redress(
-        1,
-        "Hansa",
-        json.object().put("kind", "time").put("seconds", seconds).finish(),
-      )
-      expect it.card("Cy").starts_with("{score}, 3, 3 =")
-        and it.card("Di").starts_with("{score}, 2, 2 =")
-      expect it.card("Ann") == "1, 2, 3 = 6" and it.card("Bo") == "2, 1, 1 = 4"
-    }
-
-    it.give_redress(1, "Hansa", `{"kind":"time","seconds":83}`)
-    expect it.redress_explanation("Cy", 1)
-      == "The boat was allowed 83 seconds, which makes a corrected time of 2,429.6 seconds. That's worth 2 points."
-
-    expect it.club.put("{it.entry(1, "Hansa")}/finish", `{"status":"retired"}`).status() == 200
-    expect it.card("Cy") == "4, 3, 3 = 10"
-  })
-}
-
-test "penalty points are added to redress, and it does nothing while the boat is disqualified" {
-  with_mixed_fleet(it => {
-    it.set_scoring(`{"discards_after":[3]}`)
-    it.give_redress(3, "Hansa", `{"kind":"points","points":2}`)
-    penalties = "{it.entry(3, "Hansa")}/penalties"
-    _ = it.club.post(penalties, `{"kind":"points","points":0.5,"is_discardable":false}`)
-    expect it.card("Ann") == "1, (2), 2.5 by points from 3.5 = 3.5"
-    expect it.redress_explanation("Ann", 3)
-      == "The boat was awarded 2 points. Adding 0.5 penalty points makes 2.5."
-
-    posted = it.club.post(penalties, `{"kind":"disqualification","is_discardable":true}`)
-    expect it.card("Ann") == "1, (2), 4 = 5"
-    _ = it.club.delete("{penalties}/{posted.text_at("results.2.penalties.1.id")}")
-    expect it.card("Ann") == "1, (2), 2.5 by points from 3.5 = 3.5"
-  })
-}
-
-test "two boats may both score 1, and tiebreaks use the scores after redress" {
-  with_mixed_fleet(it => {
-    it.give_redress(3, "Hansa", `{"kind":"points","points":1}`)
-    expect it.card("Bo") == "2, 1, 1 = 4" and it.card("Ann") == "1, 2, 1 by points from 3 = 4"
-    expect it.redress_explanation("Ann", 3) == "The boat was awarded 1 point."
-    expect it.nets() == "Bo 4, Ann 4, Cy 7, Di 7"
-
-    tiebreaks = it.standings().tiebreaks
-    expect tiebreaks.map(tiebreak => tiebreak.rule) == ["latest_race", "best_results"]
-    expect tiebreaks[0].explanation.ends_with("Race 2: 1 against 2.")
-    expect refusal(it.club.delete(it.entry(3, "Hansa"))) == "409 has_redress"
-  })
-}
-
-const average = `{"kind":"average"}`
-
-fn Regatta.retire_hansa_with_average(self) {
-  expect @club.put("{@entry(3, "Hansa")}/finish", `{"status":"retired"}`).status() == 200
-  @give_redress(3, "Hansa", average)
-}
-
-test "each of the crew gets their own average, and keeps it through a restart" {
-  with_mixed_fleet(it => {
-    it.retire_hansa_with_average()
-    kill()
-    start([])
-    expect it.card("Ann") == "1, 2, 1.5 by average from 4 = 4.5"
-    expect it.card("Cy") == "3, 3, 3 by average from 4 = 9"
-    expect it.line(each("Ann", "Cy")).scores[2].status == "retired"
-    expect it.redress_explanation("Ann", 3)
-      == "The scores that were averaged have a sum of 3 over 2 races. To the nearest tenth, "
-        + "that's an average of 1.5 points."
-
-    expect it.nets() == "Bo 4, Ann 4.5, Di 7, Cy 9"
-    expect it.club.get(it.races[2].path).json_at("results.2.points") == "4.00"
-
-    expect it.take_back_redress(3, "Hansa").status() == 200
-    expect it.card("Ann") == "1, 2, 4 = 7" and it.card("Cy") == "3, 3, 4 = 10"
-  })
-}
-
-test "redress goes into an excused absence's average, and isn't held to its limits" {
-  with_mixed_fleet(it => {
-    it.set_scoring(`{"discards_after":[]}`)
-    it.retire_hansa_with_average()
-    it.sail(27, [("Sonar", "Bo", 40m), ("Martin", "Di", 45m), ("Hansa", "Cy", 52m)])
-    expect it.club.put("{it.races[3].path}/excused/{it.ids["Ann"]}", "").status() == 200
-    expect it.card("Ann") == "1, 2, 1.5 by average from 4, 1.5 = 6"
-    _ = it.take_back_redress(3, "Hansa")
-    expect it.card("Ann") == "1, 2, 4, 2.3 = 9.3"
-
-    it.give_redress(3, "Hansa", average)
-    it.set_scoring(`{"excused_absences":{"max_averaged":1,"min_races_sailed":3}}`)
-    expect it.card("Ann") == "1, 2, 1.5 by average from 4, 1.5 = 6"
-    it.set_scoring(`{"excused_absences":{"max_averaged":0,"min_races_sailed":3}}`)
-    expect it.card("Ann") == "1, 2, 1.5 by average from 4, 4 = 8.5"
-  })
-}
-
-test "an average leaves out another race with that kind of redress, if it wouldn't help" {
-  with_mixed_fleet(it => {
-    it.give_redress(2, "Martin", average)
-    it.give_redress(3, "Hansa", average)
-    expect it.card("Ann") == "1, 1 by average from 2, 1 by average from 3 = 3"
-    expect it.nets() == "Ann 3, Bo 4, Di 7, Cy 9"
-    expect it.card("Di") == "3, 2, 2 = 7" and it.card("Cy") == "3, 3, 3 = 9"
-
-    disqualification = `{"kind":"disqualification","is_discardable":true}`
-    _ = it.club.post("{it.entry(2, "Martin")}/penalties", disqualification)
-    expect it.card("Ann") == "1, 4, 1 by average from 3 = 6"
-  })
-}
-
-test "under `earlier_races`, there's nothing to average in the first" {
-  with_mixed_fleet(it => {
-    it.give_redress(1, "Hansa", average)
-    expect it.card("Di") == "2 by average from 3, 2, 2 = 6"
-    it.set_scoring(`{"excused_absences":{"average_of":"earlier_races"}}`)
-    expect it.card("Di") == "3, 2, 2 = 7"
-  })
-}
-
-test "an average includes the other kinds of redress, and is rounded before a penalty is added" {
-  with_mixed_fleet(it => {
-    it.retire_hansa_with_average()
-    it.give_redress(1, "Hansa", `{"kind":"time","seconds":120}`)
-    it.give_redress(2, "Hansa", `{"kind":"points","points":1.2}`)
-    _ = it.club.post(
-      "{it.entry(3, "Hansa")}/penalties",
-      `{"kind":"points","points":0.25,"is_discardable":true}`,
-    )
-    expect it.card("Cy")
-      == "1.5 by time from 3, 1.2 by points from 3, 1.65 by average from 4 = 4.35"
-    expect it.redress_explanation("Cy", 3)
-      == "The scores that were averaged have a sum of 2.7 over 2 races. To the nearest tenth, "
-        + "that's an average of 1.4 points. Adding 0.25 penalty points makes 1.65."
-  })
 }
 
 // Ann always sails the Sonar, Bo the Martin and Cy the Hansa. Ann wins the first of three races,
 // and is last in the others.
-fn with_own_boats(scene: fn(edit Regatta)) {
+pub fn with_own_boats(scene: fn(edit Regatta)) {
   with_server(() => {
     var it = Regatta(["Ann", "Bo", "Cy"], [("Sonar", "1"), ("Martin", "1"), ("Hansa", "1")])
     it.set_scoring(`{"discards_after":[]}`)
@@ -338,194 +75,5 @@ fn with_own_boats(scene: fn(edit Regatta)) {
     }
 
     scene(edit it)
-  })
-}
-
-test "a win stays in an average when it's given `average` redress too" {
-  with_own_boats(it => {
-    it.give_redress(3, "Sonar", average)
-    expect it.card("Ann") == "1, 3, 2 by average from 3 = 6" and it.nets() == "Bo 4, Ann 6, Cy 7"
-    expect it.redress_explanation("Ann", 3).contains("a sum of 4 over 2 races.")
-    before = it.standings()
-
-    it.give_redress(1, "Sonar", average)
-    expect it.nets() == "Bo 4, Ann 6, Cy 7"
-    expect it.standings() == before
-    it.set("average_of", `"earlier_races"`)
-    expect it.standings() == before
-  })
-}
-
-test "with `average` redress in every race, each gets the best of the others" {
-  with_own_boats(it => {
-    for race in [2, 3] { it.give_redress(race, "Sonar", average) }
-    before = it.standings()
-
-    it.give_redress(1, "Sonar", average)
-    expect it.card("Ann") == "1, 1 by average from 3, 1 by average from 3 = 3"
-    for race in [2, 3] {
-      expect it.redress_explanation("Ann", race).contains("a sum of 1 over 1 race.")
-    }
-
-    expect it.standings() == before
-  })
-}
-
-fn Regatta.rename(self, race: Int, name: Str) {
-  expect @club.patch(@races[race - 1].path, json.object().put("name", name).finish()).status()
-    == 200
-}
-
-test "a tiebreak says which race it means, if another that counts has the same name" {
-  with_own_boats(it => {
-    expect it.club.patch(it.races[2].path, `{"is_abandoned":true}`).status() == 200
-    it.rename(2, "Race 1")
-    it.club.sail(it.races[1], it.ids["Sonar"], [it.ids["Ann"]], 47m)
-    expect it.nets() == "Bo 3, Ann 3, Cy 6"
-    tiebreaks = it.standings().tiebreaks
-    expect tiebreaks[0].explanation.ends_with(", Race 1 (number 2 in the standings): 1 against 2.")
-
-    shown = it.club.get("/standings")
-    expect shown.int_at("races.size") == 2
-    expect shown.text_at("races.0.start") == "2026-06-06T14:00:00.000Z"
-    expect shown.text_at("races.1.start") == "2026-06-13T14:00:00.000Z"
-
-    it.rename(1, "RACE 1")
-    expect it.standings().tiebreaks == tiebreaks
-    it.rename(1, "Opener")
-    it.rename(3, "Race 1")
-    expect it.standings().tiebreaks[0].explanation.ends_with(", Race 1: 1 against 2.")
-  })
-}
-
-// Ann wins the first of four races, and is excused from the rest. Cy is excused from the last.
-fn with_absences(scene: fn(edit Regatta)) {
-  with_server(() => {
-    var it = Regatta(["Ann", "Bo", "Cy", "Di"], [("Sonar", "1"), ("Martin", "1"), ("Hansa", "1")])
-    it.set_scoring(`{"discards_after":[]}`)
-    it.sail(6, [("Sonar", "Ann", 40m), ("Martin", "Bo", 45m), ("Hansa", "Cy Di", 50m)])
-    it.sail(13, [("Sonar", "Bo", 40m), ("Martin", "Cy", 45m), ("Hansa", "Di", 50m)])
-    it.sail(20, [("Sonar", "Bo", 40m), ("Martin", "Cy", 45m), ("Hansa", "Di", 50m)])
-    it.sail(27, [("Sonar", "Bo", 40m), ("Martin", "Di", 45m), ("Hansa", "", 50m)])
-    for (race, sailor) in [(2, "Ann"), (3, "Ann"), (4, "Ann"), (4, "Cy")] {
-      expect it.club.put("{it.races[race - 1].path}/excused/{it.ids[sailor]}", "").status() == 200
-    }
-
-    scene(edit it)
-  })
-}
-
-const nets_with_nothing_added = "Ann 4, Bo 5, Cy 9.3, Di 11"
-const added_points = "scoring.excused_absences.added_points"
-
-fn absence_setting(name: Str, value: Str) -> Text {
-  "\{\"scoring\":\{\"excused_absences\":\{\"{name}\":{value}}}}"
-}
-
-fn Regatta.set(self, name: Str, value: Str) {
-  expect @club.patch("", absence_setting(name, value)).status() == 200
-}
-
-fn Regatta.statuses(self, sailor: Str) -> Text {
-  @line(sailor).scores.map(score => score.status).join(" ")
-}
-
-test "a new series adds no points to an excused absence" {
-  with_absences(it => {
-    expect it.club.get("").json_at(added_points) == "0.00"
-    expect it.nets() == nets_with_nothing_added
-  })
-}
-
-test "added points apply to the whole season, outlast a restart, and can be taken off again" {
-  with_absences(it => {
-    before = it.standings()
-    it.set("added_points", "1")
-    kill()
-    start([])
-    expect it.card("Ann") == "1, 2, 2, 2 = 7" and it.card("Cy") == "3, 2, 2, 3.3 = 10.3"
-    expect it.statuses("Ann") == "finished excused excused excused"
-    expect it.statuses("Cy") == "finished finished finished excused"
-    expect it.nets() == "Bo 5, Ann 7, Cy 10.3, Di 11"
-
-    it.set("added_points", "0")
-    expect it.standings() == before
-  })
-}
-
-test "points are added after the average is rounded, and the sum isn't rounded" {
-  with_absences(it => {
-    it.set("added_points", "0.25")
-    expect it.nets() == "Ann 4.75, Bo 5, Cy 9.55, Di 11" and it.card("Cy") == "3, 2, 2, 2.55 = 9.55"
-    it.set("round_to", `"whole"`)
-    expect it.club.get("").json_at(added_points) == "0.25"
-    expect it.card("Cy") == "3, 2, 2, 2.25 = 9.25"
-  })
-}
-
-test "discards and tiebreaks use the scores with added points" {
-  with_absences(it => {
-    it.set_scoring(`{"discards_after":[4]}`)
-    expect it.nets() == "Ann 3, Bo 3, Cy 6.3, Di 8" and it.card("Cy") == "(3), 2, 2, 2.3 = 6.3"
-    expect it.standings().tiebreaks.map(tiebreak => tiebreak.rule) == ["latest_race"]
-
-    it.set("added_points", "1")
-    expect it.card("Ann") == "1, (2), 2, 2 = 5" and it.card("Cy") == "3, 2, 2, (3.3) = 7"
-    expect it.nets() == "Bo 3, Ann 5, Cy 7, Di 8" and it.standings().tiebreaks.is_empty()
-  })
-}
-
-test "no points are added to an absence that doesn't earn the average" {
-  with_absences(it => {
-    it.set("added_points", "1")
-    it.set("max_averaged", "1")
-    expect it.card("Ann") == "1, 2, 4, 4 = 11"
-    expect it.statuses("Ann") == "finished excused excused_over_limit excused_over_limit"
-    expect it.nets() == "Bo 5, Cy 10.3, Ann 11, Di 11"
-    expect it.standings().tiebreaks.map(tiebreak => tiebreak.rule) == ["best_results"]
-
-    it.set("min_races_sailed", "2")
-    expect it.card("Ann") == "1, 4, 4, 4 = 13" and it.card("Cy") == "3, 2, 2, 3.3 = 10.3"
-    expect it.statuses("Ann") == "finished" + " excused_too_few_races".repeat(3)
-  })
-}
-
-test "no points are added to `average` redress" {
-  with_absences(it => {
-    it.set("added_points", "1")
-    expect it.club.put("{it.entry(3, "Martin")}/finish", `{"status":"retired"}`).status() == 200
-    it.give_redress(3, "Martin", average)
-    expect it.card("Cy") == "3, 2, 2.5 by average from 4, 3.5 = 11"
-    expect it.nets() == "Bo 5, Ann 7, Di 10, Cy 11"
-  })
-}
-
-test "added points never make an excused absence cost more than an unexcused one" {
-  with_absences(it => {
-    it.set("added_points", "2")
-    expect it.card("Ann") == "1, 3, 3, 3 = 10" and it.card("Cy") == "3, 2, 2, 4 = 11"
-    expect it.statuses("Cy") == "finished finished finished excused"
-
-    expect it.club.delete("{it.races[3].path}/excused/{it.ids["Cy"]}").status() == 200
-    expect it.card("Cy") == "3, 2, 2, 4 = 11"
-  })
-}
-
-fn new_series(points: Str) -> Text {
-  `{"name":"Autumn",` + absence_setting("added_points", points).trim_prefix("\{")
-}
-
-test "only an organizer sets added points, and only from 0 to 10 in hundredths" {
-  with_absences(it => {
-    for bad in ["-0.01", "10.01", "0.125", "null", `"10.01"`, `"one"`, "true"] {
-      expect it.club.patch("", absence_setting("added_points", bad)).status() == 400
-      expect it.club.organizer.post("/series", new_series(bad)).status() == 400
-    }
-
-    officer = it.club.add_person("rob", "officer").0
-    expect officer.patch(it.club.path, absence_setting("added_points", "1")).status() == 403
-    expect it.nets() == nets_with_nothing_added
-    expect it.club.organizer.post("/series", new_series("10")).json_at(added_points) == "10.00"
-    expect it.club.organizer.post("/series", new_series(`"1"`)).json_at(added_points) == "1.00"
   })
 }
