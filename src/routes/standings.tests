@@ -1,152 +1,7 @@
-// Whole seasons, posted to the real server and read back.
+// Standings that are worked out from rows, for seasons that would take too long to post.
 import tasks
 import unicode
-import server/scenarios { Reply }
-import ../scenes/club { Club, with_server }
 import ../races { Penalty, Redress, Remedy }
-
-with scenarios
-
-// One line for each sailor, as on a notice board, with dropped scores in parentheses.
-fn board(club: Club) -> List<Text> {
-  json.decode<StandingsView>(club.get("/standings").body).standings.map(line => {
-    scores = line.scores.map(score => {
-      points = score.points.text().without_trailing_zeros()
-      if score.is_dropped { "({points})" } else { points }
-    })
-
-    "{line.sailor.name}: {scores.join(" ")} = {line.net.text().without_trailing_zeros()}"
-  })
-}
-
-test "points follow sailors who change boats and crews" {
-  with_server(() => {
-    club = Club("olga")
-    (ann, bo, cy) = (club.add_sailor("Ann"), club.add_sailor("Bo"), club.add_sailor("Cy"))
-    (hansa, sonar) = (club.add_boat("Hansa", "0.8"), club.add_boat("Sonar", "1"))
-    expect board(club) == ["Ann:  = 0", "Bo:  = 0", "Cy:  = 0"]
-
-    // These are posted out of order, and the last has no finish yet.
-    (second, first) = (club.add_race("Race 2", day: 2), club.add_race("Race 1", day: 1))
-    club.sail(first, hansa, [ann], 49m)
-    club.sail(first, sonar, [bo, cy], 40m)
-    club.sail(second, hansa, [bo], 51m)
-    club.sail(second, sonar, [ann], 40m)
-    _ = club.set_crew(club.add_race("Race 3", day: 3), hansa, [cy])
-    expect board(club) == ["Ann: 1 1 = 2", "Bo: 2 2 = 4", "Cy: 2 3 = 5"]
-    expect club.get("/standings").text_at("standings.0.scores.1.boat") == sonar
-
-    expect club.patch(first.path, `{"is_abandoned":true}`).status() == 200
-    expect board(club) == ["Ann: 1 = 1", "Bo: 2 = 2", "Cy: 3 = 3"]
-  })
-}
-
-test "the worst result is dropped, but not one with a penalty that isn't discardable" {
-  with_server(() => {
-    club = Club("olga")
-    (ann, bo) = (club.add_sailor("Ann"), club.add_sailor("Bo"))
-    (hansa, sonar) = (club.add_boat("Hansa", "1"), club.add_boat("Sonar", "1"))
-    calendar = [1, 2, 3].map(day => club.add_race("Race {day}", day))
-    for race in calendar {
-      club.sail(race, hansa, [ann], 40m)
-      club.sail(race, sonar, [bo], 41m)
-    }
-
-    penalties = "{calendar[1].path}/boats/{hansa}/penalties"
-    _ = club.post(penalties, `{"kind":"disqualification","is_discardable":true}`)
-    expect board(club) == ["Ann: 1 3 1 = 5", "Bo: 2 1 2 = 5"]
-
-    for bad in ["[1]", "[3,3]", "[4,2]"] {
-      expect club.patch("", "\{\"scoring\":\{\"discards_after\":{bad}}}").status() == 400
-    }
-
-    expect club.patch("", `{"scoring":{"discards_after":[3]}}`).status() == 200
-    expect board(club) == ["Ann: 1 (3) 1 = 2", "Bo: (2) 1 2 = 3"]
-
-    _ = club.post(penalties, `{"kind":"points","points":1,"is_discardable":false}`)
-    expect board(club) == ["Bo: (2) 1 2 = 3", "Ann: (1) 3 1 = 4"]
-  })
-}
-
-test "an excused absence earns the sailor's average, under the organizer's settings" {
-  with_server(() => {
-    club = Club("olga")
-    (ann, bo) = (club.add_sailor("Ann"), club.add_sailor("Bo"))
-    (hansa, sonar) = (club.add_boat("Hansa", "1"), club.add_boat("Sonar", "1"))
-    calendar = [1, 2, 3].map(day => club.add_race("Race {day}", day))
-    for race in calendar { club.sail(race, sonar, [bo], 40m) }
-    club.sail(calendar[0], hansa, [ann], 39m)
-    club.sail(calendar[2], hansa, [ann], 40m)
-    expect board(club) == ["Bo: 2 1 1.5 = 4.5", "Ann: 1 3 1.5 = 5.5"]
-
-    excuse = "{calendar[1].path}/excused/{ann}"
-    expect club.put(excuse, "").text_at("excused.0.name") == "Ann"
-    expect board(club)[0] == "Ann: 1 1.3 1.5 = 3.8"
-
-    _ = club.patch("", `{"scoring":{"excused_absences":{"average_of":"earlier_races"}}}`)
-    expect board(club)[0] == "Ann: 1 1 1.5 = 3.5"
-    _ = club.patch("", `{"scoring":{"excused_absences":{"max_averaged":0}}}`)
-    expect club.get("/standings").text_at("standings.1.scores.1.status") == "excused_over_limit"
-    _ = club.patch("", `{"scoring":{"excused_absences":{"max_averaged":null}}}`)
-    expect board(club)[0] == "Ann: 1 1 1.5 = 3.5"
-
-    expect club.delete(excuse).status() == 200
-    expect board(club)[1] == "Ann: 1 3 1.5 = 5.5"
-  })
-}
-
-test "every tie is explained" {
-  with_server(() => {
-    club = Club("olga")
-    (ann, bo) = (club.add_sailor("Ann"), club.add_sailor("Bo"))
-    (cy, di) = (club.add_sailor("Cy"), club.add_sailor("Di"))
-    fleet = ["Hansa", "Sonar", "Martin"].map(name => club.add_boat(name, "1"))
-    (first, second) = (club.add_race("Race 1", day: 1), club.add_race("Race 2", day: 2))
-    club.sail(first, fleet[0], [ann], 40m)
-    club.sail(first, fleet[1], [cy, di], 41m)
-    club.sail(first, fleet[2], [bo], 42m)
-    club.sail(second, fleet[0], [bo], 40m)
-    club.sail(second, fleet[1], [cy, di], 41m)
-    _ = club.set_crew(second, fleet[2], [ann])
-    expect club.get("/standings").json_at("is_provisional") == "true"
-    club.sail(second, fleet[2], [ann], 42m)
-
-    shown = json.decode<StandingsView>(club.get("/standings").body)
-    expect not shown.is_provisional
-    expect board(club) == ["Bo: 3 1 = 4", "Ann: 1 3 = 4", "Cy: 2 2 = 4", "Di: 2 2 = 4"]
-    expect shown.standings.map(line => line.rank) == [1, 2, 3, 3]
-    expect shown.tiebreaks[0].sailors == [bo, ann]
-    expect shown.tiebreaks.map(tiebreak => tiebreak.explanation) == [
-      "Bo and Ann are tied on 4 points. Their best results are the same too. Bo is ahead on the "
-        + "latest race in which their scores differ, Race 2: 1 against 3.",
-      "Ann and Cy are tied on 4 points. Ann is ahead on best results. Leaving out dropped races, "
-        + "the first difference is in their best scores: 1 against 2.",
-      "Cy and Di are tied on 4 points. No race separates them, so they share the rank.",
-    ]
-  })
-}
-
-test "an explanation quotes a dropped result if it's the latest race that differs" {
-  with_server(() => {
-    club = Club("olga")
-    sailors = ["Ann", "Bo", "Cy", "Di"].map(name => club.add_sailor(name))
-    fleet = [0, 1, 2, 3].map(i => club.add_boat("Boat {i}", "1"))
-    for day, places in [[1, 4, 3, 2], [3, 4, 2, 1], [4, 3, 1, 2], [1, 3, 2, 4]] {
-      race = club.add_race("Race {day + 1}", day + 1)
-      for i, place in places { club.sail(race, fleet[i], [sailors[i]], 40m + 1m * place) }
-    }
-
-    expect board(club)
-      == ["Ann: 1 3 (4) 1 = 5", "Cy: (3) 2 1 2 = 5", "Di: 2 1 2 (4) = 5", "Bo: (4) 4 3 3 = 10"]
-    shown = json.decode<StandingsView>(club.get("/standings").body)
-    expect shown.tiebreaks.map(tiebreak => tiebreak.explanation) == [
-      "Ann and Cy are tied on 5 points. Ann is ahead on best results. Leaving out dropped races, "
-        + "the first difference is in their 2nd best scores: 1 against 2.",
-      "Cy and Di are tied on 5 points. Their best results are the same too. Cy is ahead on the "
-        + "latest race in which their scores differ, Race 4: 2 against 4.",
-    ]
-  })
-}
 
 fn id(n: Int) -> Text { n.zero_pad(32) }
 

@@ -1,9 +1,57 @@
 // How the standings explain a tie.
 import json
 import server/scenarios
+import ./club { with_server }
 import ./regatta { Regatta, with_own_boats }
 
 with scenarios
+
+test "every tie is explained" {
+  with_server(() => {
+    var it = Regatta(["Ann", "Bo", "Cy", "Di"], [("Hansa", "1"), ("Sonar", "1"), ("Martin", "1")])
+    it.sail(6, [("Hansa", "Ann", 40m), ("Sonar", "Cy Di", 41m), ("Martin", "Bo", 42m)])
+    it.sail(13, [("Hansa", "Bo", 40m), ("Sonar", "Cy Di", 41m)])
+    _ = it.club.set_crew(it.races[1], it.ids["Martin"], [it.ids["Ann"]])
+    expect it.standings().is_provisional
+    it.club.sail(it.races[1], it.ids["Martin"], [it.ids["Ann"]], 42m)
+
+    shown = it.standings()
+    expect not shown.is_provisional
+    expect it.nets() == "Bo 4, Ann 4, Cy 4, Di 4"
+    expect it.card("Ann") == "1, 3 = 4" and it.card("Bo") == "3, 1 = 4"
+    expect it.card("Cy") == "2, 2 = 4" and it.card("Di") == "2, 2 = 4"
+    expect shown.standings.map(line => line.rank) == [1, 2, 3, 3]
+    expect shown.tiebreaks[0].sailors == [it.ids["Bo"], it.ids["Ann"]]
+    expect shown.tiebreaks.map(tiebreak => tiebreak.explanation) == [
+      "Bo and Ann are tied on 4 points. Their best results are the same too. Bo is ahead on the "
+        + "latest race in which their scores differ, Race 2: 1 against 3.",
+      "Ann and Cy are tied on 4 points. Ann is ahead on best results. Leaving out dropped races, "
+        + "the first difference is in their best scores: 1 against 2.",
+      "Cy and Di are tied on 4 points. No race separates them, so they share the rank.",
+    ]
+  })
+}
+
+test "an explanation quotes a dropped result if it's the latest race that differs" {
+  with_server(() => {
+    sailors: List<Str> = ["Ann", "Bo", "Cy", "Di"]
+    boats: List<Str> = ["Hansa", "Sonar", "Martin", "Liberty"]
+    var it = Regatta(sailors, boats.map(boat => (boat, "1")))
+    for day, places in [[1, 4, 3, 2], [3, 4, 2, 1], [4, 3, 1, 2], [1, 3, 2, 4]] {
+      it.sail(day + 1, List.filled_by(4, i => (boats[i], sailors[i], 40m + 1m * places[i])))
+    }
+
+    expect it.nets() == "Ann 5, Cy 5, Di 5, Bo 10"
+    expect it.card("Ann") == "1, 3, (4), 1 = 5" and it.card("Bo") == "(4), 4, 3, 3 = 10"
+    expect it.card("Cy") == "(3), 2, 1, 2 = 5" and it.card("Di") == "2, 1, 2, (4) = 5"
+    expect it.standings().tiebreaks.map(tiebreak => tiebreak.explanation) == [
+      "Ann and Cy are tied on 5 points. Ann is ahead on best results. Leaving out dropped races, "
+        + "the first difference is in their 2nd best scores: 1 against 2.",
+      "Cy and Di are tied on 5 points. Their best results are the same too. Cy is ahead on the "
+        + "latest race in which their scores differ, Race 4: 2 against 4.",
+    ]
+  })
+}
 
 fn Regatta.rename(self, race: Int, name: Str) {
   expect @club.patch(@races[race - 1].path, json.object().put("name", name).finish()).status()
