@@ -6,7 +6,7 @@ import server/access_test { Customer }
 import server/request_search
 import server/scenarios { Reply, anonymous, day, kill, start, wait }
 import server/two_worlds
-import ./scenes/club { Club, PostedRace, leave, noon, refusal, sign_up, with_server }
+import ./scenes/club { Club, leave, refusal, sign_up, with_server }
 
 test "a member creates a series, which needs a name" with scenarios {
   with_server(() => {
@@ -250,84 +250,6 @@ test "a handicap change reaches planned races and no sailed one, even if it's po
 
     posted_late = club.add_race("Race 2", day: 20)
     expect club.set_crew(posted_late, boat, [ann]).json_at("results.0.handicap") == "0.800"
-  })
-}
-
-test "correcting a sailed race's start doesn't bring in a later handicap" with scenarios {
-  with_server(() => {
-    club = Club("olga")
-    (hansa, sonar) = (club.add_boat("Hansa", "0.8"), club.add_boat("Sonar", "1"))
-    race = club.add_race("Race 1", day: 1)
-    club.sail(race, hansa, [club.add_sailor("Ann")], 48m)
-    club.sail(race, sonar, [club.add_sailor("Bo")], 40m)
-    backdated = `{"handicap":0.95,"from":"2027-02-01T12:03:00Z"}`
-    expect club.post("/boats/{hansa}/handicaps", backdated).status() == 201
-
-    corrected = club.patch(race.path, `{"start":"2027-02-01T12:05:00Z"}`)
-    expect corrected.text_at("results.0.boat.name") == "Hansa"
-    expect corrected.json_at("results.0.handicap") == "0.800"
-    expect corrected.json_at("results.0.corrected_seconds") == "2064.000"
-
-    kill()
-    start([])
-    expect club.get("/standings").text_at("standings.0.sailor.name") == "Ann"
-  })
-}
-
-// The Hansa wins at 0.8, and would lose at 0.95.
-fn sail_hansa_and_sonar(club: Club, race: PostedRace, hansa: Str, sonar: Str) {
-  club.sail(race, hansa, [], 48m)
-  club.sail(race, sonar, [], 40m)
-}
-
-test "a race that's corrected to an earlier day isn't scored under a change from after that day"
-    with scenarios {
-  with_server(() => {
-    club = Club("olga")
-    (hansa, sonar) = (club.add_boat("Hansa", "0.8"), club.add_boat("Sonar", "1"))
-    change = `{"handicap":0.95,"from":"2027-02-03T00:00:00Z"}`
-    expect club.post("/boats/{hansa}/handicaps", change).status() == 201
-
-    misdated = club.add_race("Race 1", day: 5)
-    expect club.patch(misdated.path, "\{\"start\":\"{noon(1)}\"}").status() == 200
-    sail_hansa_and_sonar(club, PostedRace { ..misdated, start: noon(1) }, hansa, sonar)
-    expect club.get(misdated.path).text_at("results.0.boat.name") == "Hansa"
-    expect club.get(misdated.path).json_at("results.0.handicap") == "0.800"
-  })
-}
-
-test "a sailed race that's undone can't be postponed, and gets its old results back"
-    with scenarios {
-  with_server(() => {
-    club = Club("olga")
-    (hansa, sonar) = (club.add_boat("Hansa", "0.8"), club.add_boat("Sonar", "1"))
-    race = club.add_race("Race 1", day: 1)
-    sail_hansa_and_sonar(club, race, hansa, sonar)
-    as_sailed = club.get(race.path).body
-    expect club.post("/boats/{hansa}/handicaps", `{"handicap":0.95}`).status() == 201
-
-    for boat in [hansa, sonar] {
-      expect club.put("{race.path}/boats/{boat}/finish", `{"status":"racing"}`).status() == 200
-    }
-
-    expect refusal(club.patch(race.path, "\{\"start\":\"{noon(29)}\"}")) == "409 in_the_future"
-    wait(day)
-    expect club.patch(race.path, "\{\"start\":\"{race.start}\"}").status() == 200
-    sail_hansa_and_sonar(club, race, hansa, sonar)
-    expect club.get(race.path).body == as_sailed
-  })
-}
-
-test "a race that's postponed gets the handicaps of its new day" with scenarios {
-  with_server(() => {
-    club = Club("olga")
-    (race, boat) = (club.add_race("Race 1", day: 1), club.add_boat("Hansa", "0.8"))
-    _ = club.set_crew(race, boat, [])
-    expect club.post("/boats/{boat}/handicaps", `{"handicap":0.9}`).status() == 201
-    for (moved_to, handicap) in [("02-02", "0.800"), ("03-08", "0.900")] {
-      moved = club.patch(race.path, "\{\"start\":\"2027-{moved_to}T12:00:00Z\"}")
-      expect moved.json_at("results.0.handicap") == handicap
-    }
   })
 }
 

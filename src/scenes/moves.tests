@@ -1,7 +1,9 @@
-// What becomes of a race's handicaps when its start is moved. A scene begins on March 1, 2027.
+// What becomes of a race's handicaps when its start is moved.
 import json
-import server/scenarios { Reply, kill, start }
+import server/scenarios { Reply, kill, start, wait }
 import ./club { Club, PostedRace, june, noon, refusal, with_server }
+
+with scenarios
 
 // A Hansa (0.8) and a Sonar (1) in one race. The Hansa wins at 0.8, and would lose at 0.95.
 data Duel { club: Club, race: PostedRace, hansa: Text, sonar: Text }
@@ -26,6 +28,11 @@ fn Duel.move(self, to: Moment) -> Reply {
 
 fn Duel.raise_hansa(self, from: Moment = june(10, "00:00:00")) -> Reply {
   @club.post("/boats/{@hansa}/handicaps", "\{\"handicap\":0.95,\"from\":\"{from}\"}")
+}
+
+// This leaves out `from`, so the change is from now.
+fn Duel.raise_hansa_now(self) -> Reply {
+  @club.post("/boats/{@hansa}/handicaps", `{"handicap":0.95}`)
 }
 
 fn Duel.finish(self, day: Int) {
@@ -63,7 +70,7 @@ fn Duel.results(self) -> List<Text> {
   })
 }
 
-test "a race whose finishes are undone can't be postponed and rescored" with scenarios {
+test "a race whose finishes are undone can't be postponed and rescored" {
   with_duel(duel => {
     duel.finish(6)
     duel.undo_finishes()
@@ -76,7 +83,32 @@ test "a race whose finishes are undone can't be postponed and rescored" with sce
   })
 }
 
-test "a race that's sailed a week later takes that day's handicaps" with scenarios {
+test "a sailed race that's undone can't be postponed, and gets its old results back" {
+  with_duel(duel => {
+    duel.finish(6)
+    as_sailed = duel.shown().body
+    expect duel.raise_hansa_now().status() == 201
+    duel.undo_finishes()
+
+    in_three_hours = noon(29)
+    expect refusal(duel.move(in_three_hours)) == "409 in_the_future"
+    wait(24h)
+    expect duel.move(duel.race.start).status() == 200
+    duel.finish(6)
+    expect duel.shown().body == as_sailed
+  })
+}
+
+test "a race that's postponed gets the handicaps of its new day" {
+  with_duel(duel => {
+    expect duel.raise_hansa_now().status() == 201
+    for (to, handicap) in [(june(7), "0.800"), (tomorrow(), "0.950")] {
+      expect duel.move(to).json_at("results.0.handicap") == handicap
+    }
+  })
+}
+
+test "a race that's sailed a week later takes that day's handicaps" {
   with_duel(duel => {
     expect duel.raise_hansa().status() == 201
     expect duel.move(june(13)).status() == 200
@@ -85,7 +117,7 @@ test "a race that's sailed a week later takes that day's handicaps" with scenari
   })
 }
 
-test "small moves add up to 12 hours" with scenarios {
+test "small moves add up to 12 hours" {
   with_duel(june(9, "13:00:00"), duel => {
     expect duel.raise_hansa().status() == 201
     for (to, handicap) in [("00:59:59", "0.800"), ("01:00:00", "0.950")] {
@@ -95,7 +127,7 @@ test "small moves add up to 12 hours" with scenarios {
   })
 }
 
-test "a race that's moved to an earlier day stops holding back a handicap change" with scenarios {
+test "a race that's moved to an earlier day stops holding back a handicap change" {
   with_duel(june(13), duel => {
     expect duel.move(june(6)).status() == 200
     expect duel.raise_hansa().status() == 201
@@ -103,8 +135,20 @@ test "a race that's moved to an earlier day stops holding back a handicap change
   })
 }
 
-test "a race with finishes can't be moved past a handicap change, and the refusal changes nothing"
-    with scenarios {
+test "a race that's moved to an earlier day isn't scored under a change from after that day" {
+  with_duel(tomorrow(), duel => {
+    // A change can be backdated only before the race is sailed.
+    expect duel.raise_hansa().status() == 201
+    wait(48h)
+    expect duel.hansa_handicap() == "0.950"
+
+    expect duel.move(june(6)).status() == 200
+    duel.finish(6)
+    expect duel.results() == ["Hansa 0.8 2304 1", "Sonar 1 2400 2"]
+  })
+}
+
+test "a race with finishes can't be moved past a handicap change, and the refusal changes nothing" {
   with_duel(duel => {
     expect duel.raise_hansa().status() == 201
     duel.finish(13)
@@ -120,7 +164,7 @@ test "a race with finishes can't be moved past a handicap change, and the refusa
   })
 }
 
-test "it can be moved as far if no handicap has changed" with scenarios {
+test "it can be moved as far if no handicap has changed" {
   with_duel(duel => {
     duel.finish(13)
     expect duel.move(june(13)).status() == 200
@@ -128,7 +172,7 @@ test "it can be moved as far if no handicap has changed" with scenarios {
   })
 }
 
-test "a race stays settled when its finishes are undone and its boats withdrawn" with scenarios {
+test "a race stays settled when its finishes are undone and its boats withdrawn" {
   with_duel(duel => {
     expect duel.raise_hansa().status() == 201
     duel.finish(6)
@@ -141,7 +185,7 @@ test "a race stays settled when its finishes are undone and its boats withdrawn"
   })
 }
 
-test "a result that isn't a finish settles a race until it's undone" with scenarios {
+test "a result that isn't a finish settles a race until it's undone" {
   with_duel(duel => {
     expect duel.raise_hansa().status() == 201
     duel.mark(duel.sonar, "did_not_start")
@@ -152,7 +196,7 @@ test "a result that isn't a finish settles a race until it's undone" with scenar
   })
 }
 
-test "a small correction keeps the handicaps that the race was sailed under" with scenarios {
+test "a small correction keeps the handicaps that the race was sailed under" {
   with_duel(duel => {
     duel.finish(6)
     expect duel.raise_hansa(from: june(6, "14:03:00")).status() == 201
@@ -161,7 +205,26 @@ test "a small correction keeps the handicaps that the race was sailed under" wit
   })
 }
 
-test "a move that's refused for another reason too gets that one" with scenarios {
+test "correcting a sailed race's start brings no later handicap into the standings, after a restart" {
+  with_duel(duel => {
+    for (boat, sailor) in [(duel.hansa, "Ann"), (duel.sonar, "Bo")] {
+      expect duel.club.set_crew(duel.race, boat, [duel.club.add_sailor(sailor)]).status() == 200
+    }
+
+    duel.finish(6)
+    expect duel.raise_hansa(from: june(6, "14:03:00")).status() == 201
+    corrected = duel.move(june(6, "14:05:00"))
+    expect corrected.text_at("results.0.boat.name") == "Hansa"
+    expect corrected.json_at("results.0.handicap") == "0.800"
+    expect corrected.json_at("results.0.corrected_seconds") == "2064.000"
+
+    kill()
+    start([])
+    expect duel.club.get("/standings").text_at("standings.0.sailor.name") == "Ann"
+  })
+}
+
+test "a move that's refused for another reason too gets that one" {
   with_duel(duel => {
     expect duel.raise_hansa().status() == 201
     duel.finish(6)
