@@ -47,7 +47,7 @@ test "added points stop at what an unexcused absence costs" {
   expect points(season, AverageSettings { added_points: each(2, 2.01, 10) }) == "7 9"
 }
 
-test "the best average earns it, even if added points make two absences cost the same" {
+test "a limit favors the best average, even if added points make two absences cost the same" {
   settings = AverageSettings { max_averaged: 1, average_of: :earlier_races, added_points: 10 }
   awarded = award_averages([sailed(7), excused, sailed(1), excused], settings)
   expect awarded[1].status is :excused_over_limit and awarded[3].status is :excused

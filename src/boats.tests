@@ -21,7 +21,7 @@ test "a handicap can't be backdated to the start of a sailed race" {
   expect boat.handicap_at(at(100)) == 0.6 and boat.handicap_at(at(900)) == 0.7
 }
 
-test "nor can it be backdated to between a race's first start and its corrected one" {
+test "a handicap can't be backdated to between a race's start as sailed and its corrected one" {
   (first, corrected) = each((100, 200), (200, 100))
   var boat = Boat { name: "Hansa", first_handicap: 0.6 }, race = Race("Sailed", at(first))
   race.move_start(at(corrected), [boat], now: at(500))
@@ -52,16 +52,17 @@ fn watch(count: Watch) -> Moment { at(6 * 3_600 * count) }
 // The clock may be set back as well as forward.
 type Step = move(Watch) | rate_from(Watch) | finish | retire | undo | reenter | set_clock(Watch)
 
-type Regatta { race: Race, boat: Boat, now: Moment }
+// One race, its only boat and the clock, as the steps so far have left them.
+type Timeline { race: Race, boat: Boat, now: Moment }
 
-fn Regatta.new(start: Watch) -> Regatta {
+fn Timeline.new(start: Watch) -> Timeline {
   var race = Race("Race 1", watch(start))
   race.set_crew("hansa", [])
-  Regatta { race, boat: Boat { name: "Hansa", first_handicap: 1 }, now: watch(3) }
+  Timeline { race, boat: Boat { name: "Hansa", first_handicap: 1 }, now: watch(3) }
 }
 
 // Returns whether the step was accepted. Each change is to a handicap that the boat has never had.
-fn Regatta.accepts(edit self, step: Step) -> Bool {
+fn Timeline.accepts(edit self, step: Step) -> Bool {
   {
     match step {
       :move(to) => @race.move_start(watch(to), [@boat], @now)
@@ -87,32 +88,32 @@ test "whatever is done to a race that has had a finish, later handicap changes d
   start: Watch,
   steps: [Step; 30],
 ) {
-  var regatta = Regatta(start), at_first_finish: Boat? = none
+  var timeline = Timeline(start), at_first_finish: Boat? = none
   for step in steps {
-    if regatta.accepts(step) and step is :finish and at_first_finish is none {
-      at_first_finish = regatta.boat
+    if timeline.accepts(step) and step is :finish and at_first_finish is none {
+      at_first_finish = timeline.boat
     }
 
     if at_first_finish is some(as_sailed) {
-      expect regatta.boat.handicap_in(regatta.race) == as_sailed.handicap_in(regatta.race)
+      expect timeline.boat.handicap_in(timeline.race) == as_sailed.handicap_in(timeline.race)
     }
   }
 }
 
 test "a race whose start was corrected holds back a change even if the clock is set back" {
-  var regatta = Regatta(0)
-  for step in [Step.retire, :move(2), :undo, :set_clock(0)] { expect regatta.accepts(step) }
-  expect not regatta.accepts(:rate_from(1))
+  var timeline = Timeline(0)
+  for step in [Step.retire, :move(2), :undo, :set_clock(0)] { expect timeline.accepts(step) }
+  expect not timeline.accepts(:rate_from(1))
 }
 
 test "whatever is done to a race, it's never left 12 hours late under a handicap that had ended" (
   start: Watch,
   steps: [Step; 30],
 ) {
-  var regatta = Regatta(start)
+  var timeline = Timeline(start)
   for step in steps {
-    _ = regatta.accepts(step)
-    Regatta { race, boat, .. } = regatta
+    _ = timeline.accepts(step)
+    Timeline { race, boat, .. } = timeline
     if race.start >= race.start_as_sailed() + 12h {
       expect boat.handicap_in(race) == boat.handicap_at(race.start)
     }

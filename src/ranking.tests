@@ -29,7 +29,7 @@ test "a tie goes to the best results, leaving out those that were dropped" {
   expect lines[1].tiebreak == :best_results(Difference { at: 1, ahead: 2, behind: 3 })
 }
 
-test "and then to the latest race that differs, even if it was dropped" {
+test "a tie on best results goes to the latest race that differs, even if it was dropped" {
   lines = rank([contender("ann", [2, 1, -5, 3]), contender("bo", [1, 2, -4, 3])])
   expect order(lines) == "1 bo, 2 ann"
   expect lines[1].tiebreak == :latest_race(Difference { at: 1, ahead: 4, behind: 5 })

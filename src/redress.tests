@@ -47,12 +47,12 @@ test "other races with `average` redress are added best first, while they lower 
   expect averaged_after([sailed(2), sailed(2), sailed(3), averaged(2)]) == "9.00 over 4"
 }
 
-test "with no other race to begin with, the best of them is the average" {
+test "if every other race has `average` redress too, the best of them is the average" {
   expect averaged_after([averaged(5), averaged(4), averaged(4)]) == "4.00 over 1"
   expect averaged_after([]) == "nothing"
 }
 
-test "that goes for a disqualification too" {
+test "a disqualification in a race with `average` redress is averaged if it helps" {
   expect averaged_after([sailed(6), averaged(3, :disqualified)]) == "9.00 over 2"
   expect averaged_after([sailed(2), averaged(3, :disqualified)]) == "2.00 over 1"
   expect averaged_after([averaged(3, :disqualified)]) == "3.00 over 1"

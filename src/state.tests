@@ -128,7 +128,7 @@ test "a sailed race keeps its handicaps" {
     == (delay > 0s)
 }
 
-test "so does any earlier start that it may be corrected to" {
+test "a sailed race keeps the handicaps of any earlier start that it may be corrected to" {
   changes = [(2h, Handicap(2)), (1h, Handicap(1))].map(((ago, handicap)) => {
     boats.HandicapChange { from: Moment.epoch() - ago, handicap }
   })
@@ -199,7 +199,7 @@ test "a race that's moved to a later day has that day's handicaps" {
   ) == (delay < 12h)
 }
 
-test "one that an earlier release stored without them can still be edited" {
+test "a race that an earlier release left under old handicaps can still be edited" {
   expect is_allowed_after(
     state => store_delayed_race(edit state, 12h),
     "olga",

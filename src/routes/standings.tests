@@ -105,7 +105,7 @@ test "the standings of a series that's at every quota fit in a request's memory"
 }
 
 // The first race has a win for everyone, so that an average improves every score too.
-test "so do they and their JSON, when redress improves every score" {
+test "the largest standings and their JSON fit in memory when redress improves every score" {
   set_time_limit(120s)
   boat = Boat { name: "Hansa", first_handicap: 1 }
   (first, later) =

@@ -13,7 +13,7 @@ test "an old session needs the password to delete the account" {
   })
 }
 
-test "so does a new session" {
+test "a new session needs the password to delete the account" {
   with_server(() => {
     ann = sign_up("ann")
     for body in [`{"password":"wrong wrong wrong"}`, `{"password":""}`, "\{}"] {

@@ -64,7 +64,7 @@ test "a name can't hold a control character or turn the text around" {
   })
 }
 
-test "every route refuses each of those characters wherever it is, and accepts their neighbors" {
+test "every route refuses each garbling character anywhere in a name, and accepts their neighbors" {
   (first, last) = each((0x00, 0x1f), (0x7f, 0x9f), (0x2028, 0x202e), (0x2066, 0x2069))
   (before, after) = each(("", "Ann"), ("Ann", "Lee"), ("Ann", ""))
   with_server(() => {

@@ -183,8 +183,10 @@ test "the standings agree with a plain model" (days: Days, plan: Plan) with scen
   })
 }
 
-test "so do they when most boats have `average` redress" (days: [Day; 5], plan: Plan)
-    with scenarios {
+test "the standings agree with a plain model when most boats have `average` redress" (
+  days: [Day; 5],
+  plan: Plan,
+) with scenarios {
   var averaged = copy days
   for edit day in averaged {
     for edit run in day.runs { run.redress = run.redress else :average }
@@ -226,7 +228,7 @@ test "redress changes no score outside its crew, and makes nobody's net worse" (
   })
 }
 
-// Nor does this. A sailor's only scores that may differ are the absences that earn the average.
+// This asks nothing of the model. Only the absences that earn the average may score differently.
 test "added points change no race that was sailed, and no status" (days: Days, plan: Plan)
     with scenarios {
   with_server(() => {

@@ -117,7 +117,7 @@ test "a race that's sailed a week later takes that day's handicaps" {
   })
 }
 
-test "small moves add up to 12 hours" {
+test "small moves of a race add up to 12 hours" {
   with_duel(june(9, "13:00:00"), duel => {
     expect duel.raise_hansa().status() == 201
     for (to, handicap) in [("00:59:59", "0.800"), ("01:00:00", "0.950")] {
@@ -164,7 +164,7 @@ test "a race with finishes can't be moved past a handicap change, and the refusa
   })
 }
 
-test "it can be moved as far if no handicap has changed" {
+test "a race with finishes can be moved a week later if no handicap has changed" {
   with_duel(duel => {
     duel.finish(13)
     expect duel.move(june(13)).status() == 200
@@ -224,7 +224,7 @@ test "correcting a sailed race's start brings no later handicap into the standin
   })
 }
 
-test "a move that's refused for another reason too gets that one" {
+test "a move that has several faults gets `finish_before_start` first, and then `in_the_future`" {
   with_duel(duel => {
     expect duel.raise_hansa().status() == 201
     duel.finish(6)

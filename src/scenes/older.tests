@@ -68,7 +68,7 @@ fn with_old_data(scene: fn(Club)) {
   })
 }
 
-test "stored names and times read as they did" with scenarios {
+test "an earlier release's names and times read as they did" with scenarios {
   with_old_data(club => {
     expect club.get("").text_at("name") == odd_name
     for list in ["sailors", "boats", "races"] {
@@ -80,7 +80,8 @@ test "stored names and times read as they did" with scenarios {
   })
 }
 
-test "they block no other edit, and can be mended but not sent back" with scenarios {
+test "an earlier release's names and times block no edit, and can be mended but not sent back"
+    with scenarios {
   with_old_data(club => {
     expect club.patch("", `{"scoring":{"discards_after":[]}}`).text_at("name") == odd_name
     expect club.post("/boats/hansa/handicaps", `{"handicap":3}`).text_at("name") == odd_name

@@ -121,7 +121,7 @@ test "when one officer gives redress as another withdraws the boat, only one suc
   })
 }
 
-test "time is worth the place that finishing sooner would have earned, and moves nobody else" {
+test "`time` redress is worth the place for finishing that much sooner, and moves nobody else" {
   with_mixed_fleet(it => {
     for (seconds, score) in [
       (82, "3"),
@@ -188,7 +188,7 @@ fn Regatta.retire_hansa_with_average(self) {
   @give_redress(3, "Hansa", average)
 }
 
-test "each of the crew gets their own average, and keeps it through a restart" {
+test "`average` redress gives each of the crew their own average, and outlasts a restart" {
   with_mixed_fleet(it => {
     it.retire_hansa_with_average()
     kill()
@@ -226,7 +226,7 @@ test "redress goes into an excused absence's average, and isn't held to its limi
   })
 }
 
-test "an average leaves out another race with that kind of redress, if it wouldn't help" {
+test "`average` redress leaves out another race that has it, if that race wouldn't help" {
   with_mixed_fleet(it => {
     it.give_redress(2, "Martin", average)
     it.give_redress(3, "Hansa", average)
@@ -240,7 +240,7 @@ test "an average leaves out another race with that kind of redress, if it wouldn
   })
 }
 
-test "under `earlier_races`, there's nothing to average in the first" {
+test "under `earlier_races`, `average` redress does nothing in the first race" {
   with_mixed_fleet(it => {
     it.give_redress(1, "Hansa", average)
     expect it.card("Di") == "2 by average from 3, 2, 2 = 6"
@@ -249,7 +249,7 @@ test "under `earlier_races`, there's nothing to average in the first" {
   })
 }
 
-test "an average includes the other kinds of redress, and is rounded before a penalty is added" {
+test "`average` redress includes the other kinds, and is rounded before a penalty is added" {
   with_mixed_fleet(it => {
     it.retire_hansa_with_average()
     it.give_redress(1, "Hansa", `{"kind":"time","seconds":120}`)

@@ -53,7 +53,7 @@ test "once a series is deleted, repeating a write doesn't show what was in it" {
   })
 }
 
-test "nor does it once the officer has been removed" {
+test "once an officer is removed, repeating their write doesn't show what's in the series" {
   with_server(() => {
     club = Club("olga")
     (rob, rob_id) = club.add_person("rob", "officer")
