@@ -1,8 +1,24 @@
-// Signing up, logging in and leaving.
-import server/scenarios { day, wait }
-import ./club { leave, refusal, sign_up, with_server }
+// Logging out, and deleting an account.
+import server/scenarios { anonymous, day, kill, start, wait }
+import ./club { leave, log_in, refusal, sign_up, with_server }
 
 with scenarios
+
+test "logging out ends just that session, even after a restart" {
+  with_server(() => {
+    (first, second) = (sign_up("ann"), log_in("ann"))
+    expect second.post("/logout", "").status() == 204
+    expect second.get("/series").status() == 401 and first.get("/series").status() == 200
+
+    kill()
+    start([])
+    expect second.get("/series").status() == 401 and first.get("/series").status() == 200
+  })
+}
+
+test "the health check needs no token" {
+  with_server(() => { expect anonymous().get("/healthz").status() == 200 })
+}
 
 test "an old session needs the password to delete the account" {
   with_server(() => {

@@ -3,8 +3,28 @@ import json { Json }
 import time
 import server/scenarios { day, kill, start, wait }
 import ./club { Club, refusal, with_server }
+import ./regatta { with_one_race }
 
 with scenarios
+
+test "a boat can't take another boat's name, but may have its own in capitals, or a sailor's" {
+  with_one_race(it => {
+    (hansa, sonar) = ("/boats/{it.ids["Hansa"]}", "/boats/{it.ids["Sonar"]}")
+    expect refusal(it.club.patch(sonar, `{"name":"HANSA"}`)) == "409 name_taken"
+    expect it.club.patch(hansa, `{"name":"HANSA"}`).status() == 200
+    expect it.club.patch(sonar, `{"name":"Ann"}`).status() == 200
+  })
+}
+
+test "a series' 101st boat is refused, with a message that gives the quota" {
+  with_server(() => {
+    club = Club("olga")
+    for i in 0..100 { _ = club.add_boat("Boat {i}", "1") }
+    refused = club.post("/boats", `{"name":"One more","handicap":1}`)
+    expect refusal(refused) == "409 conflict"
+    expect refused.text_at("message") == "A series can have at most 100 boats."
+  })
+}
 
 test "a handicap changes at once, or on the day that's announced" {
   with_server(() => {

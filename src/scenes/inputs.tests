@@ -1,8 +1,9 @@
-// Which names and times the real server accepts, at every route that takes one.
+// Which names, times, nulls and reasons the real server accepts, at every route that takes one.
 import json
 import time
 import server/scenarios { Reply }
 import ./club { Club, PostedRace, with_server }
+import ./regatta { with_one_race }
 
 with scenarios
 
@@ -158,5 +159,33 @@ test "every route shows a time as the same moment in RFC 3339, or refuses it if 
     expect time.parse(form.post_change(sent).text_at("changes.0.from")) == moment
     expect time.parse(form.post_start(sent).text_at("start")) == moment
     expect time.parse(form.patch_start(sent).text_at("start")) == moment
+  })
+}
+
+test "a penalty or a finish may have a null for a field that it doesn't use, but redress may not" {
+  with_one_race(it => {
+    entry = it.entry(1, "Hansa")
+    posted = it.club.post(
+      "{entry}/penalties",
+      `{"kind":"disqualification","points":null,"is_discardable":true}`,
+    )
+    expect posted.status() == 200
+    id = posted.text_at("results.1.penalties.0.id")
+    expect posted.json_at("results.1.penalties.0")
+      == "\{\"id\":\"{id}\"," + `"kind":"disqualification","is_discardable":true,"reason":""}`
+
+    expect it.club.put("{entry}/finish", `{"status":"retired","at":null}`).status() == 200
+    expect it.club.put("{entry}/redress", `{"kind":"average","points":null}`).status() == 400
+  })
+}
+
+test "a reason is free text, and may hold a line break" {
+  with_one_race(it => {
+    given = it.club.put(
+      "{it.entry(1, "Hansa")}/redress",
+      `{"kind":"average","reason":"Rule 62\nServo failed"}`,
+    )
+    expect given.status() == 200
+    expect given.text_at("results.0.redress.reason") == "Rule 62\nServo failed"
   })
 }

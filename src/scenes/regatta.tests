@@ -77,3 +77,12 @@ pub fn with_own_boats(scene: fn(edit Regatta)) {
     scene(edit it)
   })
 }
+
+// Ann wins the only race in the Hansa, and Bo is second in the Sonar. Cy is absent.
+pub fn with_one_race(scene: fn(edit Regatta)) {
+  with_server(() => {
+    var it = Regatta(["Ann", "Bo", "Cy"], [("Hansa", "1"), ("Sonar", "1")])
+    it.sail(6, [("Hansa", "Ann", 40m), ("Sonar", "Bo", 41m)])
+    scene(edit it)
+  })
+}

@@ -53,6 +53,21 @@ test "an explanation quotes a dropped result if it's the latest race that differ
   })
 }
 
+test "a tiebreak writes a number in the thousands with no comma" {
+  with_server(() => {
+    boats = List.filled_by(100, i => "Boat {i}")
+    var it = Regatta(["Ann", "Bo"], boats.map(boat => (boat[..], "1")))
+    it.set_scoring(`{"discards_after":[]}`)
+    for day in 1..=10 { it.sail(day, [("Boat 0", "", 40m)]) }
+    for boat in boats {
+      expect it.club.set_crew(it.races[0], it.ids[boat], []).status() == 200
+    }
+
+    expect it.standings().tiebreaks.map(tiebreak => tiebreak.explanation)
+      == ["Ann and Bo are tied on 1010 points. No race separates them, so they share the rank."]
+  })
+}
+
 fn Regatta.rename(self, race: Int, name: Str) {
   expect @club.patch(@races[race - 1].path, json.object().put("name", name).finish()).status()
     == 200
