@@ -3,6 +3,7 @@
 import error
 import json { Json }
 import server/http { Request, Response, SignedIn }
+import server/saved_state { Tx }
 import server/verbs { Verbs }
 import ../access { Viewer }
 import ../names { PostedName }
@@ -58,10 +59,22 @@ fn create(caller: SignedIn<Text>, request: Request, series: Str, new: NewRace) -
   })
 }
 
-// Saves a race that has been edited, and returns the reply.
-fn save(edit state: State, viewer: Viewer, id: Str, take race: Race) -> Response {
-  state.races.put(viewer.key(id), viewer.seal(race))
-  http.json_of(200, race_views.view(state, viewer, id))
+// Has `change` edit a race for an officer, saves it, and replies with it. The caller is checked
+// first and then the race, so their 403 and 404 come before any refusal of `change`'s.
+fn edit_race(
+  caller: SignedIn<Text>,
+  request: Request,
+  series: Str,
+  id: Str,
+  change: pure fn(edit Race, edit Tx, State, Viewer) fails error.Error,
+) -> Response {
+  database.write(request, caller, (state, tx) => {
+    viewer = access.writer_for(state, tx, series, :officiate)
+    var race = viewer.row(state.races, id)
+    change(edit race, edit tx, state, viewer)
+    state.races.put(viewer.key(id), viewer.seal(race))
+    http.json_of(200, race_views.view(state, viewer, id))
+  })
 }
 
 // A field that isn't sent is none, so that a stored name or start isn't judged as a posted one.
@@ -93,14 +106,11 @@ fn change(
   race: Str,
   patch: http.Patch<RaceChanges>,
 ) -> Response {
-  database.write(request, caller, (state, tx) => {
-    viewer = access.writer_for(state, tx, series, :officiate)
-    var edited = viewer.row(state.races, race)
+  edit_race(caller, request, series, race, (edited, tx, state, viewer) => {
     changes = patch.applied_to(RaceChanges {})
     if changes.start is some(start) { move(edit edited, start, state, viewer, tx.now) }
     if changes.name is some(name) { edited.name = name }
     if changes.is_abandoned is some(is_abandoned) { edited.is_abandoned = is_abandoned }
-    save(edit state, viewer, race, edited)
   })
 }
 
@@ -114,16 +124,13 @@ fn set_crew(
   boat: Str,
   new: NewCrew,
 ) -> Response {
-  database.write(request, caller, (state, tx) => {
-    viewer = access.writer_for(state, tx, series, :officiate)
-    var edited = viewer.row(state.races, race)
+  edit_race(caller, request, series, race, (edited, _, state, viewer) => {
     _ = viewer.row(state.boats, boat)
     if not new.crew.all(sailor => state.sailors.has(viewer.key(sailor))) {
       fail error.with_field(error.bad_request("has an id that isn't a sailor's"), "crew")
     }
 
     edited.set_crew(boat, new.crew)
-    save(edit state, viewer, race, edited)
   })
 }
 
@@ -134,12 +141,7 @@ fn withdraw(
   race: Str,
   boat: Str,
 ) -> Response {
-  database.write(request, caller, (state, tx) => {
-    viewer = access.writer_for(state, tx, series, :officiate)
-    var edited = viewer.row(state.races, race)
-    edited.withdraw(boat)
-    save(edit state, viewer, race, edited)
-  })
+  edit_race(caller, request, series, race, (edited, _, _, _) => edited.withdraw(boat))
 }
 
 type Ending = racing | finished | did_not_start | did_not_finish | retired
@@ -167,11 +169,8 @@ fn set_finish(
   boat: Str,
   new: NewFinish,
 ) -> Response {
-  database.write(request, caller, (state, tx) => {
-    viewer = access.writer_for(state, tx, series, :officiate)
-    var edited = viewer.row(state.races, race)
+  edit_race(caller, request, series, race, (edited, tx, _, _) => {
     edited.set_outcome(boat, new.outcome(), tx.now)
-    save(edit state, viewer, race, edited)
   })
 }
 
@@ -200,17 +199,13 @@ fn add_penalty(
   boat: Str,
   new: NewPenalty,
 ) -> Response {
-  database.write(request, caller, (state, tx) => {
-    viewer = access.writer_for(state, tx, series, :officiate)
-    var edited = viewer.row(state.races, race)
+  edit_race(caller, request, series, race, (edited, tx, _, _) => {
     edited.add_penalty(boat, Penalty {
       id: tx.new_id(),
       sanction: new.sanction(),
       is_discardable: new.is_discardable,
       reason: new.reason,
     })
-
-    save(edit state, viewer, race, edited)
   })
 }
 
@@ -222,12 +217,7 @@ fn lift_penalty(
   boat: Str,
   penalty: Str,
 ) -> Response {
-  database.write(request, caller, (state, tx) => {
-    viewer = access.writer_for(state, tx, series, :officiate)
-    var edited = viewer.row(state.races, race)
-    edited.lift_penalty(boat, penalty)
-    save(edit state, viewer, race, edited)
-  })
+  edit_race(caller, request, series, race, (edited, _, _, _) => edited.lift_penalty(boat, penalty))
 }
 
 data NewRedress {
@@ -263,11 +253,8 @@ fn give_redress(
   boat: Str,
   new: NewRedress,
 ) -> Response {
-  database.write(request, caller, (state, tx) => {
-    viewer = access.writer_for(state, tx, series, :officiate)
-    var edited = viewer.row(state.races, race)
+  edit_race(caller, request, series, race, (edited, _, _, _) => {
     edited.give_redress(boat, Redress { remedy: new.remedy(), reason: new.reason })
-    save(edit state, viewer, race, edited)
   })
 }
 
@@ -278,12 +265,7 @@ fn take_back_redress(
   race: Str,
   boat: Str,
 ) -> Response {
-  database.write(request, caller, (state, tx) => {
-    viewer = access.writer_for(state, tx, series, :officiate)
-    var edited = viewer.row(state.races, race)
-    edited.take_back_redress(boat)
-    save(edit state, viewer, race, edited)
-  })
+  edit_race(caller, request, series, race, (edited, _, _, _) => edited.take_back_redress(boat))
 }
 
 fn excuse(
@@ -293,12 +275,9 @@ fn excuse(
   race: Str,
   sailor: Str,
 ) -> Response {
-  database.write(request, caller, (state, tx) => {
-    viewer = access.writer_for(state, tx, series, :officiate)
-    var edited = viewer.row(state.races, race)
+  edit_race(caller, request, series, race, (edited, _, state, viewer) => {
     _ = viewer.row(state.sailors, sailor)
     edited.excuse(sailor)
-    save(edit state, viewer, race, edited)
   })
 }
 
@@ -309,10 +288,5 @@ fn withdraw_excuse(
   race: Str,
   sailor: Str,
 ) -> Response {
-  database.write(request, caller, (state, tx) => {
-    viewer = access.writer_for(state, tx, series, :officiate)
-    var edited = viewer.row(state.races, race)
-    edited.withdraw_excuse(sailor)
-    save(edit state, viewer, race, edited)
-  })
+  edit_race(caller, request, series, race, (edited, _, _, _) => edited.withdraw_excuse(sailor))
 }
