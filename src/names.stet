@@ -16,10 +16,11 @@ fn garbles_text(c: Char) -> Bool {
 // Two names are the same if their keys are.
 pub fn key(name: Str) -> Text { unicode.name_key(name) }
 
-// Standings and tiebreaks tell sailors and boats apart by name, so two may not share one.
-pub fn check_unused(name: Str, others: [Str]) {
+// Standings and tiebreaks tell sailors and boats apart by name, so two may not share one. `rows` is
+// all of the series' sailors or boats, and the one with this `id` may keep its own name.
+pub fn check_unused<T>(name: Str, id: Str, rows: Map<Text, T>, name_of: fn(T) -> Str) {
   wanted = key(name)
-  if others.any(other => key(other) == wanted) {
+  if rows.any((other_id, other) => other_id != id and key(name_of(other)) == wanted) {
     fail error.conflict("that name is already used in this series", code: "name_taken")
   }
 }

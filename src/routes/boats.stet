@@ -8,6 +8,7 @@ import ../boats { Boat, Handicap }
 import ../names { PostedName }
 import ../races { PostedTime }
 import ../state { database, State }
+import ./named { NewName }
 
 const max_changes = 500
 
@@ -55,9 +56,7 @@ fn list(caller: SignedIn<Text>, request: Request, series: Str) -> BoatList {
 }
 
 fn save(edit state: State, viewer: Viewer, id: Str, boat: Boat) {
-  others = viewer.rows(state.boats)
-    .filter_map((other_id, other) => if other_id != id { other.name } else { none })
-  names.check_unused(boat.name, others)
+  names.check_unused(boat.name, id, viewer.rows(state.boats), other => other.name)
   state.boats.put(viewer.key(id), viewer.seal(boat))
 }
 
@@ -72,8 +71,6 @@ fn create(caller: SignedIn<Text>, request: Request, series: Str, new: NewBoat) -
     Created(view(id, boat, tx.now)).respond()
   })
 }
-
-data NewName is Json { name: PostedName }
 
 fn rename(
   caller: SignedIn<Text>,

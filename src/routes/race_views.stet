@@ -7,8 +7,7 @@ import ../places { Points, Seconds }
 import ../races { Penalty, Race, Redress }
 import ../results { ScoredRace, Status }
 import ../state { State }
-
-pub data Named is Json { id: Text, name: Text }
+import ./named { Named }
 
 pub data RaceSummary is Json {
   id: Text,

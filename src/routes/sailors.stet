@@ -6,6 +6,7 @@ import server/verbs { Verbs }
 import ../access { Viewer }
 import ../names { PostedName }
 import ../state { database, Sailor, State }
+import ./named { Named, NewName }
 
 pub fn add_routes(edit router: http.Router<Text>) {
   router.read("GET /series/:series/sailors", list)
@@ -14,26 +15,22 @@ pub fn add_routes(edit router: http.Router<Text>) {
   router.write("DELETE /series/:series/sailors/:sailor", delete)
 }
 
-data SailorFields is Json { name: PostedName }
-data SailorView is Json { id: Text, name: Text }
-data SailorList is Json { sailors: List<SailorView> }
+data SailorList is Json { sailors: List<Named> }
 
 fn list(caller: SignedIn<Text>, request: Request, series: Str) -> SailorList {
   database.read(request, state => {
     sailors = access.viewer_for(state, caller, series).rows(state.sailors)
-    SailorList { sailors: sailors.map((id, sailor) => SailorView { id, name: sailor.name }) }
+    SailorList { sailors: sailors.map((id, sailor) => Named { id, name: sailor.name }) }
   })
 }
 
-fn save(edit state: State, viewer: Viewer, id: Str, name: PostedName) -> SailorView {
-  others = viewer.rows(state.sailors)
-    .filter_map((other_id, other) => if other_id != id { other.name } else { none })
-  names.check_unused(name, others)
+fn save(edit state: State, viewer: Viewer, id: Str, name: PostedName) -> Named {
+  names.check_unused(name, id, viewer.rows(state.sailors), other => other.name)
   state.sailors.put(viewer.key(id), viewer.seal(Sailor { name }))
-  SailorView { id, name }
+  Named { id, name }
 }
 
-fn create(caller: SignedIn<Text>, request: Request, series: Str, new: SailorFields) -> Response {
+fn create(caller: SignedIn<Text>, request: Request, series: Str, new: NewName) -> Response {
   database.write(request, caller, (state, tx) => {
     viewer = access.writer_for(state, tx, series, :organize)
     Created(save(edit state, viewer, tx.new_id(), new.name)).respond()
@@ -45,7 +42,7 @@ fn rename(
   request: Request,
   series: Str,
   sailor: Str,
-  new: SailorFields,
+  new: NewName,
 ) -> Response {
   database.write(request, caller, (state, tx) => {
     viewer = access.writer_for(state, tx, series, :organize)

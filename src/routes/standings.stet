@@ -13,7 +13,7 @@ import ../scorecards { Score }
 import ../scoring { Scoring }
 import ../seasons
 import ../state { database, Sailor }
-import ./race_views { Named }
+import ./named { Named }
 import ./redress_views { ImprovementView }
 import ./tiebreak_views { TiebreakView }
 

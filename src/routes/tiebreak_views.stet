@@ -3,7 +3,7 @@ import json { Json }
 import ../names
 import ../places { Points }
 import ../ranking { Difference, Tiebreak }
-import ./race_views { Named }
+import ./named { Named }
 
 pub type Rule = best_results | latest_race | unbroken
 
