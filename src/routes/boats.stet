@@ -6,9 +6,9 @@ import server/verbs { Verbs }
 import ../access { Viewer }
 import ../boats { Boat, Handicap }
 import ../names { PostedName }
-import ../races { PostedTime }
 import ../state { database, State }
 import ./named { NewName }
+import ../times { PostedTime }
 
 const max_changes = 500
 

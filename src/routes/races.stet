@@ -8,11 +8,12 @@ import server/verbs { Verbs }
 import ../access { Viewer }
 import ../names { PostedName }
 import ../races {
-  Outcome, Penalty, PenaltyPoints, PostedRaceTime, Race, RaceTime, Reason, Redress, RedressPoints,
-  Remedy, SailorId, Sanction, SecondsAllowed,
+  Outcome, Penalty, PenaltyPoints, Race, Reason, Redress, RedressPoints, Remedy, SailorId, Sanction,
+  SecondsAllowed,
 }
 import ../state { database, State }
 import ./race_views { PenaltyKind, RaceSummary, RaceView, RedressKind }
+import ../times { PostedRaceTime, RaceTime }
 
 pub fn add_routes(edit router: http.Router<Text>) {
   router.read("GET /series/:series/races", list)
