@@ -43,8 +43,8 @@ pub type Race {
   pub readonly crews: Map<SailorId, BoatId> = Map(),
   pub readonly excused: Set<SailorId> = Set(),
 
-  // The start that it had when it was sailed, if that has since been corrected.
-  pub readonly first_start: RaceTime? = none,
+  // The start as sailed, once a correction has moved the race. Rescheduling it clears this.
+  pub readonly corrected_from: RaceTime? = none,
 
   // Whether a finish time has ever been replaced, undone or withdrawn. Ask `has_had_finish`.
   pub readonly has_erased_finish: Bool = false,
@@ -55,16 +55,26 @@ pub type Race {
   // An excuse can't stand in for a bad result or a penalty.
   claim every sailor in @excused { not @crews.has(sailor) }
 
-pub Race is store.Row
+pub Race is store.Row { corrected_from as "first_start" }
 pub Race is Equal
 
 pub fn Race.new(name: Name, start: RaceTime) -> Race { Race { name, start } }
 
-pub fn Race.start_as_sailed(self) -> RaceTime { @first_start else @start }
+// The start that the race was posted with, or last rescheduled to.
+pub fn Race.start_as_sailed(self) -> RaceTime { @corrected_from else @start }
 
 // The race is scored under the handicaps that were in force at this moment. It's the earlier of the
 // two starts, so that a change that came after either of them can't reach the race.
 pub fn Race.rated_at(self) -> RaceTime { min(@start, @start_as_sailed()) }
+
+// Four questions tell how far a race has got. Each is true whenever one that's nested in it is.
+//
+//   is_sailed            It has started, or is settled or corrected. It holds back handicap changes.
+//     is_settled         It can't be rescheduled.
+//       has_outcomes     Some boat has a result. Undoing the results makes this false again.
+//       has_had_finish   Some boat has had a finish time. This stays true for good.
+//
+// Neither of the last two implies the other, since a boat may retire, and a finish may be undone.
 
 pub fn Race.has_outcomes(self) -> Bool { @entries.any((_, entry) => entry.outcome is not :racing) }
 
@@ -77,13 +87,12 @@ pub fn Race.has_had_finish(self) -> Bool {
   @has_erased_finish or @entries.any((_, entry) => entry.outcome is :finished(_))
 }
 
-// A race is settled while it has a result, and for good once it has had a finish time.
 pub fn Race.is_settled(self) -> Bool { @has_outcomes() or @has_had_finish() }
 
 // A race that's settled or corrected stays sailed even if the server's clock has since been set
 // back.
 pub fn Race.is_sailed(self, now: Moment) -> Bool {
-  @start <= now or @is_settled() or @first_start is not none
+  @start <= now or @is_settled() or @corrected_from is not none
 }
 
 pub fn Race.has_sailor(self, sailor: Str) -> Bool { @crews.has(sailor) or @excused.has(sailor) }
@@ -101,7 +110,7 @@ const long_move = 12h
 // late.
 pub fn Race.move_start(edit self, start: RaceTime, fleet: [Boat], now: Moment) {
   spec sailed_at = (old self).start_as_sailed()
-  spec had_started = old @start <= now or old @first_start is not none
+  spec had_started = old @start <= now or old @corrected_from is not none
   spec was_settled = old @has_erased_finish
     or any _, entry in old @entries { entry.outcome is not :racing }
   claim fails
@@ -113,7 +122,7 @@ pub fn Race.move_start(edit self, start: RaceTime, fleet: [Boat], now: Moment) {
           and any boat in fleet { boat.handicap_at(start) != boat.handicap_at(sailed_at) })))
 
   claim @start == if succeeds { start } else { old @start }
-  claim identical(self, Race { ..old self, start: @start, first_start: @first_start })
+  claim identical(self, Race { ..old self, start: @start, corrected_from: @corrected_from })
   claim if @start == old @start
       or was_settled
       or (had_started and start <= now and sailed_at - 12h < start < sailed_at + 12h) {
@@ -147,7 +156,7 @@ pub fn Race.move_start(edit self, start: RaceTime, fleet: [Boat], now: Moment) {
 
   is_rescheduled =
     not @is_settled() and (not @is_sailed(now) or start > now or delay.abs() >= long_move)
-  @first_start = if is_rescheduled { none } else { as_sailed }
+  @corrected_from = if is_rescheduled { none } else { as_sailed }
   @start = start
 }
 
@@ -226,17 +235,17 @@ pub fn Race.lift_penalty(edit self, boat: Str, id: Str) {
   @entries[boat] = Entry { ..entry, penalties: entry.penalties.filter(penalty => penalty.id != id) }
 }
 
-// Whether two versions of a race are the same in all but their boats' redress.
-pub spec fn Race.is_sailed_like(self, other: Race) -> Bool {
+// Whether two versions of a race would be scored from the same facts, apart from their redress.
+pub spec fn Race.differs_only_in_redress(self, other: Race) -> Bool {
   @start == other.start
-    and @first_start == other.first_start
+    and @corrected_from == other.corrected_from
     and @is_abandoned == other.is_abandoned
     and identical(@crews, other.crews)
     and identical(@excused, other.excused)
-    and are_sailed_alike(@entries.entry_list(), other.entries.entry_list())
+    and entries_differ_only_in_redress(@entries.entry_list(), other.entries.entry_list())
 }
 
-pub spec fn are_sailed_alike(
+pub spec fn entries_differ_only_in_redress(
   one: [MapEntry<BoatId, Entry>],
   other: [MapEntry<BoatId, Entry>],
 ) -> Bool {
@@ -250,7 +259,7 @@ pub spec fn are_sailed_alike(
 // This replaces any redress that the boat had.
 pub fn Race.give_redress(edit self, boat: Str, take redress: Redress) {
   claim succeeds == (@entries.get(boat) is some(entry) and entry.redress == old redress)
-  claim @is_sailed_like(old self)
+  claim @differs_only_in_redress(old self)
   claim every id, entry in old @entries { id == boat or @entries.get(id) == entry }
 
   entry = error.found(@entries.get(boat))
@@ -259,7 +268,7 @@ pub fn Race.give_redress(edit self, boat: Str, take redress: Redress) {
 
 pub fn Race.take_back_redress(edit self, boat: Str) {
   claim @entries.get(boat) is not some(entry) or entry.redress is none
-  claim @is_sailed_like(old self)
+  claim @differs_only_in_redress(old self)
   claim every id, entry in old @entries { id == boat or @entries.get(id) == entry }
 
   entry = error.found(@entries.get(boat))

@@ -79,7 +79,7 @@ test "a settled race can't be moved 12 hours later to another handicap, even of 
 }
 
 test "a race that an earlier release left days late keeps its handicaps until it's moved" {
-  var race = Race { ..race_with_two_boats(), first_start: at(-900_000) }
+  var race = Race { ..race_with_two_boats(), corrected_from: at(-900_000) }
   race.move_start(race.start, [], now: at(2_000))
   expect race.rated_at() == at(-900_000)
   race.move_start(at(1_001), [], now: at(2_000))

@@ -45,7 +45,7 @@ spec fn exact_time(entry: Entry, boat: Boat, race: Race) -> Int {
 spec fn time_allowing(seconds: Int, entry: Entry, boat: Boat, race: Race) -> Int {
   :finished(at) = entry.outcome else return 0
   ((at - race.start).seconds() - seconds)
-    * boat.handicap_at(min(race.start, race.first_start else race.start)).units
+    * boat.handicap_at(min(race.start, race.corrected_from else race.start)).units
 }
 
 // How many boats take a place with a time that's less than `limit`.

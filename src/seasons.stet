@@ -56,9 +56,9 @@ pub fn rank(sailors: [SailorId], season: [ScoredRace], scoring: Scoring) -> List
   lines
 }
 
-// Whether two versions of a season differ in nothing but redress.
-spec fn are_sailed_alike(one: [ListedRace], other: [ListedRace]) -> Bool {
-  one.size == other.size and every i, race in one { race.value.is_sailed_like(other[i].value) }
+spec fn differ_only_in_redress(one: [ListedRace], other: [ListedRace]) -> Bool {
+  one.size == other.size
+    and every i, race in one { race.value.differs_only_in_redress(other[i].value) }
 }
 
 spec fn redress_of(sailor: Str, race: Race) -> Redress? {
@@ -73,7 +73,7 @@ pub proof fn redress_changes_no_score_outside_its_crew(
   fleet: Map<BoatId, Boat>,
   scoring: Scoring,
 ) {
-  require are_sailed_alike(before, after)
+  require differ_only_in_redress(before, after)
   require every i, race in before {
     redress_of(sailor, race.value) == redress_of(sailor, after[i].value)
   }
@@ -104,7 +104,7 @@ pub proof fn redress_makes_no_net_worse(
   fleet: Map<BoatId, Boat>,
   scoring: Scoring,
 ) {
-  require are_sailed_alike(given, before)
+  require differ_only_in_redress(given, before)
   require every i, race in before {
     redress_of(sailor, race.value) is none
       or redress_of(sailor, race.value) == redress_of(sailor, given[i].value)

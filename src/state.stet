@@ -207,7 +207,7 @@ fn keeps_handicaps(before: State, after: State, now: Moment) -> Bool {
 
 spec fn is_altered(race: Race, old_boat: Boat, new_boat: Boat, now: Moment) -> Bool {
   (race.start <= now
-      or race.first_start is not none
+      or race.corrected_from is not none
       or race.has_erased_finish
       or any _, entry in race.entries { entry.outcome is not :racing })
     and not old_boat.agrees_until(new_boat, race.start_as_sailed())

@@ -16,7 +16,7 @@ pub spec fn are_scored_alike(one: ScoredRace, other: ScoredRace) -> Bool {
 }
 
 pub proof fn redress_moves_no_boat(race: Race, other: Race, fleet: Map<BoatId, Boat>) {
-  require race.is_sailed_like(other)
+  require race.differs_only_in_redress(other)
   require ScoredRace(race, fleet) returns _, ScoredRace(other, fleet) returns _
 
   spec ours = ScoredRace(race, fleet)
@@ -56,8 +56,8 @@ proof fn same_boats_under(
   other: Race,
   fleet: Map<BoatId, Boat>,
 ) {
-  require races.are_sailed_alike(ours, theirs)
-  require race.start == other.start, race.first_start == other.first_start
+  require races.entries_differ_only_in_redress(ours, theirs)
+  require race.start == other.start, race.corrected_from == other.corrected_from
 
   claim boats_under(limit, ours, race, fleet) == boats_under(limit, theirs, other, fleet)
 
