@@ -104,10 +104,39 @@ pub fn Race.crew_of(self, boat: Str) -> List<SailorId> {
 // A start that's this far from the one as sailed is on another day's racing.
 const long_move = 12h
 
-// A race that isn't settled is rescheduled by a long move, or one to the future, and it's then as
-// if it had been posted with the new start. Any other move of a sailed race is a correction, which
-// mustn't bring in a later handicap. `fleet` is all of the series' boats, since one may be entered
-// late.
+// Where a new start is. These are the rows of the table in README.md's "Moving a race".
+type Move = to_the_future | much_later | much_earlier | nearby
+
+fn Race.kind_of_move(self, start: RaceTime, now: Moment) -> Move {
+  if start > now { return :to_the_future }
+  if start >= @start_as_sailed() + long_move { return :much_later }
+  if start <= @start_as_sailed() - long_move { return :much_earlier }
+  :nearby
+}
+
+// A race that's rescheduled is as if it had been posted with the new start. One that's corrected
+// keeps its start as sailed, so that no later handicap reaches it. The other two are refusals.
+type MoveEffect = rescheduled | corrected | in_the_future | handicaps_changed
+
+fn Race.effect_of_move(self, start: RaceTime, fleet: [Boat], now: Moment) -> MoveEffect {
+  match (@kind_of_move(start, now), @is_settled()) {
+    (:to_the_future, false) => :rescheduled
+    (:to_the_future, true) => :in_the_future
+    (:much_later, false) => :rescheduled
+    (:much_later, true) if @has_other_handicaps_at(start, fleet) => :handicaps_changed
+    (:much_later, true) => :corrected
+    (:much_earlier, false) => :rescheduled
+    (:much_earlier, true) => :corrected
+    (:nearby, false) => if @is_sailed(now) { :corrected } else { :rescheduled }
+    (:nearby, true) => :corrected
+  }
+}
+
+fn Race.has_other_handicaps_at(self, start: RaceTime, fleet: [Boat]) -> Bool {
+  fleet.any(boat => boat.handicap_at(start) != boat.handicap_at(@start_as_sailed()))
+}
+
+// `fleet` is all of the series' boats, since one may be entered late.
 pub fn Race.move_start(edit self, start: RaceTime, fleet: [Boat], now: Moment) {
   spec sailed_at = (old self).start_as_sailed()
   spec had_started = old @start <= now or old @corrected_from is not none
@@ -136,27 +165,19 @@ pub fn Race.move_start(edit self, start: RaceTime, fleet: [Boat], now: Moment) {
     fail error.conflict("the start has to be before every finish", code: "finish_before_start")
   }
 
-  if start > now and @is_settled() {
-    fail error.conflict(
+  match @effect_of_move(start, fleet, now) {
+    :rescheduled => @corrected_from = none
+    :corrected => @corrected_from = @start_as_sailed()
+    :in_the_future => fail error.conflict(
       "a race that has results, or has had a finish, can't start in the future",
       code: "in_the_future",
     )
-  }
-
-  as_sailed = @start_as_sailed()
-  delay = start - as_sailed
-  if @is_settled()
-      and delay >= long_move
-      and fleet.any(boat => boat.handicap_at(start) != boat.handicap_at(as_sailed)) {
-    fail error.conflict(
+    :handicaps_changed => fail error.conflict(
       "a handicap had changed by that start, so abandon the race and post it again",
       code: "handicaps_changed",
     )
   }
 
-  is_rescheduled =
-    not @is_settled() and (not @is_sailed(now) or start > now or delay.abs() >= long_move)
-  @corrected_from = if is_rescheduled { none } else { as_sailed }
   @start = start
 }
 
