@@ -32,6 +32,15 @@ pub spec fn share(times: [Seconds], own: Seconds) -> Int {
   50 + 100 * times.count(time => time < own) + 50 * times.count(time => time == own)
 }
 
+// A share in terms of how many boats are under a time, which is how a race's claims count them.
+pub proof fn share_by_places(times: [Seconds], own: Seconds) {
+  claim times.count(time => time < own) == times.count(time => time.units < own.units)
+  claim share(times, own)
+    == 50
+      + 50 * times.count(time => time.units < own.units)
+      + 50 * times.count(time => time.units < own.units + 1)
+}
+
 spec fn sum_of_places(first: Int, count: Int) -> Int {
   claim if count >= 0 { 2 * result == count * (2 * first + count - 1) }
 
