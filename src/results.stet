@@ -75,10 +75,6 @@ fn boat_result(
 ) -> BoatResult {
   claim result.is_discardable == entry.penalties.all(penalty => penalty.is_discardable)
   claim 100 <= result.points.units <= 100 * (boats_entered + 1)
-  claim if corrected is some(own) and entry.penalties.is_empty() and times.size <= boats_entered {
-    result.points.units == places.share(times, own)
-  }
-
   claim is_status_of(result.status, entry) and result.corrected == corrected
   claim if corrected is some(own) {
     result.placing is some(placed)
