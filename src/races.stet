@@ -22,6 +22,7 @@ pub data Penalty { id: PenaltyId, sanction: Sanction, is_discardable: Bool, reas
 
 const max_penalties = 10
 
+// Redress as it was posted. redress.stet traces how it reaches a sailor's score.
 pub type RedressPoints = Points where 1 <= it <= 1_000
 pub type SecondsAllowed = Int where 1 <= it <= 86_400
 pub type Remedy = points(RedressPoints) | time(SecondsAllowed) | average

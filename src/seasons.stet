@@ -120,7 +120,10 @@ pub proof fn redress_makes_no_net_worse(
   spec other = score(before, fleet)
   prove every i in 0..one.size {
     results.are_scored_alike(one[i], other[i])
-      and redress.keeps(scorecards.offer_to(sailor, one[i]), scorecards.offer_to(sailor, other[i]))
+      and redress.keeps_earlier_offer(
+        scorecards.offer_to(sailor, one[i]),
+        scorecards.offer_to(sailor, other[i]),
+      )
   } by {
     results.redress_moves_no_boat(given[i].value, before[i].value, fleet)
   }

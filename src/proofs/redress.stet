@@ -187,8 +187,8 @@ spec fn excess(
   }) - than.sum * basis.count(i => is_averaged(tally, scores, offers, race, i))
 }
 
-spec fn keep_all(offers: [Offer], before: [Offer]) -> Bool {
-  offers.size == before.size and every i, offer in offers { keeps(offer, before[i]) }
+spec fn keep_earlier_offers(offers: [Offer], before: [Offer]) -> Bool {
+  offers.size == before.size and every i, offer in offers { keeps_earlier_offer(offer, before[i]) }
 }
 
 // Each race that only ours has is below our average, and none that only theirs has is.
@@ -201,7 +201,7 @@ proof fn no_choice_has_less_excess(
   race: Int,
   end: Int,
 ) {
-  require keep_all(offers, before),
+  require keep_earlier_offers(offers, before),
     0 <= end <= offers.size,
     before.get(race) is some(:average(_)),
     ours.races > 0
@@ -226,7 +226,9 @@ proof fn more_offers_lower_a_tally(
   race: Int,
   end: Int,
 ) {
-  require keep_all(offers, before), 0 <= end <= offers.size, before.get(race) is some(:average(_))
+  require keep_earlier_offers(offers, before),
+    0 <= end <= offers.size,
+    before.get(race) is some(:average(_))
   require is_tally(ours, scores, offers, race, end), is_tally(theirs, scores, before, race, end)
   require theirs.races != 0
 
@@ -278,7 +280,7 @@ pub proof fn more_offers_never_raise_a_score(
   race: Int,
   settings: AverageSettings,
 ) {
-  require keep_all(offers, before), offers.size == scores.size
+  require keep_earlier_offers(offers, before), offers.size == scores.size
   require is_redressed(score, scores, offers, race, settings),
     is_redressed(was, scores, before, race, settings)
 

@@ -39,7 +39,7 @@ pub proof fn offers_never_raise_a_net(
   require one.size == other.size
   require every i, scored in one {
     results.are_scored_alike(scored, other[i])
-      and redress.keeps(offer_to(sailor, scored), offer_to(sailor, other[i]))
+      and redress.keeps_earlier_offer(offer_to(sailor, scored), offer_to(sailor, other[i]))
   }
 
   require Scorecard(sailor, one, scoring) returns _, Scorecard(sailor, other, scoring) returns _
