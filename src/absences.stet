@@ -9,6 +9,14 @@ import ./scorecards { Score }
 
 pub type Basis = all_races | earlier_races
 
+// How many of a season's races, from its first, an average for the one at index `race` draws on.
+pub fn Basis.races_covered(self, race: Size, season_size: Size) -> Size {
+  match self {
+    :all_races => season_size
+    :earlier_races => race
+  }
+}
+
 pub table Rounding | hundredths: Int {
   hundredth        | 1
   tenth            | 10
@@ -150,7 +158,7 @@ fn average_for(scores: [Score], race: Size, settings: AverageSettings) -> Points
     if are_within(scores, limit) and result is some(average) { 100 <= average.units <= 100 * limit }
   }
 
-  basis = if settings.average_of is :earlier_races { scores[..race] } else { scores }
+  basis = scores[..settings.average_of.races_covered(race, scores.size)]
   if basis.count(score => score.boat is not none) < settings.min_races_sailed { return none }
 
   sum = basis.sum(score => if settings.averages_in(score) { score.points.units } else { 0 })

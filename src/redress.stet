@@ -41,27 +41,28 @@ fn better_of(sailed: Score, award: Award) -> Score {
   Score { ..sailed, points, redress: Improvement { award, points_as_sailed: sailed.points } }
 }
 
-// Begins with `always`, and adds each of `best_first` while it's lower than the average so far.
-fn lowest_tally(always: [Points?], best_first: [Points]) -> Tally {
-  proved require is_best_first(best_first)
+// Begins with `base_points`, and adds `other_points`, best first, while each is lower than the
+// average so far.
+fn lowest_tally(base_points: [Points?], other_points: [Points]) -> Tally {
+  proved require is_best_first(other_points)
 
-  claim is_lowest(result, always, best_first)
+  claim is_lowest(result, base_points, other_points)
 
   var tally = Tally {
-    sum: always.sum(points => points?.units else 0),
-    races: always.count(points => points is not none),
+    sum: base_points.sum(points => points?.units else 0),
+    races: base_points.count(points => points is not none),
   }
 
   spec begun = tally
-  for at, points in best_first {
+  for at, points in other_points {
     // A score that lowered the average is still below it.
-    invariant has_added(tally, begun, best_first, at)
+    invariant has_added(tally, begun, other_points, at)
 
     if tally.races > 0 and points.units * tally.races >= tally.sum { break }
     tally = Tally { sum: tally.sum + points.units, races: tally.races + 1 }
   }
 
-  proof stops_at_the_lowest(tally, begun, always, best_first)
+  proof stops_at_the_lowest(tally, begun, base_points, other_points)
   tally
 }
 
@@ -83,7 +84,8 @@ fn tallies(scores: [Score], offers: [Offer], average_of: Basis) -> List<Tally?> 
     }
   }
 
-  always: List<Points?> = List.filled_by(scores.size, i => {
+  // An average begins with these. A race has none if it was missed, or has `average` redress.
+  base_points: List<Points?> = List.filled_by(scores.size, i => {
     if scores[i].boat is none { return none }
     match offers[i] {
       :nothing => scores[i].points
@@ -92,17 +94,20 @@ fn tallies(scores: [Score], offers: [Offer], average_of: Basis) -> List<Tally?> 
     }
   })
 
-  best_first = List
+  // These are the races with `average` redress, which go into another's average only if they help.
+  races_best_first = List
     .filled_by(scores.size, i => i)
     .filter(i => scores[i].boat is not none and offers[i] is :average(_))
     .sorted_by(i => scores[i].points)
 
   List.filled_by(scores.size, race => {
     if offers[race] is not :average(_) { return none }
-    end = if average_of is :earlier_races { race } else { scores.size }
-    others = best_first.filter(i => i < end and i != race).map(i => scores[i].points)
-    tally = lowest_tally(always[..end], others)
-    proof lowest_is_the_tally(tally, always, best_first, others, scores, offers, race, end)
+    end = average_of.races_covered(race, scores.size)
+    other_points = races_best_first.filter(i => i < end and i != race).map(i => scores[i].points)
+    tally = lowest_tally(base_points[..end], other_points)
+    proof lowest_is_the_tally(
+      tally, base_points, races_best_first, other_points, scores, offers, race, end,
+    )
     tally
   })
 }

@@ -1,70 +1,76 @@
 // Why adding scores best first finds the lowest average, and so why more redress never raises one.
 part of redress
 
-spec fn is_best_first(others: [Points]) -> Bool {
-  every j in 0..others.size {
-    every i in 0..j { others[i] <= others[j] }
+spec fn is_best_first(other_points: [Points]) -> Bool {
+  every j in 0..other_points.size {
+    every i in 0..j { other_points[i] <= other_points[j] }
   }
 }
 
 // This is `is_tally`, said of the two lists that `lowest_tally` is given.
-spec fn is_lowest(tally: Tally, always: [Points?], others: [Points]) -> Bool {
-  if always.count(points => points is not none) > 0 {
+spec fn is_lowest(tally: Tally, base_points: [Points?], other_points: [Points]) -> Bool {
+  if base_points.count(points => points is not none) > 0 {
     tally.races
-        == always.count(points => points is not none)
-          + others.count(points => is_below(points.units, tally))
+        == base_points.count(points => points is not none)
+          + other_points.count(points => is_below(points.units, tally))
       and tally.sum
-        == always.sum(points => points?.units else 0)
-          + others.sum(points => if is_below(points.units, tally) { points.units } else { 0 })
-  } else if others.size > 0 {
+        == base_points.sum(points => points?.units else 0)
+          + other_points.sum(points => if is_below(points.units, tally) { points.units } else { 0 })
+  } else if other_points.size > 0 {
     tally.races == 1
-      and tally.sum == others[0].units
-      and every points in others { tally.sum <= points.units }
+      and tally.sum == other_points[0].units
+      and every points in other_points { tally.sum <= points.units }
   } else {
     tally.races == 0
   }
 }
 
-// Whether `tally` is `begun` with the first `added` of `others`, each of which was due.
-spec fn has_added(tally: Tally, begun: Tally, others: [Points], added: Int) -> Bool {
-  0 <= added <= others.size
+// Whether `tally` is `begun` with the first `added` of `other_points`, each of which was due.
+spec fn has_added(tally: Tally, begun: Tally, other_points: [Points], added: Int) -> Bool {
+  0 <= added <= other_points.size
     and tally.races == begun.races + added
-    and tally.sum == begun.sum + others[..added].sum(points => points.units)
+    and tally.sum == begun.sum + other_points[..added].sum(points => points.units)
     and if begun.races == 0 {
       added <= 1
     } else {
-      added == 0 or is_below(others[added - 1].units, tally)
+      added == 0 or is_below(other_points[added - 1].units, tally)
     }
 }
 
-proof fn stops_at_the_lowest(tally: Tally, begun: Tally, always: [Points?], others: [Points]) {
+proof fn stops_at_the_lowest(
+  tally: Tally,
+  begun: Tally,
+  base_points: [Points?],
+  other_points: [Points],
+) {
   spec added = tally.races - begun.races
 
-  require begun.races == always.count(points => points is not none)
-  require begun.sum == always.sum(points => points?.units else 0)
-  require is_best_first(others), has_added(tally, begun, others, added)
-  require added == others.size or (tally.races > 0 and not is_below(others[added].units, tally))
+  require begun.races == base_points.count(points => points is not none)
+  require begun.sum == base_points.sum(points => points?.units else 0)
+  require is_best_first(other_points), has_added(tally, begun, other_points, added)
+  require added == other_points.size
+    or (tally.races > 0 and not is_below(other_points[added].units, tally))
 
-  claim is_lowest(tally, always, others)
+  claim is_lowest(tally, base_points, other_points)
 
-  if begun.races > 0 { first_are_below(tally, others, added) }
+  if begun.races > 0 { first_are_below(tally, other_points, added) }
 }
 
-proof fn first_are_below(tally: Tally, others: [Points], added: Int) {
-  require 0 <= added <= others.size
-  require every i, points in others { is_below(points.units, tally) == (i < added) }
+proof fn first_are_below(tally: Tally, other_points: [Points], added: Int) {
+  require 0 <= added <= other_points.size
+  require every i, points in other_points { is_below(points.units, tally) == (i < added) }
 
-  claim others.count(points => is_below(points.units, tally)) == added
-  claim others.sum(points => if is_below(points.units, tally) { points.units } else { 0 })
-    == others[..added].sum(points => points.units)
+  claim other_points.count(points => is_below(points.units, tally)) == added
+  claim other_points.sum(points => if is_below(points.units, tally) { points.units } else { 0 })
+    == other_points[..added].sum(points => points.units)
 
-  if others.size > 0 {
-    first_are_below(tally, others[..others.size - 1], min(added, others.size - 1))
+  if other_points.size > 0 {
+    first_are_below(tally, other_points[..other_points.size - 1], min(added, other_points.size - 1))
   }
 }
 
-spec fn are_always_averaged(always: [Points?], scores: [Score], offers: [Offer]) -> Bool {
-  every i, points in always {
+spec fn are_base_points(base_points: [Points?], scores: [Score], offers: [Offer]) -> Bool {
+  every i, points in base_points {
     (points is not none) == is_always_averaged(scores, offers, i)
       and (points is not some(own) or own.units == points_averaged(scores, offers, i))
   }
@@ -73,56 +79,56 @@ spec fn are_always_averaged(always: [Points?], scores: [Score], offers: [Offer])
 // Sorting the races changes neither how many are below the average nor their sum.
 proof fn lowest_is_the_tally(
   tally: Tally,
-  always: [Points?],
-  best_first: [Int],
-  others: [Points],
+  base_points: [Points?],
+  races_best_first: [Int],
+  other_points: [Points],
   scores: [Score],
   offers: [Offer],
   race: Int,
   end: Int,
 ) {
-  require 0 <= end <= scores.size, offers.size == scores.size, always.size == scores.size
-  require are_always_averaged(always, scores, offers)
+  require 0 <= end <= scores.size, offers.size == scores.size, base_points.size == scores.size
+  require are_base_points(base_points, scores, offers)
   require is_permutation(
-    best_first,
+    races_best_first,
     range_list(0, scores.size).filter(i => has_average(scores, offers, i)),
   )
 
-  spec chosen = best_first.filter(i => i < end and i != race)
+  spec chosen = races_best_first.filter(i => i < end and i != race)
 
-  require others.size == chosen.size,
-    every k, i in chosen { others[k].units == points_averaged(scores, offers, i) }
-  require is_lowest(tally, always[..end], others)
+  require other_points.size == chosen.size,
+    every k, i in chosen { other_points[k].units == points_averaged(scores, offers, i) }
+  require is_lowest(tally, base_points[..end], other_points)
 
   claim is_tally(tally, scores, offers, race, end)
 
   spec all = range_list(0, scores.size).filter(i => has_average(scores, offers, i))
   spec due = range_list(0, end).filter(i => may_be_averaged(scores, offers, race, i))
   others_in_order(scores, offers, race, end, scores.size)
-  permutation_filter(best_first, all, i => i < end and i != race)
+  permutation_filter(races_best_first, all, i => i < end and i != race)
   prove is_permutation(chosen, due)
-  prove others.count(points => is_below(points.units, tally))
+  prove other_points.count(points => is_below(points.units, tally))
     == chosen.count(i => is_below(points_averaged(scores, offers, i), tally))
-  prove others.sum(points => if is_below(points.units, tally) { points.units } else { 0 })
+  prove other_points.sum(points => if is_below(points.units, tally) { points.units } else { 0 })
     == chosen.sum(i => if is_below(points_averaged(scores, offers, i), tally) {
       points_averaged(scores, offers, i)
     } else {
       0
     })
 
-  both_kinds_add_up(tally, always, scores, offers, race, end)
+  both_kinds_add_up(tally, base_points, scores, offers, race, end)
   prove every i in chosen { 0 <= i < end and may_be_averaged(scores, offers, race, i) }
   prove every i in 0..end {
     if may_be_averaged(scores, offers, race, i) { chosen.has(i) }
   }
 
-  prove if always[..end].count(points => points is not none) == 0 {
+  prove if base_points[..end].count(points => points is not none) == 0 {
     every k in 0..chosen.size {
-      tally.sum <= others[k].units and tally.sum <= points_averaged(scores, offers, chosen[k])
+      tally.sum <= other_points[k].units and tally.sum <= points_averaged(scores, offers, chosen[k])
     }
   }
 
-  prove chosen.size == 0 or others[0].units == points_averaged(scores, offers, chosen[0])
+  prove chosen.size == 0 or other_points[0].units == points_averaged(scores, offers, chosen[0])
 }
 
 proof fn others_in_order(scores: [Score], offers: [Offer], race: Int, end: Int, races: Int) {
@@ -138,35 +144,35 @@ proof fn others_in_order(scores: [Score], offers: [Offer], race: Int, end: Int, 
 
 proof fn both_kinds_add_up(
   tally: Tally,
-  always: [Points?],
+  base_points: [Points?],
   scores: [Score],
   offers: [Offer],
   race: Int,
   end: Int,
 ) {
-  require 0 <= end <= always.size, are_always_averaged(always, scores, offers)
+  require 0 <= end <= base_points.size, are_base_points(base_points, scores, offers)
 
   spec basis = range_list(0, end)
-  spec others = basis.filter(i => may_be_averaged(scores, offers, race, i))
-  claim (always[..end].count(points => points is not none) > 0)
+  spec other_races = basis.filter(i => may_be_averaged(scores, offers, race, i))
+  claim (base_points[..end].count(points => points is not none) > 0)
     == basis.any(i => is_always_averaged(scores, offers, i))
   claim basis.count(i => is_averaged(tally, scores, offers, race, i))
-    == always[..end].count(points => points is not none)
-      + others.count(i => is_below(points_averaged(scores, offers, i), tally))
+    == base_points[..end].count(points => points is not none)
+      + other_races.count(i => is_below(points_averaged(scores, offers, i), tally))
   claim basis.sum(i => if is_averaged(tally, scores, offers, race, i) {
     points_averaged(scores, offers, i)
   } else {
     0
   })
-    == always[..end].sum(points => points?.units else 0)
-      + others.sum(i => if is_below(points_averaged(scores, offers, i), tally) {
+    == base_points[..end].sum(points => points?.units else 0)
+      + other_races.sum(i => if is_below(points_averaged(scores, offers, i), tally) {
         points_averaged(scores, offers, i)
       } else {
         0
       })
 
   if end > 0 {
-    both_kinds_add_up(tally, always, scores, offers, race, end - 1)
+    both_kinds_add_up(tally, base_points, scores, offers, race, end - 1)
   }
 }
 
