@@ -3,7 +3,10 @@ import json { Json }
 import ../absences { Rounding }
 import ../places { Points, Seconds }
 import ../redress { Award, Improvement }
+import ./numbers
 import ./race_views { RedressKind }
+
+const style = numbers.Style.with_commas
 
 pub data ImprovementView is Json { kind: RedressKind, points_as_sailed: Points, explanation: Text }
 
@@ -20,18 +23,19 @@ pub fn view(improvement: Improvement) -> ImprovementView {
   claim reports(result, improvement)
 
   Improvement { award, points_as_sailed } = improvement
-  worth = amount(award.points, "point")
+  worth = style.amount(award.points, "point")
   (kind, reason) = match award.grounds {
     :points => (RedressKind.points, "The boat was awarded {worth}.")
     :time(seconds, corrected) => (
       RedressKind.time,
-      "The boat was allowed {amount(Seconds(seconds), "second")}, which makes a corrected time of "
-        + "{amount(corrected, "second")}. That's worth {worth}.",
+      "The boat was allowed {style.amount(Seconds(seconds), "second")}, which makes a corrected "
+        + "time of {style.amount(corrected, "second")}. That's worth {worth}.",
     )
     :average(sum, races, round_to) => (
       RedressKind.average,
-      "The scores that were averaged have a sum of {plain(sum)} over {races.with_noun("race", "races")}. "
-        + "To the nearest {step_name(round_to)}, that's an average of {worth}.",
+      "The scores that were averaged have a sum of {style.number(sum)} over "
+        + "{races.with_noun("race")}. To the nearest {step_name(round_to)}, that's an "
+        + "average of {worth}.",
     )
   }
 
@@ -46,12 +50,6 @@ table step_name(round_to: Rounding) -> Str {
 
 fn penalty_sentence(award: Award) -> Text {
   if award.penalty == 0 { return "" }
-  " Adding {amount(award.penalty, "penalty point")} makes {plain(award.points + award.penalty)}."
-}
-
-fn plain<D: Decimal>(number: D) -> Text { number.text().without_trailing_zeros().with_commas() }
-
-fn amount<D: Decimal>(number: D, unit: Str) -> Text {
-  shown = plain(number)
-  if shown == "1" { "1 {unit}" } else { "{shown} {unit}s" }
+  total = award.points + award.penalty
+  " Adding {style.amount(award.penalty, "penalty point")} makes {style.number(total)}."
 }

@@ -4,6 +4,9 @@ import ../names
 import ../places { Points }
 import ../ranking { Difference, Tiebreak }
 import ./named { Named }
+import ./numbers
+
+const style = numbers.Style.without_commas
 
 pub type Rule = best_results | latest_race | unbroken
 
@@ -34,24 +37,23 @@ pub fn race_labels(race_names: [Text]) -> List<Text> {
 
 fn numbered(name: Str, at: Size) -> Text { "{name} (number {at + 1} in the standings)" }
 
-// `races` is from `race_labels`.
+// `labels` is from `race_labels`.
 pub fn view(
   tiebreak: Tiebreak,
   ahead: Named,
   behind: Named,
   net: Points,
-  races: [Text],
+  labels: [Text],
 ) -> TiebreakView {
   claim reports(result, tiebreak, ahead, behind)
 
   (rule, reason) = match tiebreak {
     :best_results(found) => (Rule.best_results, best_results_reason(ahead.name, found))
-    :latest_race(found) => (Rule.latest_race, latest_race_reason(ahead.name, found, races))
+    :latest_race(found) => (Rule.latest_race, latest_race_reason(ahead.name, found, labels))
     :unbroken => (Rule.unbroken, "No race separates them, so they share the rank.")
   }
 
-  unit = if net == 1 { "point" } else { "points" }
-  tie = "{ahead.name} and {behind.name} are tied on {plain(net)} {unit}."
+  tie = "{ahead.name} and {behind.name} are tied on {style.amount(net, "point")}."
   TiebreakView { sailors: [ahead.id, behind.id], rule, explanation: "{tie} {reason}" }
 }
 
@@ -60,15 +62,15 @@ fn best_results_reason(winner: Str, found: Difference) -> Text {
     + "their {nth_best(found.at + 1)} scores: {against(found)}."
 }
 
-fn latest_race_reason(winner: Str, found: Difference, races: [Text]) -> Text {
-  race = races[races.size - 1 - found.at]
+fn latest_race_reason(winner: Str, found: Difference, labels: [Text]) -> Text {
+  label = labels[labels.size - 1 - found.at]
   "Their best results are the same too. {winner} is ahead on the latest race in which their "
-    + "scores differ, {race}: {against(found)}."
+    + "scores differ, {label}: {against(found)}."
 }
 
-fn against(found: Difference) -> Text { "{plain(found.ahead)} against {plain(found.behind)}" }
-
-fn plain(points: Points) -> Text { points.text().without_trailing_zeros() }
+fn against(found: Difference) -> Text {
+  "{style.number(found.ahead)} against {style.number(found.behind)}"
+}
 
 fn nth_best(n: Int) -> Text {
   if n == 1 { "best" } else { "{n}{ordinal_suffix(n % 100, n % 10)} best" }
