@@ -1,52 +1,77 @@
 # Adaptive Sailing Series Standings
 
-An HTTP service that turns finish times into season standings for sailors who change boats and
-crews. Race officers post starts, crews, finishes, penalties and redress. The service corrects each
-time by the boat's handicap, awards points by place, drops each sailor's worst results, gives an
-excused absence the sailor's average, and explains every tiebreak.
+This is an HTTP service that turns finish times into season standings. It's for a sailing program
+that races mixed boats, and whose sailors swap boats and crews to get the seating and controls that
+they need. So points follow the sailor, whichever boat they were in.
+
+Race officers post starts, crews, finishes, penalties and redress. The service corrects each time by
+the boat's handicap, awards points by place, drops each sailor's worst results, gives an excused
+absence the sailor's average, and explains every tiebreak.
 
 ## Running it
+
+Build the service and start it:
 
     stet build
     tmp/main
 
 It listens on `HOST` and `PORT` (127.0.0.1:8080), and keeps its data in the folder `DATA` (data).
 
-**One account can fill the service's memory.** Anyone who can reach it may sign up and create series,
-and the quotas let each account store about 8 GB, all of it held in memory. Once that's full, nobody
-can post a result. So control who can reach it, or watch its memory.
+Then run this in another terminal, with curl and jq installed. It signs up an organizer, posts two
+races in which Ann and Bo swap boats, excuses Cy from the second, and prints the standings.
 
-It has three other limits to plan for:
+```sh
+api=127.0.0.1:8080
+token=$(curl -s $api/join --json '{"name": "olga", "password": "a long password"}' | jq -r .token)
+call() { curl -s -X "$1" "$api$2" -H "Authorization: Bearer $token" --json "$3"; }
+add() { call POST "$1" "$2" | jq -r .id; }
+
+series=/series/$(add /series '{"name": "Summer Series"}')
+ann=$(add $series/sailors '{"name": "Ann"}')
+bo=$(add $series/sailors '{"name": "Bo"}')
+cy=$(add $series/sailors '{"name": "Cy"}')
+hansa=$(add $series/boats '{"name": "Hansa", "handicap": 0.8}')
+sonar=$(add $series/boats '{"name": "Sonar", "handicap": 1}')
+
+race=$series/races/$(add $series/races '{"name": "Race 1", "start": "2026-06-06T14:00:00Z"}')
+call PUT $race/boats/$hansa "{\"crew\": [\"$ann\"]}" > /dev/null
+call PUT $race/boats/$sonar "{\"crew\": [\"$bo\", \"$cy\"]}" > /dev/null
+call PUT $race/boats/$sonar/finish '{"at": "2026-06-06T14:40:00Z"}' > /dev/null
+call PUT $race/boats/$hansa/finish '{"at": "2026-06-06T14:48:00Z"}' > /dev/null
+
+race=$series/races/$(add $series/races '{"name": "Race 2", "start": "2026-06-13T14:00:00Z"}')
+call PUT $race/boats/$hansa "{\"crew\": [\"$bo\"]}" > /dev/null
+call PUT $race/boats/$sonar "{\"crew\": [\"$ann\"]}" > /dev/null
+call PUT $race/excused/$cy > /dev/null
+call PUT $race/boats/$sonar/finish '{"at": "2026-06-13T14:40:00Z"}' > /dev/null
+call PUT $race/boats/$hansa/finish '{"at": "2026-06-13T14:49:00Z"}' > /dev/null
+
+call GET $series/standings | jq -r '
+  (.standings[] | "\(.rank). \(.sailor.name): \(.net + 0) points from \([.scores[].points + 0])"),
+  .tiebreaks[].explanation'
+```
+
+The Hansa finishes last on the water both times, but wins on corrected time. Cy's excused absence
+earns Cy's average, which is 2. So it prints:
+
+    1. Bo: 3 points from [2,1]
+    2. Ann: 3 points from [1,2]
+    3. Cy: 4 points from [2,2]
+    Bo and Ann are tied on 3 points. Their best results are the same too. Bo is ahead on the latest race in which their scores differ, Race 2: 1 against 2.
+
+An account's name can be taken only once, so to run it again, change `/join` to `/login`.
+
+## Limits to plan for
+
+- **One account can fill the service's memory.** Anyone who can reach it may sign up and create
+  series, and the quotas let each account store about 8 GB, all of it held in memory. Once that's
+  full, nobody can post a result. So control who can reach it, or watch its memory.
 - **A password can't be changed or reset.** Give each series a second organizer, so that it can still
   be managed if one forgets theirs.
 - **`is_provisional` knows only the boats that are entered.** Enter all of a race's boats before its
   first finish, or the standings can look final while those crews score as absent.
 - **A copy of the data that's made while the service runs may lack its latest writes,** and still open.
   Stop the service before copying its data.
-
-This scores a race, using curl and jq:
-
-```sh
-api=127.0.0.1:8080
-token=$(curl -s $api/join --json '{"name": "olga", "password": "a long password"}' | jq -r .token)
-call() { curl -s -X "$1" "$api$2" -H "Authorization: Bearer $token" ${3:+--json "$3"}; }
-add() { call POST "$1" "$2" | jq -r .id; }
-
-series=/series/$(add /series '{"name": "Summer Series"}')
-ann=$(add $series/sailors '{"name": "Ann"}')
-bo=$(add $series/sailors '{"name": "Bo"}')
-hansa=$(add $series/boats '{"name": "Hansa", "handicap": 0.8}')
-sonar=$(add $series/boats '{"name": "Sonar", "handicap": 1}')
-
-race=$series/races/$(add $series/races '{"name": "Race 1", "start": "2026-06-06T14:00:00Z"}')
-call PUT $race/boats/$hansa "{\"crew\": [\"$ann\"]}" > /dev/null
-call PUT $race/boats/$sonar "{\"crew\": [\"$bo\"]}" > /dev/null
-call PUT $race/boats/$sonar/finish '{"at": "2026-06-06T14:40:00Z"}' > /dev/null
-call PUT $race/boats/$hansa/finish '{"at": "2026-06-06T14:50:00Z"}' > /dev/null
-
-call GET $series/standings | jq -r '.tiebreaks[].explanation'
-# Ann and Bo are tied on 1.5 points. No race separates them, so they share the rank.
-```
 
 ## Routes
 
@@ -168,7 +193,21 @@ it was posted with, or last rescheduled to. The 12 hours are measured from that,
 **The service can't know of results that are still on paper.** It treats such a race as not settled,
 so rescheduling it can change its handicaps.
 
-## What's proved
+## What's proved, and what's only tested
+
+A test tries some examples, while a proof covers every possible season. These are proved:
+- The boats that finish and aren't disqualified are placed by their corrected times, and those that
+  tie split the points for their places exactly.
+- A sailor's worst results are dropped, but never one with a penalty that's marked not discardable.
+- An excused absence never costs more than an unexcused one.
+- Fewer points rank higher, and a tie is settled by the rules under "Scoring".
+- Once a boat has finished a race, no handicap change that's posted afterwards alters that race.
+- Only a series' own people can read its races, and only officers and organizers can change them.
+
+It's only tested that the service stores just what you posted, that its replies and explanations are
+written out correctly, and that your results survive a crash.
+
+### What's proved, in full
 
 **A race**
 - The boats that finished and aren't disqualified are placed by their exact corrected times. Any other
@@ -232,15 +271,20 @@ so rescheduling it can change its handicaps.
 - A series' name, settings, sailors, boats and races can be read only by its own people. The check
   that turns away any other reader gives the same refusal whether or not the series exists.
 
-**Where the proofs stop.** They don't show that a request succeeds, since it could still fail or run
-out of time or memory. They trust Stet's libraries, such as its store and its sign-in. The proofs about
-scoring begin at a series' stored races, boats, sailors and settings, and end at the standings, just
-before they're written as JSON.
+### Where the proofs stop
 
-**Checked at run time,** on every change: that a race's boats and sailors exist, and the quotas on
-series, people, sailors, boats and races. So are the rules under "Every route", apart from the last two.
+The proofs don't show that a request succeeds, since it could still fail or run out of time or
+memory. They trust Stet's libraries, such as its store and its sign-in. The proofs about scoring
+begin at a series' stored races, boats, sailors and settings, and end at the standings, just before
+they're written as JSON.
 
-**Only tested**
+Every change is also checked as it's made. The service checks that a race's boats and sailors exist,
+and that the quotas on series, people, sailors, boats and races are kept. It checks the rules under
+"Every route" too, apart from the last two.
+
+### What's only tested
+
+Tests cover these, and no proof does:
 - That the routes accept what they should, store what was posted and score it under the series' own
   settings, and all of their JSON, including a race's results.
 - Which names and times are refused, and that those from an earlier release still open.
