@@ -70,7 +70,7 @@ pub fn Race.rated_at(self) -> RaceTime { min(@start, @start_as_sailed()) }
 
 // Four questions tell how far a race has got. Each is true whenever one that's nested in it is.
 //
-//   is_sailed            It has started, or is settled or corrected. It holds back handicap changes.
+//   is_sailed            It's started, settled or corrected, and so holds back handicap changes.
 //     is_settled         It can't be rescheduled.
 //       has_outcomes     Some boat has a result. Undoing the results makes this false again.
 //       has_had_finish   Some boat has had a finish time. This stays true for good.

@@ -7,8 +7,8 @@ import ../access { Viewer }
 import ../boats { Boat, Handicap }
 import ../names { PostedName }
 import ../state { database, State }
-import ./named { NewName }
 import ../times { PostedTime }
+import ./named { NewName }
 
 const max_changes = 500
 

@@ -12,8 +12,8 @@ import ../races {
   SecondsAllowed,
 }
 import ../state { database, State }
-import ./race_views { PenaltyKind, RaceSummary, RaceView, RedressKind }
 import ../times { PostedRaceTime, RaceTime }
+import ./race_views { PenaltyKind, RaceSummary, RaceView, RedressKind }
 
 pub fn add_routes(edit router: http.Router<Text>) {
   router.read("GET /series/:series/races", list)

@@ -205,7 +205,7 @@ test "a small correction keeps the handicaps that the race was sailed under" {
   })
 }
 
-test "correcting a sailed race's start brings no later handicap into the standings, after a restart" {
+test "a corrected start brings no later handicap into the standings, even after a restart" {
   with_duel(duel => {
     for (boat, sailor) in [(duel.hansa, "Ann"), (duel.sonar, "Bo")] {
       expect duel.club.set_crew(duel.race, boat, [duel.club.add_sailor(sailor)]).status() == 200
